@@ -1,0 +1,66 @@
+// What a developer decides up front: the stages, and when each one begins.
+
+pub type Kind =
+  // The screen can still be seen and used, as when a player hides its controls.
+  | quiet
+  // The screen is dimmed or off.
+  | dark
+  // The session is about to end.
+  | warning
+  // The session is over. Only the last stage can be of this kind.
+  | ending
+
+// Name is the developer's own type for naming stages, which is usually a variant.
+pub data Stage<Name: Owned> {
+  name: Name,
+  kind: Kind,
+  // How long nobody has to be there. It counts from the last activity, not from the stage before.
+  after: Duration,
+}
+
+pub data Plan<Name: Owned> {
+  // What to report while no stage has been reached.
+  awake: Name,
+  stages: List<Stage<Name>>,
+  // The longest that a session can last, whatever happens in it.
+  limit: Duration? = none,
+}
+
+// A number is an index into the plan's stages.
+pub type PlanError =
+  | repeated_name(Int)
+  | wait_too_short(Int)
+  | ending_not_last(Int)
+  | limit_without_ending
+  | out_of_range(Text)
+
+pub PlanError is Shown {
+  fn text(self) -> Text {
+    match self {
+      :repeated_name(at) => "stages[{at}] has a name that's already in use"
+      :wait_too_short(at) => "stages[{at}] has to wait longer than 0s and than the stage before it"
+      :ending_not_last(at) => "stages[{at}] ends the session, so it has to be the last stage"
+      :limit_without_ending => "a plan with a limit needs a last stage that ends the session"
+      :out_of_range(setting) => "the plan's {setting} is out of range"
+    }
+  }
+}
+
+pub fn Plan.check<Name: Owned + Equal>(self) fails PlanError {
+  for at, stage in @stages {
+    if stage.name == @awake or @stages[..at].any(earlier => earlier.name == stage.name) {
+      fail :repeated_name(at)
+    }
+
+    if stage.after <= 0s or (at > 0 and stage.after <= @stages[at - 1].after) {
+      fail :wait_too_short(at)
+    }
+
+    if stage.kind is :ending and at < @stages.size - 1 { fail :ending_not_last(at) }
+  }
+
+  if @limit is some(limit) {
+    if limit <= 0s { fail :out_of_range("limit") }
+    if @stages.last()?.kind != :ending { fail :limit_without_ending }
+  }
+}

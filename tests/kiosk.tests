@@ -1,0 +1,16 @@
+// The plan that most tests start from.
+import idleladder { Plan, Stage }
+
+pub type Screen = active | bare | dimmed | warned | signed_out
+
+pub fn plan() -> Plan<Screen> {
+  Plan {
+    awake: :active,
+    stages: [
+      Stage { name: :bare, kind: :quiet, after: 10s },
+      Stage { name: :dimmed, kind: :dark, after: 60s },
+      Stage { name: :warned, kind: :warning, after: 240s },
+      Stage { name: :signed_out, kind: :ending, after: 300s },
+    ],
+  }
+}

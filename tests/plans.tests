@@ -1,0 +1,43 @@
+import idleladder { Plan }
+import ./kiosk
+
+test "a plan needs neither an ending nor any stages" {
+  var plan = kiosk.plan()
+  plan.stages.truncate(each(0..=4))
+  plan.check()
+}
+
+test "no name is used twice" {
+  var plan = kiosk.plan()
+  plan.stages[2].name = each(:active, :bare)
+  expect plan.check() fails :repeated_name(2)
+}
+
+test "the first stage has to wait" {
+  var plan = kiosk.plan()
+  plan.stages[0].after = each(0s, -1s)
+  expect plan.check() fails :wait_too_short(0)
+}
+
+test "each stage waits longer than the one before" {
+  var plan = kiosk.plan()
+  plan.stages[1].after = each(10s, 9s)
+  expect plan.check() fails :wait_too_short(1)
+}
+
+test "nothing comes after the ending" {
+  var plan = kiosk.plan()
+  plan.stages[2].kind = :ending
+  expect plan.check() fails :ending_not_last(2)
+}
+
+test "a limit is positive" {
+  expect Plan { ..kiosk.plan(), limit: each(0s, -1s) }.check() fails :out_of_range("limit")
+}
+
+test "a limit needs a stage to end in" {
+  var plan = Plan { ..kiosk.plan(), limit: 1h }
+  plan.check()
+  plan.stages.truncate(each(0, 3))
+  expect plan.check() fails :limit_without_ending
+}
