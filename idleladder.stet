@@ -1,11 +1,117 @@
 // Takes an interface through stages such as hiding its controls, dimming, warning and ending the
 // session, while nobody seems to be there.
+//
+// A Ladder reads no clock and starts no timer. Each call takes the time, and returns what to show.
 
 pub module
 
 import ./plan
+import ./rung { Rung }
 
 pub type Plan<Name: Owned> = plan.Plan<Name>
 pub type Stage<Name: Owned> = plan.Stage<Name>
 pub type Kind = plan.Kind
 pub type PlanError = plan.PlanError
+
+pub data Status<Name: Owned> {
+  // The stage to show, which is the last one in the plan that has been reached.
+  stage: Name,
+  // What comes next if nothing happens. There's no need to call `tick` before then.
+  next: Countdown<Name>?,
+  // When the session ends if nothing happens, or none if it wouldn't.
+  end: End?,
+}
+
+pub data Countdown<Name: Owned> { stage: Name, remaining: Duration }
+
+// Once the session has ended, `remaining` stays at 0s.
+pub data End { cause: Cause, remaining: Duration }
+pub type Cause = idle | limit
+
+pub fn Status.has_ended(self) -> Bool { @end is some(end) and end.remaining == 0s }
+
+pub type Ladder<Name: Owned + Copy + Equal> {
+  plan: Plan<Name>,
+  rungs: List<Rung<Name>>,
+  // The time of the latest call, which every countdown here is measured from.
+  clock: Moment,
+  limit_left: Duration?,
+}
+
+// Starts a session, with someone present. A window that joins a session passes the time when that
+// `started`, or else opening a window would be a way around the limit.
+pub fn Ladder.new(take plan: Plan<Name>, now: Moment, started: Moment? = none) -> Ladder<Name>
+    fails PlanError {
+  plan.check()
+  age = max(now - (started else now), 0s)
+  Ladder {
+    rungs: plan.stages.map(stage => Rung.new(stage)),
+    clock: now,
+    limit_left: plan.limit.map(limit => limit - age),
+    plan,
+  }
+}
+
+// Lets time pass. It doesn't matter how often this is called.
+pub fn Ladder.tick(edit self, now: Moment) -> Status<Name> {
+  @advance(now)
+  @status()
+}
+
+// The status as of the latest call.
+pub fn Ladder.status(self) -> Status<Name> {
+  end = @end()
+  if @has_ended() { return Status { stage: @last_name(), next: none, end } }
+
+  var stage = @plan.awake, next: Countdown<Name>? = none
+  for rung in @rungs {
+    if rung.is_reached() {
+      stage = rung.stage.name
+      next = none
+    } else {
+      next = sooner(next, Countdown { stage: rung.stage.name, remaining: rung.left })
+    }
+  }
+
+  if end is some(coming) {
+    next = sooner(next, Countdown { stage: @last_name(), remaining: coming.remaining })
+  }
+
+  Status { stage, next, end }
+}
+
+// In a tie, the later stage is the one that will be shown.
+fn sooner<Name: Owned + Copy>(
+  earlier: Countdown<Name>?,
+  later: Countdown<Name>,
+) -> Countdown<Name> {
+  if earlier is some(first) and first.remaining < later.remaining { first } else { later }
+}
+
+fn Ladder.last_name(self) -> Name { @rungs[@rungs.size - 1].stage.name }
+
+fn Ladder.end(self) -> End? {
+  idle_left = @idle_left()
+  if @limit_left is some(left) and left <= (idle_left else left) {
+    return End { cause: :limit, remaining: max(left, 0s) }
+  }
+
+  End { cause: :idle, remaining: max(try idle_left, 0s) }
+}
+
+// The time until the session ends for lack of activity, if it can.
+fn Ladder.idle_left(self) -> Duration? {
+  last = try @rungs.last()
+  if last.stage.kind is :ending { last.left } else { none }
+}
+
+fn Ladder.has_ended(self) -> Bool { @end() is some(end) and end.remaining == 0s }
+
+fn Ladder.advance(edit self, now: Moment) {
+  // If the clock was set back, counting goes on from its new reading. Waiting for it to catch up
+  // would extend the session.
+  passed = max(now - @clock, 0s)
+  @clock = now
+  for edit rung in @rungs { rung.pass(passed) }
+  @limit_left = @limit_left.map(left => left - passed)
+}

@@ -1,5 +1,5 @@
 // The plan that most tests start from.
-import idleladder { Plan, Stage }
+import idleladder { Ladder, Plan, Stage }
 
 pub type Screen = active | bare | dimmed | warned | signed_out
 
@@ -13,4 +13,10 @@ pub fn plan() -> Plan<Screen> {
       Stage { name: :signed_out, kind: :ending, after: 300s },
     ],
   }
+}
+
+pub fn at(offset: Duration) -> Moment { Moment.from_seconds(1_800_000_000) + offset }
+
+pub fn ladder(limit: Duration? = none) -> Ladder<Screen> {
+  Ladder<Screen>.new(Plan { ..plan(), limit }, at(0s))
 }
