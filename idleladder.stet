@@ -5,13 +5,17 @@
 
 pub module
 
-import ./plan
+import ./input as inputs
+import ./plan { restarts }
 import ./rung { Rung }
 
 pub type Plan<Name: Owned> = plan.Plan<Name>
 pub type Stage<Name: Owned> = plan.Stage<Name>
 pub type Kind = plan.Kind
 pub type PlanError = plan.PlanError
+pub type Input = inputs.Input
+pub type Role = inputs.Role
+pub type Roles = inputs.Roles
 
 pub data Status<Name: Owned> {
   // The stage to show, which is the last one in the plan that has been reached.
@@ -29,6 +33,9 @@ pub data End { cause: Cause, remaining: Duration }
 pub type Cause = idle | limit
 
 pub fn Status.has_ended(self) -> Bool { @end is some(end) and end.remaining == 0s }
+
+// What became of one input.
+pub data Outcome<Name: Owned> { counted_as: Role, status: Status<Name> }
 
 pub type Ladder<Name: Owned + Copy + Equal> {
   plan: Plan<Name>,
@@ -56,6 +63,18 @@ pub fn Ladder.new(take plan: Plan<Name>, now: Moment, started: Moment? = none) -
 pub fn Ladder.tick(edit self, now: Moment) -> Status<Name> {
   @advance(now)
   @status()
+}
+
+// Takes one input. The time up to `now` passes first, so an input that comes too late finds the
+// session already over.
+pub fn Ladder.input(edit self, input: Input, now: Moment) -> Outcome<Name> {
+  @advance(now)
+  role = if @has_ended() { Role.ignored } else { @plan.roles.of(input) }
+  for edit rung in @rungs {
+    if restarts(role, rung.stage.kind) { rung.restart() }
+  }
+
+  Outcome { counted_as: role, status: @status() }
 }
 
 // The status as of the latest call.

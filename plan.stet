@@ -1,5 +1,7 @@
 // What a developer decides up front: the stages, and when each one begins.
 
+import ./input { Role, Roles }
+
 pub type Kind =
   // The screen can still be seen and used, as when a player hides its controls.
   | quiet
@@ -9,6 +11,13 @@ pub type Kind =
   | warning
   // The session is over. Only the last stage can be of this kind.
   | ending
+
+pub table restarts(role: Role, kind: Kind) -> Bool {
+  :ignored   | _                   => false
+  :wake_only | :quiet or :dark     => true
+  :wake_only | :warning or :ending => false
+  :presence  | _                   => true
+}
 
 // Name is the developer's own type for naming stages, which is usually a variant.
 pub data Stage<Name: Owned> {
@@ -24,6 +33,7 @@ pub data Plan<Name: Owned> {
   stages: List<Stage<Name>>,
   // The longest that a session can last, whatever happens in it.
   limit: Duration? = none,
+  roles: Roles = Roles {},
 }
 
 // A number is an index into the plan's stages.

@@ -14,3 +14,5 @@ pub fn Rung.new(take stage: Stage<Name>) -> Rung<Name> { Rung { left: stage.afte
 pub fn Rung.is_reached(self) -> Bool { @left <= 0s }
 
 pub fn Rung.pass(edit self, time: Duration) { @left -= time }
+
+pub fn Rung.restart(edit self) { @left = @stage.after }

@@ -1,0 +1,33 @@
+// What the person does, and how much each thing says about whether they're there.
+
+// A button is any name that stays the same from a press to its release, such as "KeyA",
+// "mouse-left" or "finger-3".
+pub type Input =
+  | press(Text)
+  // The keyboard's auto-repeat. It can only wake the screen, since a book on a key does it too.
+  | repeat(Text)
+  // Pass a canceled touch as this too.
+  | release(Text)
+  | scroll
+  // Something that suggests a person, such as a motion sensor or the window gaining focus.
+  | hint
+
+pub type Role =
+  | ignored
+  // It restarts the quiet and dark stages, but the warning and the end still come on time.
+  | wake_only
+  // It restarts every stage.
+  | presence
+
+// The roles that a developer can choose.
+pub data Roles { scroll: Role = :presence, hint: Role = :wake_only }
+
+pub fn Roles.of(self, input: Input) -> Role {
+  match input {
+    :press(_) => :presence
+    :repeat(_) => :wake_only
+    :release(_) => :ignored
+    :scroll => @scroll
+    :hint => @hint
+  }
+}
