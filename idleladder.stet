@@ -5,6 +5,7 @@
 
 pub module
 
+import ./gate { Gate }
 import ./input as inputs
 import ./plan { restarts }
 import ./rung { Rung }
@@ -35,7 +36,7 @@ pub type Cause = idle | limit
 pub fn Status.has_ended(self) -> Bool { @end is some(end) and end.remaining == 0s }
 
 // What became of one input.
-pub data Outcome<Name: Owned> { counted_as: Role, status: Status<Name> }
+pub data Outcome<Name: Owned> { should_deliver: Bool, counted_as: Role, status: Status<Name> }
 
 pub type Ladder<Name: Owned + Copy + Equal> {
   plan: Plan<Name>,
@@ -43,6 +44,8 @@ pub type Ladder<Name: Owned + Copy + Equal> {
   // The time of the latest call, which every countdown here is measured from.
   clock: Moment,
   limit_left: Duration?,
+  wake_guard_left: Duration = 0s,
+  gate: Gate = Gate.new(),
 }
 
 // Starts a session, with someone present. A window that joins a session passes the time when that
@@ -68,13 +71,29 @@ pub fn Ladder.tick(edit self, now: Moment) -> Status<Name> {
 // Takes one input. The time up to `now` passes first, so an input that comes too late finds the
 // session already over.
 pub fn Ladder.input(edit self, input: Input, now: Moment) -> Outcome<Name> {
+  // If no tick came in time, the screen still shows what the last call said, so that counts too.
+  was_dark = @is_dark()
   @advance(now)
+  is_dark = was_dark or @is_dark()
+  is_usable = not is_dark and not @has_ended() and @wake_guard_left <= 0s
+  should_deliver = @gate.admit(input, is_usable)
+
   role = if @has_ended() { Role.ignored } else { @plan.roles.of(input) }
+  if is_dark and role is not :ignored { @wake_guard_left = @plan.wake_guard }
   for edit rung in @rungs {
     if restarts(role, rung.stage.kind) { rung.restart() }
   }
 
-  Outcome { counted_as: role, status: @status() }
+  Outcome { should_deliver, counted_as: role, status: @status() }
+}
+
+// Begins a new session with the same plan. Unlike a new Ladder, it still swallows the release of a
+// press that was swallowed, such as the one that asked for this session.
+pub fn Ladder.new_session(edit self, now: Moment) -> Status<Name> {
+  @advance(now)
+  @rungs = @plan.stages.map(stage => Rung.new(stage))
+  @limit_left = @plan.limit
+  @status()
 }
 
 // The status as of the latest call.
@@ -126,6 +145,10 @@ fn Ladder.idle_left(self) -> Duration? {
 
 fn Ladder.has_ended(self) -> Bool { @end() is some(end) and end.remaining == 0s }
 
+fn Ladder.is_dark(self) -> Bool {
+  @rungs.last_where(rung => rung.is_reached())?.stage.kind == :dark
+}
+
 fn Ladder.advance(edit self, now: Moment) {
   // If the clock was set back, counting goes on from its new reading. Waiting for it to catch up
   // would extend the session.
@@ -133,4 +156,5 @@ fn Ladder.advance(edit self, now: Moment) {
   @clock = now
   for edit rung in @rungs { rung.pass(passed) }
   @limit_left = @limit_left.map(left => left - passed)
+  @wake_guard_left -= passed
 }

@@ -5,11 +5,11 @@ import ./input { Role, Roles }
 pub type Kind =
   // The screen can still be seen and used, as when a player hides its controls.
   | quiet
-  // The screen is dimmed or off.
+  // The screen is dimmed or off, so input is swallowed.
   | dark
   // The session is about to end.
   | warning
-  // The session is over. Only the last stage can be of this kind.
+  // The session is over, and input is swallowed. Only the last stage can be of this kind.
   | ending
 
 pub table restarts(role: Role, kind: Kind) -> Bool {
@@ -34,6 +34,9 @@ pub data Plan<Name: Owned> {
   // The longest that a session can last, whatever happens in it.
   limit: Duration? = none,
   roles: Roles = Roles {},
+  // How long input is still swallowed after it wakes a dark screen. One touch can arrive as several
+  // inputs, and nobody reacts to what they see this quickly.
+  wake_guard: Duration = 200ms,
 }
 
 // A number is an index into the plan's stages.
@@ -69,6 +72,7 @@ pub fn Plan.check<Name: Owned + Equal>(self) fails PlanError {
     if stage.kind is :ending and at < @stages.size - 1 { fail :ending_not_last(at) }
   }
 
+  if @wake_guard < 0s { fail :out_of_range("wake_guard") }
   if @limit is some(limit) {
     if limit <= 0s { fail :out_of_range("limit") }
     if @stages.last()?.kind != :ending { fail :limit_without_ending }

@@ -41,3 +41,7 @@ test "a limit needs a stage to end in" {
   plan.stages.truncate(each(0, 3))
   expect plan.check() fails :limit_without_ending
 }
+
+test "the wake guard isn't negative" {
+  expect Plan { ..kiosk.plan(), wake_guard: -1us }.check() fails :out_of_range("wake_guard")
+}

@@ -1,0 +1,68 @@
+import idleladder { End, Input, Ladder, Plan }
+import ./kiosk { Screen, at }
+
+test "the press that wakes a dark screen is swallowed, with its repeats and its release" {
+  var ladder = kiosk.ladder()
+  outcome = ladder.input(:press("a"), at(60s))
+  expect not outcome.should_deliver and outcome.status.stage == :active
+  expect not ladder.input(:repeat("a"), at(61s)).should_deliver
+  expect not ladder.input(:release("a"), at(62s)).should_deliver
+  expect ladder.input(:press("a"), at(63s)).should_deliver
+  expect ladder.input(:repeat("a"), at(64s)).should_deliver
+  expect ladder.input(:release("a"), at(65s)).should_deliver
+}
+
+test "input is delivered while the screen can be seen" {
+  var ladder = kiosk.ladder()
+  now = at(each(1s, 59s, 250s))
+  expect ladder.input(each(Input.press("a"), Input.scroll, Input.hint), now).should_deliver
+}
+
+test "each release goes the way of its own press" {
+  var ladder = kiosk.ladder()
+  expect not ladder.input(:press("shift"), at(100s)).should_deliver
+  expect ladder.input(:press("a"), at(101s)).should_deliver
+  expect not ladder.input(:release("shift"), at(102s)).should_deliver
+  expect ladder.input(:release("a"), at(103s)).should_deliver
+}
+
+test "a delivered press gets its release on a dark screen, and after the end" {
+  var ladder = kiosk.ladder()
+  expect ladder.input(:press("a"), at(1s)).should_deliver
+  expect ladder.input(:release("a"), at(each(100s, 1h))).should_deliver
+}
+
+test "a lost release doesn't cost the next click" {
+  var ladder = kiosk.ladder()
+  expect not ladder.input(:press("a"), at(100s)).should_deliver
+  expect ladder.input(:press("a"), at(101s)).should_deliver
+  expect ladder.input(:release("a"), at(102s)).should_deliver
+}
+
+test "a press is swallowed if the app hasn't yet been told to light the screen" {
+  var ladder = kiosk.ladder()
+  expect ladder.tick(at(100s)).stage == :dimmed
+  expect not ladder.input(:press("a"), at(250s)).should_deliver
+}
+
+test "a second finger that lands with the first is swallowed too" {
+  var ladder = kiosk.ladder()
+  expect not ladder.input(:press("finger-1"), at(100s)).should_deliver
+  expect not ladder.input(:press("finger-2"), at(100s + 199ms)).should_deliver
+  expect ladder.input(:press("finger-3"), at(100s + 200ms)).should_deliver
+}
+
+test "with no wake guard, only the waking press is swallowed" {
+  var ladder = Ladder<Screen>.new(Plan { ..kiosk.plan(), wake_guard: 0s }, at(0s))
+  expect not ladder.input(:press("a"), at(100s)).should_deliver
+  expect ladder.input(:press("b"), at(100s)).should_deliver
+}
+
+test "the press that asks for a new session doesn't click in it" {
+  var ladder = kiosk.ladder(limit: 200s)
+  expect not ladder.input(:press("a"), at(1h)).should_deliver
+  status = ladder.new_session(at(1h))
+  expect status.stage == :active and status.end == End { cause: :limit, remaining: 200s }
+  expect not ladder.input(:release("a"), at(1h + 1s)).should_deliver
+  expect ladder.input(:press("a"), at(1h + 2s)).should_deliver
+}
