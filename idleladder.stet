@@ -8,6 +8,7 @@ pub module
 import ./gate { Gate }
 import ./input as inputs
 import ./plan { restarts }
+import ./pointer { Pointer }
 import ./rung { Rung }
 
 pub type Plan<Name: Owned> = plan.Plan<Name>
@@ -17,6 +18,8 @@ pub type PlanError = plan.PlanError
 pub type Input = inputs.Input
 pub type Role = inputs.Role
 pub type Roles = inputs.Roles
+pub type Point = pointer.Point
+pub type Jitter = pointer.Jitter
 
 pub data Status<Name: Owned> {
   // The stage to show, which is the last one in the plan that has been reached.
@@ -46,6 +49,7 @@ pub type Ladder<Name: Owned + Copy + Equal> {
   limit_left: Duration?,
   wake_guard_left: Duration = 0s,
   gate: Gate = Gate.new(),
+  pointer: Pointer = Pointer.new(),
 }
 
 // Starts a session, with someone present. A window that joins a session passes the time when that
@@ -78,7 +82,8 @@ pub fn Ladder.input(edit self, input: Input, now: Moment) -> Outcome<Name> {
   is_usable = not is_dark and not @has_ended() and @wake_guard_left <= 0s
   should_deliver = @gate.admit(input, is_usable)
 
-  role = if @has_ended() { Role.ignored } else { @plan.roles.of(input) }
+  is_jitter = input is :move(point) and not @pointer.move_to(point, @plan.jitter)
+  role = if is_jitter or @has_ended() { Role.ignored } else { @plan.roles.of(input) }
   if is_dark and role is not :ignored { @wake_guard_left = @plan.wake_guard }
   for edit rung in @rungs {
     if restarts(role, rung.stage.kind) { rung.restart() }
@@ -157,4 +162,5 @@ fn Ladder.advance(edit self, now: Moment) {
   for edit rung in @rungs { rung.pass(passed) }
   @limit_left = @limit_left.map(left => left - passed)
   @wake_guard_left -= passed
+  @pointer.pass(passed)
 }

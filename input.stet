@@ -1,5 +1,7 @@
 // What the person does, and how much each thing says about whether they're there.
 
+import ./pointer { Point }
+
 // A button is any name that stays the same from a press to its release, such as "KeyA",
 // "mouse-left" or "finger-3".
 pub type Input =
@@ -8,6 +10,8 @@ pub type Input =
   | repeat(Text)
   // Pass a canceled touch as this too.
   | release(Text)
+  // The pointer's new position.
+  | move(Point)
   | scroll
   // Something that suggests a person, such as a motion sensor or the window gaining focus.
   | hint
@@ -20,13 +24,14 @@ pub type Role =
   | presence
 
 // The roles that a developer can choose.
-pub data Roles { scroll: Role = :presence, hint: Role = :wake_only }
+pub data Roles { move: Role = :presence, scroll: Role = :presence, hint: Role = :wake_only }
 
 pub fn Roles.of(self, input: Input) -> Role {
   match input {
     :press(_) => :presence
     :repeat(_) => :wake_only
     :release(_) => :ignored
+    :move(_) => @move
     :scroll => @scroll
     :hint => @hint
   }

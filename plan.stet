@@ -1,6 +1,7 @@
 // What a developer decides up front: the stages, and when each one begins.
 
 import ./input { Role, Roles }
+import ./pointer { Jitter }
 
 pub type Kind =
   // The screen can still be seen and used, as when a player hides its controls.
@@ -34,6 +35,7 @@ pub data Plan<Name: Owned> {
   // The longest that a session can last, whatever happens in it.
   limit: Duration? = none,
   roles: Roles = Roles {},
+  jitter: Jitter = Jitter {},
   // How long input is still swallowed after it wakes a dark screen. One touch can arrive as several
   // inputs, and nobody reacts to what they see this quickly.
   wake_guard: Duration = 200ms,
@@ -73,6 +75,7 @@ pub fn Plan.check<Name: Owned + Equal>(self) fails PlanError {
   }
 
   if @wake_guard < 0s { fail :out_of_range("wake_guard") }
+  if @jitter.settle <= 0s { fail :out_of_range("jitter.settle") }
   if @limit is some(limit) {
     if limit <= 0s { fail :out_of_range("limit") }
     if @stages.last()?.kind != :ending { fail :limit_without_ending }

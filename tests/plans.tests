@@ -1,4 +1,4 @@
-import idleladder { Plan }
+import idleladder { Jitter, Plan }
 import ./kiosk
 
 test "a plan needs neither an ending nor any stages" {
@@ -44,4 +44,9 @@ test "a limit needs a stage to end in" {
 
 test "the wake guard isn't negative" {
   expect Plan { ..kiosk.plan(), wake_guard: -1us }.check() fails :out_of_range("wake_guard")
+}
+
+test "the pointer takes some time to settle" {
+  plan = Plan { ..kiosk.plan(), jitter: Jitter { settle: 0s } }
+  expect plan.check() fails :out_of_range("jitter.settle")
 }

@@ -1,0 +1,38 @@
+// Tells a hand moving the pointer from a trembling desk or a drifting sensor.
+
+pub data Point { x: Int, y: Int }
+
+pub data Jitter {
+  // The pointer has to get further than this from where it was resting, in the units of a Point.
+  radius: u32 = 4,
+  // How often the resting place follows the pointer, so that a slow drift never adds up to a move.
+  settle: Duration = 1s,
+}
+
+pub type Pointer { resting_at: Point? = none, settle_left: Duration = 0s }
+
+pub fn Pointer.new() -> Pointer { Pointer {} }
+
+pub fn Pointer.pass(edit self, time: Duration) { @settle_left -= time }
+
+// Returns whether this was a real move. The first position never is, since windows report one when
+// they open under a pointer that's still.
+pub fn Pointer.move_to(edit self, point: Point, jitter: Jitter) -> Bool {
+  has_moved = @resting_at is some(rest) and is_beyond(rest, point, jitter.radius)
+  if has_moved or @settle_left <= 0s {
+    @resting_at = point
+    @settle_left = jitter.settle
+  }
+
+  has_moved
+}
+
+fn is_beyond(from: Point, to: Point, radius: u32) -> Bool {
+  dx = i128(to.x) - from.x
+  dy = i128(to.y) - from.y
+  reach = i128(radius)
+
+  // Far points are settled first, since their squares might not fit.
+  if not (-reach <= dx <= reach and -reach <= dy <= reach) { return true }
+  dx * dx + dy * dy > reach * reach
+}

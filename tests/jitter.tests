@@ -1,0 +1,72 @@
+import idleladder { Input, Ladder, Plan, Point, Roles }
+import ./kiosk { Screen, at }
+
+fn to(x: Int, y: Int) -> Input { :move(Point { x, y }) }
+
+test "the first position isn't a move" {
+  var ladder = kiosk.ladder()
+  expect ladder.input(to(500, 500), at(100s)).status.stage == :dimmed
+}
+
+test "a move has to leave the circle around the resting place" {
+  for (x, y, counts) in [
+    (4, 0, false),
+    (0, -4, false),
+    (2, 3, false),
+    (3, 3, true),
+    (-5, 0, true),
+  ] {
+    var ladder = kiosk.ladder()
+    _ = ladder.input(to(0, 0), at(0s))
+    expect ladder.input(to(x, y), at(100s)).status.stage == if counts { :active } else { :dimmed }
+  }
+}
+
+test "a trembling or drifting pointer doesn't keep the session open" {
+  var ladder = kiosk.ladder()
+  pixels_per_second = each(0, 1)
+  for tenth in 0..3000 {
+    input = to(tenth / 10 * pixels_per_second + tenth % 3, tenth % 2)
+    expect ladder.input(input, at(tenth * 100ms)).counted_as == :ignored
+  }
+
+  expect ladder.tick(at(300s)).has_ended()
+}
+
+test "small steps add up to a move when they come quickly" {
+  var ladder = kiosk.ladder()
+  for x in 0..=4 {
+    expect ladder.input(to(x, 0), at(30s + x * 16ms)).counted_as == :ignored
+  }
+
+  expect ladder.input(to(5, 0), at(30s + 80ms)).counted_as == :presence
+}
+
+test "a tiny move is still delivered on a lit screen, for precise work" {
+  var ladder = kiosk.ladder()
+  expect ladder.input(to(0, 0), at(1s)).should_deliver
+  expect ladder.input(to(1, 0), at(2s)).should_deliver
+  expect not ladder.input(to(0, 0), at(100s)).should_deliver
+}
+
+test "a touch that arrives as a move and then a press doesn't click on a dark screen" {
+  var ladder = kiosk.ladder()
+  _ = ladder.input(to(0, 0), at(0s))
+  expect ladder.input(to(300, 200), at(100s)).status.stage == :active
+  expect not ladder.input(:press("finger"), at(100s + 5ms)).should_deliver
+  expect not ladder.input(:release("finger"), at(101s)).should_deliver
+}
+
+test "moves can be made to only wake the screen" {
+  plan = Plan { ..kiosk.plan(), roles: Roles { move: :wake_only } }
+  var ladder = Ladder<Screen>.new(plan, at(0s))
+  _ = ladder.input(to(0, 0), at(0s))
+  status = ladder.input(to(50, 0), at(100s)).status
+  expect status.stage == :active and status.end?.remaining == 200s
+}
+
+test "the farthest points don't overflow" {
+  var ladder = kiosk.ladder()
+  _ = ladder.input(to(Int.min_value(), Int.min_value()), at(0s))
+  expect ladder.input(to(Int.max_value(), Int.max_value()), at(1s)).counted_as == :presence
+}
