@@ -41,6 +41,13 @@ pub fn Status.has_ended(self) -> Bool { @end is some(end) and end.remaining == 0
 // What became of one input.
 pub data Outcome<Name: Owned> { should_deliver: Bool, counted_as: Role, status: Status<Name> }
 
+// `blocks[index]` isn't the name of one of the plan's stages.
+pub data UnknownStage { index: Int }
+
+pub UnknownStage is Shown {
+  fn text(self) -> Text { "blocks[{@index}] isn't one of the plan's stages" }
+}
+
 pub type Ladder<Name: Owned + Copy + Equal> {
   plan: Plan<Name>,
   rungs: List<Rung<Name>>,
@@ -92,8 +99,35 @@ pub fn Ladder.input(edit self, input: Input, now: Moment) -> Outcome<Name> {
   Outcome { should_deliver, counted_as: role, status: @status() }
 }
 
-// Begins a new session with the same plan. Unlike a new Ladder, it still swallows the release of a
-// press that was swallowed, such as the one that asked for this session.
+// Blocks some stages until the hold is removed, and lets the others come on time. It replaces any
+// hold of the same name. Blocking the ending doesn't block the limit.
+pub fn Ladder.add_hold(edit self, hold: Str, blocks: [Name], now: Moment) -> Status<Name>
+    fails UnknownStage {
+  for index, name in blocks {
+    if not @rungs.any(rung => rung.stage.name == name) { fail UnknownStage { index } }
+  }
+
+  @set_hold(hold, blocks, now)
+}
+
+// The stages that the hold blocked begin their waits again. Nothing happens if there's no such
+// hold.
+pub fn Ladder.remove_hold(edit self, hold: Str, now: Moment) -> Status<Name> {
+  @set_hold(hold, [], now)
+}
+
+fn Ladder.set_hold(edit self, hold: Str, blocks: [Name], now: Moment) -> Status<Name> {
+  @advance(now)
+  if @has_ended() { return @status() }
+  for edit rung in @rungs {
+    if blocks.has(rung.stage.name) { rung.add_hold(hold) } else { rung.remove_hold(hold) }
+  }
+
+  @status()
+}
+
+// Begins a new session with the same plan and no holds. Unlike a new Ladder, it still swallows the
+// release of a press that was swallowed, such as the one that asked for this session.
 pub fn Ladder.new_session(edit self, now: Moment) -> Status<Name> {
   @advance(now)
   @rungs = @plan.stages.map(stage => Rung.new(stage))
@@ -111,7 +145,7 @@ pub fn Ladder.status(self) -> Status<Name> {
     if rung.is_reached() {
       stage = rung.stage.name
       next = none
-    } else {
+    } else if not rung.is_held() {
       next = sooner(next, Countdown { stage: rung.stage.name, remaining: rung.left })
     }
   }
@@ -145,7 +179,7 @@ fn Ladder.end(self) -> End? {
 // The time until the session ends for lack of activity, if it can.
 fn Ladder.idle_left(self) -> Duration? {
   last = try @rungs.last()
-  if last.stage.kind is :ending { last.left } else { none }
+  if last.stage.kind is :ending and not last.is_held() { last.left } else { none }
 }
 
 fn Ladder.has_ended(self) -> Bool { @end() is some(end) and end.remaining == 0s }

@@ -7,12 +7,25 @@ pub type Rung<Name: Owned> {
   pub readonly stage: Stage<Name>,
   // The time until the stage is due. Once it's due, this goes negative and says how long ago.
   pub readonly left: Duration,
+  // The names of the holds that block this stage. While there are any, `left` means nothing.
+  pub readonly holds: Set<Text> = Set(),
 }
 
 pub fn Rung.new(take stage: Stage<Name>) -> Rung<Name> { Rung { left: stage.after, stage } }
 
-pub fn Rung.is_reached(self) -> Bool { @left <= 0s }
+pub fn Rung.is_held(self) -> Bool { not @holds.is_empty() }
+
+pub fn Rung.is_reached(self) -> Bool { not @is_held() and @left <= 0s }
 
 pub fn Rung.pass(edit self, time: Duration) { @left -= time }
 
 pub fn Rung.restart(edit self) { @left = @stage.after }
+
+pub fn Rung.add_hold(edit self, hold: Str) { @holds.add(hold) }
+
+// The wait starts over, or the end of a film would sign its viewer out on the spot.
+pub fn Rung.remove_hold(edit self, hold: Str) {
+  if not @holds.has(hold) { return }
+  _ = @holds.swap_remove(hold)
+  @restart()
+}
