@@ -38,7 +38,7 @@ pub type Cause = idle | limit
 
 pub fn Status.has_ended(self) -> Bool { @end is some(end) and end.remaining == 0s }
 
-// What became of one input.
+// What became of one input. If it counted as `:presence`, send its time to the sibling windows.
 pub data Outcome<Name: Owned> { should_deliver: Bool, counted_as: Role, status: Status<Name> }
 
 // `blocks[index]` isn't the name of one of the plan's stages.
@@ -57,6 +57,8 @@ pub type Ladder<Name: Owned + Copy + Equal> {
   wake_guard_left: Duration = 0s,
   gate: Gate = Gate.new(),
   pointer: Pointer = Pointer.new(),
+  // The latest time that any sibling has reported.
+  newest_report: Moment? = none,
 }
 
 // Starts a session, with someone present. A window that joins a session passes the time when that
@@ -97,6 +99,33 @@ pub fn Ladder.input(edit self, input: Input, now: Moment) -> Outcome<Name> {
   }
 
   Outcome { should_deliver, counted_as: role, status: @status() }
+}
+
+// Takes the times when someone was present in the session's other windows. Each counts from when it
+// happened, so reports can be late, repeated or out of order. A window that has been asleep should
+// pass all that are waiting in one call, before any other call finds that its session ran out.
+pub fn Ladder.sibling_activity(edit self, times: [Moment], now: Moment) -> Status<Name> {
+  had_ended = @has_ended()
+  @advance(now)
+  if had_ended { return @status() }
+  for time in times.sorted() {
+    is_newest = not (@newest_report is some(newest) and time <= newest)
+    if is_newest { @newest_report = time }
+
+    // A sibling's clock may be ahead, so a time in the future counts as now. It only does so once,
+    // or reading the same report again and again would keep the session open.
+    if time <= now or is_newest { @count_sibling(max(now - time, 0s)) }
+  }
+
+  @status()
+}
+
+fn Ladder.count_sibling(edit self, ago: Duration) {
+  came_too_late = @idle_left() is some(left) and left + ago <= 0s
+  if came_too_late { return }
+  for edit rung in @rungs {
+    if not rung.stage.is_local { rung.restart(ago) }
+  }
 }
 
 // Blocks some stages until the hold is removed, and lets the others come on time. It replaces any

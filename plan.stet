@@ -26,6 +26,8 @@ pub data Stage<Name: Owned> {
   kind: Kind,
   // How long nobody has to be there. It counts from the last activity, not from the stage before.
   after: Duration,
+  // Whether to ignore activity in sibling windows, as a player's controls should.
+  is_local: Bool = false,
 }
 
 pub data Plan<Name: Owned> {

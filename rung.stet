@@ -19,7 +19,8 @@ pub fn Rung.is_reached(self) -> Bool { not @is_held() and @left <= 0s }
 
 pub fn Rung.pass(edit self, time: Duration) { @left -= time }
 
-pub fn Rung.restart(edit self) { @left = @stage.after }
+// Starts the wait again from some time ago, unless that would bring the stage sooner.
+pub fn Rung.restart(edit self, ago: Duration = 0s) { @left = max(@left, @stage.after - ago) }
 
 pub fn Rung.add_hold(edit self, hold: Str) { @holds.add(hold) }
 

@@ -1,0 +1,63 @@
+import idleladder { Ladder }
+import ./kiosk { Screen, at }
+
+test "a sibling's activity counts from when it happened" {
+  var ladder = kiosk.ladder()
+  status = ladder.sibling_activity([at(220s)], at(250s))
+  expect status.stage == :bare and status.end?.remaining == 270s
+}
+
+test "a local stage ignores siblings" {
+  var plan = kiosk.plan()
+  plan.stages[0].is_local = true
+  var ladder = Ladder<Screen>.new(plan, at(0s))
+  expect ladder.sibling_activity([at(100s)], at(100s)).stage == :bare
+}
+
+test "an old or repeated report changes nothing" {
+  var ladder = kiosk.ladder()
+  before = ladder.sibling_activity([at(50s)], at(100s))
+  expect ladder.sibling_activity([at(50s), at(20s), at(-9h)], at(100s)) == before
+}
+
+test "a window that slept catches up on a sibling that was busy throughout" {
+  var ladder = kiosk.ladder()
+  expect ladder.sibling_activity([at(800s), at(299s), at(598s)], at(805s)).stage == :active
+}
+
+test "activity after the session ran out doesn't save it" {
+  var ladder = kiosk.ladder()
+  expect ladder.sibling_activity([at(100s), at(400s)], at(401s)).has_ended()
+}
+
+test "a late report doesn't undo an end that has been reported" {
+  var ladder = kiosk.ladder()
+  expect ladder.tick(at(300s)).has_ended()
+  expect ladder.sibling_activity([at(299s)], at(300s)).has_ended()
+}
+
+test "a report from the future counts as now, and only once" {
+  var ladder = kiosk.ladder()
+  expect ladder.sibling_activity([at(9h)], at(100s)).end?.remaining == 300s
+  expect ladder.sibling_activity([at(9h)], at(200s)).end?.remaining == 200s
+}
+
+test "a sibling doesn't extend the limit" {
+  var ladder = kiosk.ladder(limit: 100s)
+  expect ladder.sibling_activity([at(99s)], at(100s)).has_ended()
+}
+
+test "windows that share their presence end together" {
+  var windows = [kiosk.ladder(), kiosk.ladder(), kiosk.ladder()]
+  for minute in 1..=30 {
+    now = at(minute * 1m)
+    for edit window in windows { expect not window.tick(now).has_ended() }
+
+    // Two are used at the same moment, and each report goes to all three a little later.
+    expect windows[0].input(:press("a"), now).counted_as == :presence
+    expect windows[1].input(:scroll, now).counted_as == :presence
+    for edit window in windows { _ = window.sibling_activity([now, now], now + 2s) }
+  }
+
+  for edit window in windows { expect window.tick(at(34m)).end?.remaining == 1m }
+}
