@@ -24,6 +24,6 @@ pub fn Gate.admit(edit self, input: Input, is_usable: Bool) -> Bool {
       _ = @swallowed.swap_remove(button)
       not was_swallowed
     }
-    :move(_) | :scroll | :hint => is_usable
+    :move(_) | :scroll | :hint | :confirm => is_usable
   }
 }

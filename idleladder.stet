@@ -92,13 +92,19 @@ pub fn Ladder.input(edit self, input: Input, now: Moment) -> Outcome<Name> {
   should_deliver = @gate.admit(input, is_usable)
 
   is_jitter = input is :move(point) and not @pointer.move_to(point, @plan.jitter)
-  role = if is_jitter or @has_ended() { Role.ignored } else { @plan.roles.of(input) }
+  role = if is_jitter or @has_ended() { Role.ignored } else { @role_of(input) }
   if is_dark and role is not :ignored { @wake_guard_left = @plan.wake_guard }
   for edit rung in @rungs {
     if restarts(role, rung.stage.kind) { rung.restart() }
   }
 
   Outcome { should_deliver, counted_as: role, status: @status() }
+}
+
+fn Ladder.role_of(self, input: Input) -> Role {
+  role = @plan.roles.of(input)
+  is_prompting = @rungs.any(rung => rung.stage.kind is :prompt and rung.is_reached())
+  if role is :presence and is_prompting and input is not :confirm { :wake_only } else { role }
 }
 
 // Takes the times when someone was present in the session's other windows. Each counts from when it

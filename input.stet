@@ -15,6 +15,8 @@ pub type Input =
   | scroll
   // Something that suggests a person, such as a motion sensor or the window gaining focus.
   | hint
+  // The person answered a prompt with "I'm still here". The app sends this itself.
+  | confirm
 
 pub type Role =
   | ignored
@@ -28,7 +30,7 @@ pub data Roles { move: Role = :presence, scroll: Role = :presence, hint: Role = 
 
 pub fn Roles.of(self, input: Input) -> Role {
   match input {
-    :press(_) => :presence
+    :press(_) | :confirm => :presence
     :repeat(_) => :wake_only
     :release(_) => :ignored
     :move(_) => @move

@@ -8,16 +8,19 @@ pub type Kind =
   | quiet
   // The screen is dimmed or off, so input is swallowed.
   | dark
-  // The session is about to end.
+  // The session is about to end, and any sign of presence dismisses the warning.
   | warning
+  // A warning with buttons, which stays until it's answered. Input is delivered, so that someone
+  // can reach "Sign out", but only `:confirm` counts as presence.
+  | prompt
   // The session is over, and input is swallowed. Only the last stage can be of this kind.
   | ending
 
 pub table restarts(role: Role, kind: Kind) -> Bool {
-  :ignored   | _                   => false
-  :wake_only | :quiet or :dark     => true
-  :wake_only | :warning or :ending => false
-  :presence  | _                   => true
+  :ignored   | _                              => false
+  :wake_only | :quiet or :dark                => true
+  :wake_only | :warning or :prompt or :ending => false
+  :presence  | _                              => true
 }
 
 // Name is the developer's own type for naming stages, which is usually a variant.

@@ -1,0 +1,45 @@
+import idleladder { Ladder, Stage }
+import ./kiosk { Screen, at }
+
+// The prompt comes at 240s, the screen goes off behind it at 270s, and the session ends at 300s.
+fn prompting_ladder() -> Ladder<Screen> {
+  var plan = kiosk.plan()
+  plan.stages[2].kind = :prompt
+  plan.stages[1] = plan.stages[2]
+  plan.stages[2] = Stage { name: :dimmed, kind: :dark, after: 270s }
+  Ladder<Screen>.new(plan, at(0s))
+}
+
+test "a prompt stays up while someone clicks its buttons" {
+  var ladder = prompting_ladder()
+  outcome = ladder.input(:press("mouse"), at(250s))
+  expect outcome.should_deliver and outcome.counted_as == :wake_only
+  expect outcome.status.stage == :warned and outcome.status.end?.remaining == 50s
+}
+
+test "confirming dismisses a prompt" {
+  var ladder = prompting_ladder()
+  outcome = ladder.input(:confirm, at(250s))
+  expect outcome.counted_as == :presence and outcome.status == prompting_ladder().status()
+}
+
+test "a sibling's activity dismisses a prompt" {
+  var ladder = prompting_ladder()
+  expect ladder.sibling_activity([at(250s)], at(250s)).stage == :active
+}
+
+test "a press puts off a prompt that hasn't appeared" {
+  var ladder = prompting_ladder()
+  expect ladder.input(:press("a"), at(239s)).status.end?.remaining == 300s
+}
+
+test "waking a dark screen reveals the prompt behind it" {
+  var ladder = prompting_ladder()
+  outcome = ladder.input(:press("a"), at(280s))
+  expect not outcome.should_deliver and outcome.status.stage == :warned
+}
+
+test "confirming is too late once the session has ended" {
+  var ladder = prompting_ladder()
+  expect ladder.input(:confirm, at(300s)).status.has_ended()
+}
