@@ -14,6 +14,7 @@ import ./rung { Rung }
 pub type Plan<Name: Owned> = plan.Plan<Name>
 pub type Stage<Name: Owned> = plan.Stage<Name>
 pub type Kind = plan.Kind
+pub type Patience = plan.Patience
 pub type PlanError = plan.PlanError
 pub type Input = inputs.Input
 pub type Role = inputs.Role
@@ -94,11 +95,20 @@ pub fn Ladder.input(edit self, input: Input, now: Moment) -> Outcome<Name> {
   is_jitter = input is :move(point) and not @pointer.move_to(point, @plan.jitter)
   role = if is_jitter or @has_ended() { Role.ignored } else { @role_of(input) }
   if is_dark and role is not :ignored { @wake_guard_left = @plan.wake_guard }
-  for edit rung in @rungs {
-    if restarts(role, rung.stage.kind) { rung.restart() }
-  }
-
+  @restart_stages(role)
   Outcome { should_deliver, counted_as: role, status: @status() }
+}
+
+fn Ladder.restart_stages(edit self, role: Role) {
+  // A stage stretches at least as much as those before it, so that they stay in order.
+  var factor = 1
+  for edit rung in @rungs {
+    if not restarts(role, rung.stage.kind) { continue }
+    rung.note_input(@plan.patience)
+    factor = max(factor, rung.earned_factor(@plan.patience))
+    rung.stretch(factor)
+    rung.restart()
+  }
 }
 
 fn Ladder.role_of(self, input: Input) -> Role {

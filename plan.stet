@@ -29,8 +29,20 @@ pub data Stage<Name: Owned> {
   kind: Kind,
   // How long nobody has to be there. It counts from the last activity, not from the stage before.
   after: Duration,
+  // How long the wait may grow for someone who keeps waking it at once. With none, it never grows.
+  up_to: Duration? = none,
   // Whether to ignore activity in sibling windows, as a player's controls should.
   is_local: Bool = false,
+}
+
+pub fn Stage.longest_wait(self) -> Duration { @up_to else @after }
+
+// After `wakes` quick wakes in a row, a stage waits twice its usual time, after one more three
+// times, and so on. A slow wake takes it back to the start.
+pub data Patience {
+  // A wake is quick if it comes within this long of the stage beginning.
+  within: Duration = 5s,
+  wakes: u32 = 2,
 }
 
 pub data Plan<Name: Owned> {
@@ -41,6 +53,7 @@ pub data Plan<Name: Owned> {
   limit: Duration? = none,
   roles: Roles = Roles {},
   jitter: Jitter = Jitter {},
+  patience: Patience = Patience {},
   // How long input is still swallowed after it wakes a dark screen. One touch can arrive as several
   // inputs, and nobody reacts to what they see this quickly.
   wake_guard: Duration = 200ms,
@@ -50,6 +63,7 @@ pub data Plan<Name: Owned> {
 pub type PlanError =
   | repeated_name(Int)
   | wait_too_short(Int)
+  | longest_wait_too_short(Int)
   | ending_not_last(Int)
   | limit_without_ending
   | out_of_range(Text)
@@ -59,6 +73,7 @@ pub PlanError is Shown {
     match self {
       :repeated_name(at) => "stages[{at}] has a name that's already in use"
       :wait_too_short(at) => "stages[{at}] has to wait longer than 0s and than the stage before it"
+      :longest_wait_too_short(at) => "stages[{at}] needs an up_to that's at least its own wait, and longer than the stage before it can wait"
       :ending_not_last(at) => "stages[{at}] ends the session, so it has to be the last stage"
       :limit_without_ending => "a plan with a limit needs a last stage that ends the session"
       :out_of_range(setting) => "the plan's {setting} is out of range"
@@ -76,11 +91,19 @@ pub fn Plan.check<Name: Owned + Equal>(self) fails PlanError {
       fail :wait_too_short(at)
     }
 
+    // Otherwise a growing wait could overtake the next stage, and the warning might never show.
+    longest = stage.longest_wait()
+    if longest < stage.after or (at > 0 and longest <= @stages[at - 1].longest_wait()) {
+      fail :longest_wait_too_short(at)
+    }
+
     if stage.kind is :ending and at < @stages.size - 1 { fail :ending_not_last(at) }
   }
 
   if @wake_guard < 0s { fail :out_of_range("wake_guard") }
   if @jitter.settle <= 0s { fail :out_of_range("jitter.settle") }
+  if @patience.within < 0s { fail :out_of_range("patience.within") }
+  if @patience.wakes == 0 { fail :out_of_range("patience.wakes") }
   if @limit is some(limit) {
     if limit <= 0s { fail :out_of_range("limit") }
     if @stages.last()?.kind != :ending { fail :limit_without_ending }

@@ -1,17 +1,22 @@
 // One stage of a running ladder. Each has a timer of its own, so that an input or a hold can put
 // off some stages and leave the rest to come on time.
 
-import ./plan { Stage }
+import ./plan { Patience, Stage }
 
 pub type Rung<Name: Owned> {
   pub readonly stage: Stage<Name>,
+  // The stage's usual wait, or a longer one for someone who keeps waking it.
+  pub readonly wait: Duration,
+  quick_wakes: Size = 0,
   // The time until the stage is due. Once it's due, this goes negative and says how long ago.
   pub readonly left: Duration,
   // The names of the holds that block this stage. While there are any, `left` means nothing.
   pub readonly holds: Set<Text> = Set(),
 }
 
-pub fn Rung.new(take stage: Stage<Name>) -> Rung<Name> { Rung { left: stage.after, stage } }
+pub fn Rung.new(take stage: Stage<Name>) -> Rung<Name> {
+  Rung { wait: stage.after, left: stage.after, stage }
+}
 
 pub fn Rung.is_held(self) -> Bool { not @holds.is_empty() }
 
@@ -20,7 +25,26 @@ pub fn Rung.is_reached(self) -> Bool { not @is_held() and @left <= 0s }
 pub fn Rung.pass(edit self, time: Duration) { @left -= time }
 
 // Starts the wait again from some time ago, unless that would bring the stage sooner.
-pub fn Rung.restart(edit self, ago: Duration = 0s) { @left = max(@left, @stage.after - ago) }
+pub fn Rung.restart(edit self, ago: Duration = 0s) { @left = max(@left, @wait - ago) }
+
+// Learns from an input that restarts this stage, which is a wake if the stage had been reached.
+pub fn Rung.note_input(edit self, patience: Patience) {
+  if not @is_reached() { return }
+  if -@left > patience.within {
+    @quick_wakes = 0
+  } else if @stage.after * @earned_factor(patience) < @stage.longest_wait() {
+    @quick_wakes += 1
+  }
+}
+
+// How many times its usual wait this stage's quick wakes have earned.
+pub fn Rung.earned_factor(self, patience: Patience) -> Int {
+  max(@quick_wakes - patience.wakes + 2, 1)
+}
+
+pub fn Rung.stretch(edit self, factor: Int) {
+  @wait = min(@stage.after * factor, @stage.longest_wait())
+}
 
 pub fn Rung.add_hold(edit self, hold: Str) { @holds.add(hold) }
 

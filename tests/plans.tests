@@ -1,4 +1,4 @@
-import idleladder { Jitter, Plan }
+import idleladder { Jitter, Patience, Plan }
 import ./kiosk
 
 test "a plan needs neither an ending nor any stages" {
@@ -49,4 +49,23 @@ test "the wake guard isn't negative" {
 test "the pointer takes some time to settle" {
   plan = Plan { ..kiosk.plan(), jitter: Jitter { settle: 0s } }
   expect plan.check() fails :out_of_range("jitter.settle")
+}
+
+test "a wait can't shrink, or grow into the next stage" {
+  var plan = kiosk.plan()
+  plan.stages[1].up_to = 59s
+  expect plan.check() fails :longest_wait_too_short(1)
+  plan.stages[1].up_to = 240s
+  expect plan.check() fails :longest_wait_too_short(2)
+  plan.stages[2].up_to = 241s
+  plan.check()
+}
+
+test "patience needs a time and a number of wakes" {
+  expect Plan { ..kiosk.plan(), patience: Patience { within: -1s } }.check() fails :out_of_range(
+    "patience.within"
+  )
+  expect Plan { ..kiosk.plan(), patience: Patience { wakes: 0 } }.check() fails :out_of_range(
+    "patience.wakes"
+  )
 }

@@ -1,0 +1,68 @@
+import idleladder { Input, Ladder }
+import ./kiosk { Screen, at }
+
+// Someone who reads without touching anything, and wakes the screen each time that it dims.
+type Reader { ladder: Ladder<Screen>, now: Moment = at(0s) }
+
+// Dimming may wait up to 200s. The later stages may be given room to grow too.
+fn reader(warning_up_to: Duration? = none, ending_up_to: Duration? = none) -> Reader {
+  var plan = kiosk.plan()
+  plan.stages[1].up_to = 200s
+  plan.stages[2].up_to = warning_up_to
+  plan.stages[3].up_to = ending_up_to
+  Reader { ladder: Ladder<Screen>.new(plan, at(0s)) }
+}
+
+// Returns how long the screen took to dim.
+fn Reader.wake_after(edit self, delay: Duration, input: Input = :scroll) -> Duration {
+  start = @now
+  while @ladder.status().stage != :dimmed {
+    next = @ladder.status().next else panic("the screen never dimmed")
+    @now += next.remaining
+    _ = @ladder.tick(@now)
+  }
+
+  waited = @now - start
+  @now += delay
+  _ = @ladder.input(input, @now)
+  waited
+}
+
+test "the wait grows from the second quick wake, and stops at up_to" {
+  var reader = reader()
+  for wait in [60s, 60s, 120s, 180s, 200s, 200s] { expect reader.wake_after(5s) == wait }
+  expect reader.ladder.status().end?.remaining == 300s
+}
+
+test "a slow wake takes the wait back to the start" {
+  var reader = reader()
+  for _ in 0..2 { _ = reader.wake_after(1s) }
+  expect reader.wake_after(5s + 1us) == 120s
+  for wait in [60s, 60s, 120s] { expect reader.wake_after(1s) == wait }
+}
+
+test "a stage without up_to never waits longer" {
+  var reader = Reader { ladder: kiosk.ladder() }
+  for _ in 0..5 { expect reader.wake_after(1s) == 60s }
+}
+
+test "later stages that have room grow with it" {
+  var reader = reader(warning_up_to: 10m, ending_up_to: 11m)
+  for _ in 0..2 { _ = reader.wake_after(1s) }
+  expect reader.ladder.status().end?.remaining == 10m
+  expect reader.ladder.status().next?.remaining == 10s
+}
+
+test "input that only wakes earns a longer wait, but doesn't put off the end" {
+  var reader = reader(warning_up_to: 10m, ending_up_to: 11m)
+  for _ in 0..2 { _ = reader.wake_after(1s, :hint) }
+  expect reader.ladder.tick(at(239s)).stage == :bare
+  expect reader.ladder.tick(at(300s)).has_ended()
+}
+
+test "a new session forgets what the last one earned" {
+  var reader = reader()
+  for _ in 0..3 { _ = reader.wake_after(1s) }
+  _ = reader.ladder.new_session(reader.now)
+  expect reader.wake_after(1s) == 60s
+}
