@@ -86,15 +86,13 @@ pub fn Ladder.tick(edit self, now: Moment) -> Status<Name> {
 // session already over.
 pub fn Ladder.input(edit self, input: Input, now: Moment) -> Outcome<Name> {
   // If no tick came in time, the screen still shows what the last call said, so that counts too.
-  was_dark = @is_dark()
+  was_closed = @is_closed()
   @advance(now)
-  is_dark = was_dark or @is_dark()
-  is_usable = not is_dark and not @has_ended() and @wake_guard_left <= 0s
+  is_usable = not was_closed and not @is_closed() and @wake_guard_left <= 0s
   should_deliver = @gate.admit(input, is_usable)
 
   is_jitter = input is :move(point) and not @pointer.move_to(point, @plan.jitter)
   role = if is_jitter or @has_ended() { Role.ignored } else { @role_of(input) }
-  if is_dark and role is not :ignored { @wake_guard_left = @plan.wake_guard }
   @restart_stages(role)
   Outcome { should_deliver, counted_as: role, status: @status() }
 }
@@ -229,17 +227,26 @@ fn Ladder.idle_left(self) -> Duration? {
 
 fn Ladder.has_ended(self) -> Bool { @end() is some(end) and end.remaining == 0s }
 
-fn Ladder.is_dark(self) -> Bool {
-  @rungs.last_where(rung => rung.is_reached())?.stage.kind == :dark
+// Whether the screen is closed to input.
+fn Ladder.is_closed(self) -> Bool {
+  @has_ended() or @rungs.last_where(rung => rung.is_reached())?.stage.kind == :dark
 }
 
 fn Ladder.advance(edit self, now: Moment) {
+  was_closed = @is_closed()
+
   // If the clock was set back, counting goes on from its new reading. Waiting for it to catch up
   // would extend the session.
   passed = max(now - @clock, 0s)
   @clock = now
   for edit rung in @rungs { rung.pass(passed) }
   @limit_left = @limit_left.map(left => left - passed)
-  @wake_guard_left -= passed
   @pointer.pass(passed)
+
+  // Any call that finds the screen closed may be the one that opens it.
+  @wake_guard_left = if was_closed or @is_closed() {
+    @plan.wake_guard
+  } else {
+    @wake_guard_left - passed
+  }
 }

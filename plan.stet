@@ -54,7 +54,7 @@ pub data Plan<Name: Owned> {
   roles: Roles = Roles {},
   jitter: Jitter = Jitter {},
   patience: Patience = Patience {},
-  // How long input is still swallowed after it wakes a dark screen. One touch can arrive as several
+  // How long input is still swallowed once a dark screen lights up. One touch can arrive as several
   // inputs, and nobody reacts to what they see this quickly.
   wake_guard: Duration = 200ms,
 }

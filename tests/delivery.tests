@@ -66,3 +66,18 @@ test "the press that asks for a new session doesn't click in it" {
   expect not ladder.input(:release("a"), at(1h + 1s)).should_deliver
   expect ladder.input(:press("a"), at(1h + 2s)).should_deliver
 }
+
+test "a press aimed at a dark screen is swallowed if something else has only just lit it" {
+  var ladder = kiosk.ladder()
+  expect ladder.tick(at(100s)).stage == :dimmed
+  now = at(250s)
+  _ = match each(0..4) {
+    0 => ladder.tick(now)
+    1 => ladder.sibling_activity([now], now)
+    2 => ladder.add_hold("call", [:dimmed, :warned], now)
+    else => ladder.new_session(now)
+  }
+
+  expect not ladder.input(:press("a"), now + 199ms).should_deliver
+  expect ladder.input(:press("b"), now + 200ms).should_deliver
+}
