@@ -61,11 +61,24 @@ pub type Ladder<Name: Owned + Copy + Equal> {
   // The latest time that any sibling has reported.
   newest_report: Moment? = none,
 }
+  claim if @limit_left is not none { @rungs.size > 0 }
+  claim if @plan.limit is not none { @plan.stages.size > 0 }
+
+  // Only time changes what's left of the limit, and nothing undoes an ending.
+  claim every pub method except [new_session] {
+    @limit_left == less((old self).limit_left, (old self).time_until(@clock))
+      and if (old self).has_ended() { @has_ended() }
+  }
 
 // Starts a session, with someone present. A window that joins a session passes the time when that
 // `started`, or else opening a window would be a way around the limit.
 pub fn Ladder.new(take plan: Plan<Name>, now: Moment, started: Moment? = none) -> Ladder<Name>
     fails PlanError {
+  claim if succeeds { result.latest_time() == now }
+  claim if succeeds and (old plan).limit is some(limit) {
+    result.ends_by((started else now), limit)
+  }
+
   plan.check()
   age = max(now - (started else now), 0s)
   Ladder {
@@ -78,6 +91,8 @@ pub fn Ladder.new(take plan: Plan<Name>, now: Moment, started: Moment? = none) -
 
 // Lets time pass. It doesn't matter how often this is called.
 pub fn Ladder.tick(edit self, now: Moment) -> Status<Name> {
+  claim @clock == now and result.has_ended() == @has_ended()
+
   @advance(now)
   @status()
 }
@@ -180,6 +195,9 @@ pub fn Ladder.new_session(edit self, now: Moment) -> Status<Name> {
 
 // The status as of the latest call.
 pub fn Ladder.status(self) -> Status<Name> {
+  claim result.has_ended() == @has_ended()
+  claim if @has_ended() { result.stage == @last_name() }
+
   end = @end()
   if @has_ended() { return Status { stage: @last_name(), next: none, end } }
 
@@ -249,4 +267,19 @@ fn Ladder.advance(edit self, now: Moment) {
   } else {
     @wake_guard_left - passed
   }
+}
+
+// The claims are written in these terms, which are never compiled.
+
+pub spec fn Ladder.latest_time(self) -> Moment { @clock }
+
+// Whether the limit falls no later than `limit` after `start`.
+pub spec fn Ladder.ends_by(self, start: Moment, limit: Duration) -> Bool {
+  @limit_left is some(left) and left <= limit - (@clock - start)
+}
+
+spec fn Ladder.time_until(self, now: Moment) -> Duration { max(now - @clock, 0s) }
+
+spec fn less(left: Duration?, passed: Duration) -> Duration? {
+  if left is some(time) { time - passed } else { none }
 }

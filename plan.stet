@@ -82,6 +82,8 @@ pub PlanError is Shown {
 }
 
 pub fn Plan.check<Name: Owned + Equal>(self) fails PlanError {
+  claim if succeeds and @limit is not none { @stages.size > 0 }
+
   for at, stage in @stages {
     if stage.name == @awake or @stages[..at].any(earlier => earlier.name == stage.name) {
       fail :repeated_name(at)
