@@ -92,6 +92,7 @@ pub fn Ladder.new(take plan: Plan<Name>, now: Moment, started: Moment? = none) -
 // Lets time pass. It doesn't matter how often this is called.
 pub fn Ladder.tick(edit self, now: Moment) -> Status<Name> {
   claim @clock == now and result.has_ended() == @has_ended()
+  claim @has_ended() or (old self).will_show(result.stage, (old self).time_until(now))
 
   @advance(now)
   @status()
@@ -100,6 +101,17 @@ pub fn Ladder.tick(edit self, now: Moment) -> Status<Name> {
 // Takes one input. The time up to `now` passes first, so an input that comes too late finds the
 // session already over.
 pub fn Ladder.input(edit self, input: Input, now: Moment) -> Outcome<Name> {
+  claim if input is :press(_) and (old self).is_dark_at(now) { not result.should_deliver }
+  claim if input is :press(button) { @swallows_release(button) == not result.should_deliver }
+  claim if input is :release(button) {
+    result.should_deliver == not (old self).swallows_release(button)
+  }
+
+  claim every button: Text {
+    input.is_press_or_release_of(button)
+      or @swallows_release(button) == (old self).swallows_release(button)
+  }
+
   // If no tick came in time, the screen still shows what the last call said, so that counts too.
   was_closed = @is_closed()
   @advance(now)
@@ -113,6 +125,8 @@ pub fn Ladder.input(edit self, input: Input, now: Moment) -> Outcome<Name> {
 }
 
 fn Ladder.restart_stages(edit self, role: Role) {
+  claim if role is not :presence { @idle_left() == (old self).idle_left() }
+
   // A stage stretches at least as much as those before it, so that they stay in order.
   var factor = 1
   for edit rung in @rungs {
@@ -196,13 +210,15 @@ pub fn Ladder.new_session(edit self, now: Moment) -> Status<Name> {
 // The status as of the latest call.
 pub fn Ladder.status(self) -> Status<Name> {
   claim result.has_ended() == @has_ended()
-  claim if @has_ended() { result.stage == @last_name() }
+  claim if @has_ended() { result.stage == @last_name() } else { @will_show(result.stage, 0s) }
 
   end = @end()
   if @has_ended() { return Status { stage: @last_name(), next: none, end } }
 
   var stage = @plan.awake, next: Countdown<Name>? = none
-  for rung in @rungs {
+  for at, rung in @rungs {
+    invariant is_last_due(@rungs[..at], @plan.awake, stage, 0s)
+
     if rung.is_reached() {
       stage = rung.stage.name
       next = none
@@ -247,10 +263,15 @@ fn Ladder.has_ended(self) -> Bool { @end() is some(end) and end.remaining == 0s 
 
 // Whether the screen is closed to input.
 fn Ladder.is_closed(self) -> Bool {
+  claim if @is_dark_at(@clock) { result }
+
   @has_ended() or @rungs.last_where(rung => rung.is_reached())?.stage.kind == :dark
 }
 
 fn Ladder.advance(edit self, now: Moment) {
+  claim if (old self).has_ended() { @has_ended() }
+  claim if (old self).is_dark_at(now) { @is_dark_at(now) }
+
   was_closed = @is_closed()
 
   // If the clock was set back, counting goes on from its new reading. Waiting for it to catch up
@@ -276,6 +297,42 @@ pub spec fn Ladder.latest_time(self) -> Moment { @clock }
 // Whether the limit falls no later than `limit` after `start`.
 pub spec fn Ladder.ends_by(self, start: Moment, limit: Duration) -> Bool {
   @limit_left is some(left) and left <= limit - (@clock - start)
+}
+
+pub spec fn Ladder.swallows_release(self, button: Text) -> Bool { @gate.swallowed.has(button) }
+
+// Whether the last stage that's due by `now` is a dark one.
+pub spec fn Ladder.is_dark_at(self, now: Moment) -> Bool {
+  any i, rung in @rungs {
+    rung.stage.kind is :dark and is_latest_due(@rungs, i, @time_until(now))
+  }
+}
+
+// Whether `name` is the last stage that's due once some more time has passed.
+spec fn Ladder.will_show(self, name: Name, passed: Duration) -> Bool {
+  is_last_due(@rungs, @plan.awake, name, passed)
+}
+
+spec fn is_last_due<Name: Owned + Equal>(
+  rungs: [Rung<Name>],
+  awake: Name,
+  name: Name,
+  passed: Duration,
+) -> Bool {
+  (if (every rung in rungs { not is_due(rung, passed) }) { name == awake })
+    and every i, rung in rungs {
+      if is_latest_due(rungs, i, passed) { name == rung.stage.name }
+    }
+}
+
+spec fn is_latest_due<Name: Owned>(rungs: [Rung<Name>], at: Int, passed: Duration) -> Bool {
+  0 <= at < rungs.size
+    and is_due(rungs[at], passed)
+    and every later in at + 1..rungs.size { not is_due(rungs[later], passed) }
+}
+
+spec fn is_due<Name: Owned>(rung: Rung<Name>, passed: Duration) -> Bool {
+  rung.holds.is_empty() and rung.left <= passed
 }
 
 spec fn Ladder.time_until(self, now: Moment) -> Duration { max(now - @clock, 0s) }

@@ -38,3 +38,7 @@ pub fn Roles.of(self, input: Input) -> Role {
     :hint => @hint
   }
 }
+
+pub spec fn Input.is_press_or_release_of(self, button: Text) -> Bool {
+  self is :press(name) | :release(name) and name == button
+}

@@ -51,3 +51,28 @@ pub fn an_ended_session_stays_ended(edit ladder: Ladder<Int>, calls: [Call]) {
     make(edit ladder, call)
   }
 }
+
+// Returns whether the press and its release were delivered.
+pub fn a_release_follows_its_press(
+  edit ladder: Ladder<Int>,
+  button: Text,
+  pressed: Moment,
+  between: [Call],
+  released: Moment,
+) -> (Bool, Bool) {
+  proved require every call in between {
+    not (call.event is :input(input) and input.is_press_or_release_of(button))
+  }
+
+  claim result.1 == result.0
+  claim if (old ladder).is_dark_at(pressed) { not result.0 }
+
+  press = ladder.input(:press(button), pressed)
+  for call in between {
+    invariant ladder.swallows_release(button) == not press.should_deliver
+
+    make(edit ladder, call)
+  }
+
+  (press.should_deliver, ladder.input(:release(button), released).should_deliver)
+}
