@@ -5,6 +5,8 @@
 
 pub module
 
+must only panic explicitly
+
 import ./gate { Gate }
 import ./input as inputs
 import ./plan { restarts }
@@ -112,6 +114,10 @@ pub fn Ladder.input(edit self, input: Input, now: Moment) -> Outcome<Name> {
       or @swallows_release(button) == (old self).swallows_release(button)
   }
 
+  claim if result.counted_as is not :presence {
+    @idle_left() == less((old self).idle_left(), (old self).time_until(now))
+  }
+
   // If no tick came in time, the screen still shows what the last call said, so that counts too.
   was_closed = @is_closed()
   @advance(now)
@@ -164,6 +170,8 @@ pub fn Ladder.sibling_activity(edit self, times: [Moment], now: Moment) -> Statu
 }
 
 fn Ladder.count_sibling(edit self, ago: Duration) {
+  require ago >= 0s
+
   came_too_late = @idle_left() is some(left) and left + ago <= 0s
   if came_too_late { return }
   for edit rung in @rungs {
@@ -175,6 +183,13 @@ fn Ladder.count_sibling(edit self, ago: Duration) {
 // hold of the same name. Blocking the ending doesn't block the limit.
 pub fn Ladder.add_hold(edit self, hold: Str, blocks: [Name], now: Moment) -> Status<Name>
     fails UnknownStage {
+  claim fails == any name in blocks {
+    every rung in old @rungs { rung.stage.name != name }
+  }
+
+  claim if fails { identical(self, old self) }
+  claim if succeeds and not @has_ended() { @blocks_exactly(hold, blocks) }
+
   for index, name in blocks {
     if not @rungs.any(rung => rung.stage.name == name) { fail UnknownStage { index } }
   }
@@ -185,13 +200,31 @@ pub fn Ladder.add_hold(edit self, hold: Str, blocks: [Name], now: Moment) -> Sta
 // The stages that the hold blocked begin their waits again. Nothing happens if there's no such
 // hold.
 pub fn Ladder.remove_hold(edit self, hold: Str, now: Moment) -> Status<Name> {
+  claim @has_ended() or @blocks_exactly(hold, [])
+
   @set_hold(hold, [], now)
 }
 
 fn Ladder.set_hold(edit self, hold: Str, blocks: [Name], now: Moment) -> Status<Name> {
+  claim @has_ended() or @blocks_exactly(hold, blocks)
+  claim if (old self).has_ended() { @has_ended() }
+  claim @clock == now and @limit_left == less((old self).limit_left, (old self).time_until(now))
+  claim @rungs.size == old @rungs.size
+
+  // Other holds stay as they were, and so does each timer that this one wasn't blocking.
+  claim every i, before in old @rungs {
+    @rungs[i].stage.name == before.stage.name
+      and (every other: Text {
+        other == hold or @rungs[i].holds.has(other) == before.holds.has(other)
+      })
+      and (before.holds.has(hold) or @rungs[i].left == before.left - (old self).time_until(now))
+  }
+
   @advance(now)
   if @has_ended() { return @status() }
-  for edit rung in @rungs {
+  for at, edit rung in @rungs {
+    invariant every done in @rungs[..at] { done.holds.has(hold) == blocks.has(done.stage.name) }
+
     if blocks.has(rung.stage.name) { rung.add_hold(hold) } else { rung.remove_hold(hold) }
   }
 
@@ -242,7 +275,11 @@ fn sooner<Name: Owned + Copy>(
   if earlier is some(first) and first.remaining < later.remaining { first } else { later }
 }
 
-fn Ladder.last_name(self) -> Name { @rungs[@rungs.size - 1].stage.name }
+fn Ladder.last_name(self) -> Name {
+  require @rungs.size > 0
+
+  @rungs[@rungs.size - 1].stage.name
+}
 
 fn Ladder.end(self) -> End? {
   idle_left = @idle_left()
@@ -300,6 +337,10 @@ pub spec fn Ladder.ends_by(self, start: Moment, limit: Duration) -> Bool {
 }
 
 pub spec fn Ladder.swallows_release(self, button: Text) -> Bool { @gate.swallowed.has(button) }
+
+pub spec fn Ladder.blocks_exactly(self, hold: Str, names: [Name]) -> Bool {
+  every rung in @rungs { rung.holds.has(hold) == names.has(rung.stage.name) }
+}
 
 // Whether the last stage that's due by `now` is a dark one.
 pub spec fn Ladder.is_dark_at(self, now: Moment) -> Bool {

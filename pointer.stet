@@ -28,6 +28,9 @@ pub fn Pointer.move_to(edit self, point: Point, jitter: Jitter) -> Bool {
 }
 
 fn is_beyond(from: Point, to: Point, radius: u32) -> Bool {
+  claim result
+    == ((to.x - from.x) * (to.x - from.x) + (to.y - from.y) * (to.y - from.y) > radius * radius)
+
   dx = i128(to.x) - from.x
   dy = i128(to.y) - from.y
   reach = i128(radius)

@@ -76,3 +76,26 @@ pub fn a_release_follows_its_press(
 
   (press.should_deliver, ladder.input(:release(button), released).should_deliver)
 }
+
+pub fn a_hold_lasts_until_it_is_removed(
+  edit ladder: Ladder<Int>,
+  hold: Text,
+  blocks: [Int],
+  start: Moment,
+  calls: [Call],
+) {
+  proved require every call in calls {
+    not (call.event is :add_hold(name, _) | :remove_hold(name) and name == hold)
+  }
+
+  claim if succeeds {
+    ladder.status().has_ended() or ladder.blocks_exactly(hold, blocks)
+  }
+
+  _ = ladder.add_hold(hold, blocks, start)
+  for call in calls {
+    invariant ladder.status().has_ended() or ladder.blocks_exactly(hold, blocks)
+
+    make(edit ladder, call)
+  }
+}

@@ -13,6 +13,8 @@ pub type Rung<Name: Owned> {
   // The names of the holds that block this stage. While there are any, `left` means nothing.
   pub readonly holds: Set<Text> = Set(),
 }
+  // However often it's woken, a stage is never further off than the developer allowed.
+  claim max(@left, @wait) <= max(@stage.after, @stage.up_to else @stage.after)
 
 pub fn Rung.new(take stage: Stage<Name>) -> Rung<Name> {
   Rung { wait: stage.after, left: stage.after, stage }
@@ -22,10 +24,18 @@ pub fn Rung.is_held(self) -> Bool { not @holds.is_empty() }
 
 pub fn Rung.is_reached(self) -> Bool { not @is_held() and @left <= 0s }
 
-pub fn Rung.pass(edit self, time: Duration) { @left -= time }
+pub fn Rung.pass(edit self, time: Duration) {
+  require time >= 0s
+
+  @left -= time
+}
 
 // Starts the wait again from some time ago, unless that would bring the stage sooner.
-pub fn Rung.restart(edit self, ago: Duration = 0s) { @left = max(@left, @wait - ago) }
+pub fn Rung.restart(edit self, ago: Duration = 0s) {
+  require ago >= 0s
+
+  @left = max(@left, @wait - ago)
+}
 
 // Learns from an input that restarts this stage, which is a wake if the stage had been reached.
 pub fn Rung.note_input(edit self, patience: Patience) {
