@@ -1,0 +1,67 @@
+// A visit to a museum kiosk, on a scripted clock. A real app has the same loop: it waits for an
+// event or for the countdown to run out, tells the ladder, and shows what comes back.
+import idleladder { Input, Ladder, Plan, Point, Stage, Status }
+
+type Screen = active | controls_hidden | dimmed | still_there | signed_out
+
+const plan = Plan<Screen> {
+  awake: :active,
+  stages: [
+    Stage { name: :controls_hidden, kind: :quiet, after: 10s, is_local: true },
+    Stage { name: :dimmed, kind: :dark, after: 30s, up_to: 90s },
+    Stage { name: :still_there, kind: :prompt, after: 2m },
+    Stage { name: :signed_out, kind: :ending, after: 150s },
+  ],
+  limit: 15m,
+}
+
+type Event = input(Input) | film_starts | film_ends | sibling_used
+
+const visit: List<(Duration, Text, Event)> = [
+  (1s, "the pointer appears", :input(:move(Point { x: 400, y: 300 }))),
+  (31s, "the desk shakes", :input(:move(Point { x: 402, y: 301 }))),
+  (32s, "a finger presses", :input(:press("finger"))),
+  (33s, "the finger lifts", :input(:release("finger"))),
+  (64s, "a quick scroll", :input(:scroll)),
+  (130s, "a film starts", :film_starts),
+  (10m, "the film ends", :film_ends),
+  (11m, "someone walks past", :input(:hint)),
+  (725s, "\"I'm still here\"", :input(:confirm)),
+  (14m, "another window is used", :sibling_used),
+  (15m, "a finger presses", :input(:press("finger"))),
+]
+
+fn main() {
+  var now = Moment.epoch()
+  var ladder = Ladder<Screen>.new(plan, now)
+  for (offset, what, event) in visit {
+    time = Moment.epoch() + offset
+    while ladder.status().next is some(next) and now + next.remaining <= time {
+      now += next.remaining
+      show(now, "", ladder.tick(now))
+    }
+
+    now = time
+    match event {
+      :input(input) => {
+        outcome = ladder.input(input, now)
+        fate = if outcome.should_deliver { "delivered" } else { "swallowed" }
+        show(now, "{what} ({fate})", outcome.status)
+      }
+      :film_starts =>
+        show(now, what, ladder.add_hold("film", [:dimmed, :still_there, :signed_out], now))
+      :film_ends => show(now, what, ladder.remove_hold("film", now))
+      :sibling_used => show(now, what, ladder.sibling_activity([now], now))
+    }
+  }
+}
+
+fn show(now: Moment, what: Str, status: Status<Screen>) {
+  end = if status.end is some(end) { "{minutes(end.remaining)} left ({end.cause})" } else { "" }
+  time = minutes(now - Moment.epoch())
+  Console.print("{time}  {what.pad_end(32)}{status.stage.name.pad_end(17)}{end}")
+}
+
+fn minutes(time: Duration) -> Text {
+  "{(time.seconds() / 60).zero_pad(2)}:{(time.seconds() % 60).zero_pad(2)}"
+}

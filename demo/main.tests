@@ -1,0 +1,33 @@
+import system { FakeLog, FakeStdout }
+
+test "the visit goes as scripted" {
+  var stdout = FakeStdout.new()
+  code = with Console = edit stdout, Log = FakeLog.new() { main() }
+  expect code == 0
+  expect stdout.out.utf8_lossy() == """
+    00:01  the pointer appears (delivered) active           02:29 left (idle)
+    00:10                                  controls_hidden  02:20 left (idle)
+    00:30                                  dimmed           02:00 left (idle)
+    00:31  the desk shakes (swallowed)     dimmed           01:59 left (idle)
+    00:32  a finger presses (swallowed)    active           02:30 left (idle)
+    00:33  the finger lifts (swallowed)    active           02:29 left (idle)
+    00:42                                  controls_hidden  02:20 left (idle)
+    01:02                                  dimmed           02:00 left (idle)
+    01:04  a quick scroll (swallowed)      active           02:30 left (idle)
+    01:14                                  controls_hidden  02:20 left (idle)
+    02:04                                  dimmed           01:30 left (idle)
+    02:10  a film starts                   controls_hidden  12:50 left (limit)
+    10:00  the film ends                   controls_hidden  02:30 left (idle)
+    11:00                                  dimmed           01:30 left (idle)
+    11:00  someone walks past (swallowed)  active           01:30 left (idle)
+    11:10                                  controls_hidden  01:20 left (idle)
+    12:00                                  still_there      00:30 left (idle)
+    12:05  "I'm still here" (delivered)    active           02:30 left (idle)
+    12:15                                  controls_hidden  02:20 left (idle)
+    13:35                                  dimmed           01:00 left (idle)
+    14:00  another window is used          controls_hidden  01:00 left (limit)
+    15:00                                  signed_out       00:00 left (limit)
+    15:00  a finger presses (swallowed)    signed_out       00:00 left (limit)
+
+    """
+}
