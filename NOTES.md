@@ -22,3 +22,22 @@
    session open.
 7. Someone who keeps waking a stage at once gets a longer wait, but never longer than the developer
    allowed.
+
+## Other rules
+- If the clock is set back, no time passes on that call, and counting goes on from the new reading. A
+  jump forward counts in full.
+- A `started` time in the future counts as now.
+- A sibling's report from the future counts as now if it's later than every report so far, and is
+  otherwise ignored. Passed again once its time has come, it counts like any other.
+- The first pointer position is never a move. Jitter is still delivered while the screen is lit.
+- Input is swallowed if the previous call returned a dark stage, even if a lit one has come due since.
+- The wake guard also follows `new_session` on an ended or dark screen.
+- The release of a delivered press is delivered on a dark screen and after the end. So is a release
+  whose press the ladder never saw.
+- A swallowed button's repeats are swallowed until it's released or pressed again.
+- A hold that's added while one of its stages is showing leaves that stage at once. It replaces any
+  hold of the same name. Removing a hold that isn't there does nothing.
+- A hold that blocks the warning but not the ending lets the session end without a warning.
+- No activity brings a stage sooner, even when a slow wake has just shortened its wait.
+- Only this window's own input earns a longer wait, and `new_session` forgets it.
+- If the limit and the idle ending fall together, the cause is the limit.
