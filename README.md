@@ -98,7 +98,7 @@ The proofs are checked for stages named by Ints, with any plan and any times.
   replaced. Adding or removing it leaves other holds, and the timers of other stages, alone.
 - An input that's reported as anything but presence doesn't move the end of the session.
 - No stage's timer is ever set for longer than its `up_to`, or than its `after` if it has none.
-- No index or sum goes out of range.
+- No index or sum goes out of range, apart from the count of quick wakes, which is checked at run time.
 
 The rest is only tested, by examples and against a plain model: the countdowns, when an idle session
 ends, which inputs count as what (including jitter), that a press on a lit screen is delivered, the

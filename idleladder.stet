@@ -189,6 +189,7 @@ pub fn Ladder.add_hold(edit self, hold: Str, blocks: [Name], now: Moment) -> Sta
 
   claim if fails { identical(self, old self) }
   claim if succeeds and not @has_ended() { @blocks_exactly(hold, blocks) }
+  claim if succeeds { @differs_only_by_hold(old self, hold, now) }
 
   for index, name in blocks {
     if not @rungs.any(rung => rung.stage.name == name) { fail UnknownStage { index } }
@@ -201,6 +202,7 @@ pub fn Ladder.add_hold(edit self, hold: Str, blocks: [Name], now: Moment) -> Sta
 // hold.
 pub fn Ladder.remove_hold(edit self, hold: Str, now: Moment) -> Status<Name> {
   claim @has_ended() or @blocks_exactly(hold, [])
+  claim @differs_only_by_hold(old self, hold, now)
 
   @set_hold(hold, [], now)
 }
@@ -209,16 +211,7 @@ fn Ladder.set_hold(edit self, hold: Str, blocks: [Name], now: Moment) -> Status<
   claim @has_ended() or @blocks_exactly(hold, blocks)
   claim if (old self).has_ended() { @has_ended() }
   claim @clock == now and @limit_left == less((old self).limit_left, (old self).time_until(now))
-  claim @rungs.size == old @rungs.size
-
-  // Other holds stay as they were, and so does each timer that this one wasn't blocking.
-  claim every i, before in old @rungs {
-    @rungs[i].stage.name == before.stage.name
-      and (every other: Text {
-        other == hold or @rungs[i].holds.has(other) == before.holds.has(other)
-      })
-      and (before.holds.has(hold) or @rungs[i].left == before.left - (old self).time_until(now))
-  }
+  claim @differs_only_by_hold(old self, hold, now)
 
   @advance(now)
   if @has_ended() { return @status() }
@@ -340,6 +333,18 @@ pub spec fn Ladder.swallows_release(self, button: Text) -> Bool { @gate.swallowe
 
 pub spec fn Ladder.blocks_exactly(self, hold: Str, names: [Name]) -> Bool {
   every rung in @rungs { rung.holds.has(hold) == names.has(rung.stage.name) }
+}
+
+// The other holds are as they were, and each timer that this one wasn't blocking has run on to
+// `now`.
+spec fn Ladder.differs_only_by_hold(self, before: Ladder<Name>, hold: Str, now: Moment) -> Bool {
+  @rungs.size == before.rungs.size and every i, was in before.rungs {
+    @rungs[i].stage.name == was.stage.name
+      and (every other: Text {
+        other == hold or @rungs[i].holds.has(other) == was.holds.has(other)
+      })
+      and (was.holds.has(hold) or @rungs[i].left == was.left - before.time_until(now))
+  }
 }
 
 // Whether the last stage that's due by `now` is a dark one.
