@@ -45,11 +45,7 @@ pub fn nothing_extends_the_limit(
 pub fn an_ended_session_stays_ended(edit ladder: Ladder<Int>, calls: [Call]) {
   claim if (old ladder).status().has_ended() { ladder.status().has_ended() }
 
-  for call in calls {
-    invariant if (old ladder).status().has_ended() { ladder.status().has_ended() }
-
-    make(edit ladder, call)
-  }
+  for call in calls { make(edit ladder, call) }
 }
 
 // Returns whether the press and its release were delivered.
