@@ -10,10 +10,13 @@
 - **Which inputs "should only wake it"?** We read that in two ways, and do both. An input on a dark
   screen isn't delivered. And some inputs, such as a motion sensor, light the screen without putting
   off the warning or the end.
+- **If a delivered press and then a waking press of one button share a release, does the app get
+  it?** That happens when the first release is lost, and rule 1 then asks for both. It's delivered,
+  since the app would otherwise see a stuck button. If a second release follows, that's swallowed.
 
 ## Rules that must always hold
 1. The press that wakes a dark screen never reaches the app, and nor does its release. A press that
-   did reach the app always gets its release.
+   did reach the app always gets its release, which is the next one of that button.
 2. No hold or activity extends the absolute session limit.
 3. After a long gap in the clock, the stage reflects all the time that passed.
 4. A session that has ended stays ended.

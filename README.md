@@ -89,9 +89,9 @@ then a press (`plan.wake_guard`).
 The proofs are checked for stages named by Ints, with any plan and any times.
 - Once the limit's time has passed, the session has ended, whatever inputs, holds, sibling reports or
   clock changes came before. An ended session stays ended until `new_session`.
-- A press is swallowed if a dark stage is showing at that time. The next release of that button is
-  delivered exactly when the press was, whatever comes between, short of another press of it or
-  `new_session`.
+- A press is swallowed if a dark stage is showing at that time. The release of a button that's down
+  is delivered exactly when the app has had a press of it since its last release, whatever came
+  between, including more presses and `new_session`.
 - Unless the session has ended, `tick` returns the last stage that's due and not held, given all the
   time since the previous call.
 - Until the session ends, a hold is on exactly the stages that it names, until it's removed or

@@ -5,6 +5,9 @@ import ./input { Input }
 pub type Gate {
   // The buttons whose press was swallowed, and that haven't been released yet.
   pub readonly swallowed: Set<Text> = Set(),
+  // The buttons that the app has seen go down, and not yet come up. One that's pressed again while
+  // the screen is dark is in both sets.
+  pub readonly owed: Set<Text> = Set(),
 }
 
 pub fn Gate.new() -> Gate { Gate {} }
@@ -14,16 +17,18 @@ pub fn Gate.admit(edit self, input: Input, is_usable: Bool) -> Bool {
   match input {
     // A press starts afresh, since the last release may have gone to another window.
     :press(button) => {
-      if is_usable { _ = @swallowed.swap_remove(button) } else { @swallowed.add(button) }
+      if is_usable {
+        _ = @swallowed.swap_remove(button)
+        @owed.add(button)
+      } else {
+        @swallowed.add(button)
+      }
+
       is_usable
     }
     :repeat(button) => is_usable and not @swallowed.has(button)
     // A release follows its press whatever the screen shows, or the app would see a stuck button.
-    :release(button) => {
-      was_swallowed = @swallowed.has(button)
-      _ = @swallowed.swap_remove(button)
-      not was_swallowed
-    }
+    :release(button) => @owed.swap_remove(button) or not @swallowed.swap_remove(button)
     :move(_) | :scroll | :hint | :confirm => is_usable
   }
 }

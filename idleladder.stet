@@ -104,14 +104,19 @@ pub fn Ladder.tick(edit self, now: Moment) -> Status<Name> {
 // session already over.
 pub fn Ladder.input(edit self, input: Input, now: Moment) -> Outcome<Name> {
   claim if input is :press(_) and (old self).is_dark_at(now) { not result.should_deliver }
-  claim if input is :press(button) { @swallows_release(button) == not result.should_deliver }
+  claim if input is :press(button) {
+    @owes_release(button) == (result.should_deliver or (old self).owes_release(button))
+      and @swallows_release(button) == not @owes_release(button)
+  }
+
   claim if input is :release(button) {
-    result.should_deliver == not (old self).swallows_release(button)
+    result.should_deliver == not (old self).swallows_release(button) and not @owes_release(button)
   }
 
   claim every button: Text {
     input.is_press_or_release_of(button)
-      or @swallows_release(button) == (old self).swallows_release(button)
+      or (@swallows_release(button) == (old self).swallows_release(button)
+        and @owes_release(button) == (old self).owes_release(button))
   }
 
   claim if result.counted_as is not :presence {
@@ -329,7 +334,12 @@ pub spec fn Ladder.ends_by(self, start: Moment, limit: Duration) -> Bool {
   @limit_left is some(left) and left <= limit - (@clock - start)
 }
 
-pub spec fn Ladder.swallows_release(self, button: Text) -> Bool { @gate.swallowed.has(button) }
+// Whether the app has been given a press of this button, and no release since.
+pub spec fn Ladder.owes_release(self, button: Text) -> Bool { @gate.owed.has(button) }
+
+pub spec fn Ladder.swallows_release(self, button: Text) -> Bool {
+  @gate.swallowed.has(button) and not @owes_release(button)
+}
 
 pub spec fn Ladder.blocks_exactly(self, hold: Str, names: [Name]) -> Bool {
   every rung in @rungs { rung.holds.has(hold) == names.has(rung.stage.name) }

@@ -2,13 +2,14 @@
 
 import ./idleladder { Input, Ladder, Plan, Status }
 
-// Anything that can happen during a session, with stages named by numbers.
+// Anything that can happen to a ladder, with stages named by numbers.
 pub type Event =
   | tick
   | input(Input)
   | siblings(List<Moment>)
   | add_hold(Text, List<Int>)
   | remove_hold(Text)
+  | new_session
 
 // The times needn't be in order, since a clock can be set back.
 pub data Call { event: Event, now: Moment }
@@ -20,7 +21,12 @@ fn make(edit ladder: Ladder<Int>, call: Call) {
     :siblings(times) => _ = ladder.sibling_activity(times, call.now)
     :add_hold(hold, blocks) => _ = ladder.add_hold(hold, blocks, call.now) catch _ { return }
     :remove_hold(hold) => _ = ladder.remove_hold(hold, call.now)
+    :new_session => _ = ladder.new_session(call.now)
   }
+}
+
+spec fn is_one_session(calls: [Call]) -> Bool {
+  every call in calls { call.event is not :new_session }
 }
 
 pub fn nothing_extends_the_limit(
@@ -30,6 +36,8 @@ pub fn nothing_extends_the_limit(
   calls: [Call],
   now: Moment,
 ) -> Status<Int> {
+  proved require is_one_session(calls)
+
   claim if succeeds and plan.limit is some(limit) and now - started >= limit { result.has_ended() }
 
   var ladder = Ladder<Int>.new(plan, opened, started)
@@ -43,34 +51,70 @@ pub fn nothing_extends_the_limit(
 }
 
 pub fn an_ended_session_stays_ended(edit ladder: Ladder<Int>, calls: [Call]) {
+  proved require is_one_session(calls)
+
   claim if (old ladder).status().has_ended() { ladder.status().has_ended() }
 
   for call in calls { make(edit ladder, call) }
 }
 
-// Returns whether the press and its release were delivered.
+// Follows one button through any history, as the app would see it. If the button is down, its
+// release is delivered exactly when a press has been since the last release.
 pub fn a_release_follows_its_press(
+  plan: Plan<Int>,
+  opened: Moment,
+  calls: [Call],
+  button: Text,
+  now: Moment,
+) -> Bool {
+  claim if succeeds { result }
+
+  var ladder = Ladder<Int>.new(plan, opened), is_down = false, is_down_in_app = false
+  for call in calls {
+    invariant ladder.owes_release(button) == is_down_in_app
+    invariant if is_down { ladder.swallows_release(button) == not is_down_in_app }
+
+    match call.event {
+      :input(:press(name)) if name == button => {
+        is_down = true
+        if ladder.input(:press(button), call.now).should_deliver { is_down_in_app = true }
+      }
+      :input(:release(name)) if name == button => {
+        is_down = false
+        if ladder.input(:release(button), call.now).should_deliver { is_down_in_app = false }
+      }
+      else => make(edit ladder, call)
+    }
+  }
+
+  is_delivered = ladder.input(:release(button), now).should_deliver
+  if is_down { is_delivered == is_down_in_app } else { not is_down_in_app }
+}
+
+// Returns whether the press or its release was delivered.
+pub fn a_waking_press_is_swallowed_with_its_release(
   edit ladder: Ladder<Int>,
   button: Text,
   pressed: Moment,
   between: [Call],
   released: Moment,
-) -> (Bool, Bool) {
+) -> Bool {
   proved require every call in between {
     not (call.event is :input(input) and input.is_press_or_release_of(button))
   }
 
-  claim result.1 == result.0
-  claim if (old ladder).is_dark_at(pressed) { not result.0 }
+  // The one exception is a release that an earlier press is still waiting for.
+  claim if (old ladder).is_dark_at(pressed) { result == (old ladder).owes_release(button) }
 
   press = ladder.input(:press(button), pressed)
+  spec is_swallowed = ladder.swallows_release(button)
   for call in between {
-    invariant ladder.swallows_release(button) == not press.should_deliver
+    invariant ladder.swallows_release(button) == is_swallowed
 
     make(edit ladder, call)
   }
 
-  (press.should_deliver, ladder.input(:release(button), released).should_deliver)
+  ladder.input(:release(button), released).should_deliver or press.should_deliver
 }
 
 pub fn a_hold_lasts_until_it_is_removed(
@@ -80,6 +124,7 @@ pub fn a_hold_lasts_until_it_is_removed(
   start: Moment,
   calls: [Call],
 ) {
+  proved require is_one_session(calls)
   proved require every call in calls {
     not (call.event is :add_hold(name, _) | :remove_hold(name) and name == hold)
   }

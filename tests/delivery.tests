@@ -39,6 +39,34 @@ test "a lost release doesn't cost the next click" {
   expect ladder.input(:release("a"), at(102s)).should_deliver
 }
 
+test "a delivered press gets its release, though a second press of the button was swallowed" {
+  var ladder = kiosk.ladder()
+  expect ladder.input(:press("k"), at(1s)).should_deliver
+  expect not ladder.input(:press("k"), at(70.5s)).should_deliver
+  expect ladder.input(:release("k"), at(70.6s)).should_deliver
+
+  // The app was owed only one, so the next press that wakes the screen loses its release as usual.
+  expect not ladder.input(:press("k"), at(140s)).should_deliver
+  expect not ladder.input(:release("k"), at(141s)).should_deliver
+}
+
+test "if a delivered press and a swallowed one are both released, the app gets one release" {
+  var ladder = kiosk.ladder()
+  expect ladder.input(:press("k"), at(1s)).should_deliver
+  expect not ladder.input(:press("k"), at(70s)).should_deliver
+  expect not ladder.input(:repeat("k"), at(71s)).should_deliver
+  expect ladder.input(:release("k"), at(72s)).should_deliver
+  expect not ladder.input(:release("k"), at(73s)).should_deliver
+}
+
+test "a press from the last session gets its release in the new one" {
+  var ladder = kiosk.ladder()
+  expect ladder.input(:press("k"), at(1s)).should_deliver
+  if each(false, true) { expect not ladder.input(:press("k"), at(1h)).should_deliver }
+  _ = ladder.new_session(at(1h))
+  expect ladder.input(:release("k"), at(1h)).should_deliver
+}
+
 test "a press is swallowed if the app hasn't yet been told to light the screen" {
   var ladder = kiosk.ladder()
   expect ladder.tick(at(100s)).stage == :dimmed

@@ -86,7 +86,8 @@ type Model {
   waits: List<Int> = [],
   streaks: List<Int> = [],
   holds: Map<Either, [Bool; 4]> = Map(),
-  last_presses: Map<Text, Bool> = Map(),
+  // The presses that haven't been released, and whether each was delivered.
+  presses: List<(Text, Bool)> = [],
   closed_at: Int = -horizon,
   rest: (Point, Int)? = none,
   reports: List<Int> = [],
@@ -164,11 +165,16 @@ fn Model.delivers(edit self, input: Input, is_closed: Bool) -> Bool {
   can_see = not is_closed and @now >= @closed_at + @plan.wake_guard.seconds()
   match input {
     :press(button) => {
-      @last_presses[button] = can_see
+      if can_see { @presses.retain(press => press.0 != button) }
+      @presses.push((button, can_see))
       can_see
     }
-    :repeat(button) => can_see and @last_presses.get(button) != false
-    :release(button) => @last_presses.swap_remove(button) != false
+    :repeat(button) => can_see and not @presses.has((button, false))
+    :release(button) => {
+      is_delivered = @presses.has((button, true)) or not @presses.has((button, false))
+      @presses.retain(press => press != (button, is_delivered))
+      is_delivered
+    }
     else => can_see
   }
 }
