@@ -13,6 +13,8 @@ import ./plan { restarts }
 import ./pointer { Pointer }
 import ./rung { Rung }
 
+part terms
+
 pub type Plan<Name: Owned> = plan.Plan<Name>
 pub type Stage<Name: Owned> = plan.Stage<Name>
 pub type Kind = plan.Kind
@@ -323,76 +325,4 @@ fn Ladder.advance(edit self, now: Moment) {
   } else {
     @wake_guard_left - passed
   }
-}
-
-// The claims are written in these terms, which are never compiled.
-
-pub spec fn Ladder.latest_time(self) -> Moment { @clock }
-
-// Whether the limit falls no later than `limit` after `start`.
-pub spec fn Ladder.ends_by(self, start: Moment, limit: Duration) -> Bool {
-  @limit_left is some(left) and left <= limit - (@clock - start)
-}
-
-// Whether the app has been given a press of this button, and no release since.
-pub spec fn Ladder.owes_release(self, button: Text) -> Bool { @gate.owed.has(button) }
-
-pub spec fn Ladder.swallows_release(self, button: Text) -> Bool {
-  @gate.swallowed.has(button) and not @owes_release(button)
-}
-
-pub spec fn Ladder.blocks_exactly(self, hold: Str, names: [Name]) -> Bool {
-  every rung in @rungs { rung.holds.has(hold) == names.has(rung.stage.name) }
-}
-
-// The other holds are as they were, and each timer that this one wasn't blocking has run on to
-// `now`.
-spec fn Ladder.differs_only_by_hold(self, before: Ladder<Name>, hold: Str, now: Moment) -> Bool {
-  @rungs.size == before.rungs.size and every i, was in before.rungs {
-    @rungs[i].stage.name == was.stage.name
-      and (every other: Text {
-        other == hold or @rungs[i].holds.has(other) == was.holds.has(other)
-      })
-      and (was.holds.has(hold) or @rungs[i].left == was.left - before.time_until(now))
-  }
-}
-
-// Whether the last stage that's due by `now` is a dark one.
-pub spec fn Ladder.is_dark_at(self, now: Moment) -> Bool {
-  any i, rung in @rungs {
-    rung.stage.kind is :dark and is_latest_due(@rungs, i, @time_until(now))
-  }
-}
-
-// Whether `name` is the last stage that's due once some more time has passed.
-spec fn Ladder.will_show(self, name: Name, passed: Duration) -> Bool {
-  is_last_due(@rungs, @plan.awake, name, passed)
-}
-
-spec fn is_last_due<Name: Owned + Equal>(
-  rungs: [Rung<Name>],
-  awake: Name,
-  name: Name,
-  passed: Duration,
-) -> Bool {
-  (if (every rung in rungs { not is_due(rung, passed) }) { name == awake })
-    and every i, rung in rungs {
-      if is_latest_due(rungs, i, passed) { name == rung.stage.name }
-    }
-}
-
-spec fn is_latest_due<Name: Owned>(rungs: [Rung<Name>], at: Int, passed: Duration) -> Bool {
-  0 <= at < rungs.size
-    and is_due(rungs[at], passed)
-    and every later in at + 1..rungs.size { not is_due(rungs[later], passed) }
-}
-
-spec fn is_due<Name: Owned>(rung: Rung<Name>, passed: Duration) -> Bool {
-  rung.holds.is_empty() and rung.left <= passed
-}
-
-spec fn Ladder.time_until(self, now: Moment) -> Duration { max(now - @clock, 0s) }
-
-spec fn less(left: Duration?, passed: Duration) -> Duration? {
-  if left is some(time) { time - passed } else { none }
 }
