@@ -65,8 +65,14 @@ pub type Ladder<Name: Owned + Copy + Equal> {
   // The latest time that any sibling has reported.
   newest_report: Moment? = none,
 }
-  claim if @limit_left is not none { @rungs.size > 0 }
-  claim if @plan.limit is not none { @plan.stages.size > 0 }
+  claim @plan.is_valid()
+  claim (@limit_left is none) == (@plan.limit is none)
+
+  // The timers are for the stages that the developer gave.
+  claim @rungs.size == @plan.stages.size
+    and every i, rung in @rungs { rung.stage == @plan.stages[i] }
+
+  claim every method { identical(@plan, (old self).plan) }
 
   // Only time changes what's left of the limit, and nothing undoes an ending.
   claim every pub method except [new_session] {
@@ -78,7 +84,11 @@ pub type Ladder<Name: Owned + Copy + Equal> {
 // `started`, or else opening a window would be a way around the limit.
 pub fn Ladder.new(take plan: Plan<Name>, now: Moment, started: Moment? = none) -> Ladder<Name>
     fails PlanError {
-  claim if succeeds { result.latest_time() == now }
+  claim succeeds == (old plan).is_valid()
+  claim if succeeds {
+    identical(result.plan, old plan) and result.is_fresh(started else now, now)
+  }
+
   claim if succeeds and (old plan).limit is some(limit) {
     result.ends_by((started else now), limit)
   }
@@ -234,6 +244,9 @@ fn Ladder.set_hold(edit self, hold: Str, blocks: [Name], now: Moment) -> Status<
 // Begins a new session with the same plan and no holds. Unlike a new Ladder, it still swallows the
 // release of a press that was swallowed, such as the one that asked for this session.
 pub fn Ladder.new_session(edit self, now: Moment) -> Status<Name> {
+  claim @is_fresh(now, now) and result == @status()
+  claim result.stage == @plan.awake and not result.has_ended()
+
   @advance(now)
   @rungs = @plan.stages.map(stage => Rung.new(stage))
   @limit_left = @plan.limit

@@ -82,9 +82,11 @@ pub PlanError is Shown {
 }
 
 pub fn Plan.check<Name: Owned + Equal>(self) fails PlanError {
-  claim if succeeds and @limit is not none { @stages.size > 0 }
+  claim succeeds == @is_valid()
 
   for at, stage in @stages {
+    invariant @is_in_order(at)
+
     if stage.name == @awake or @stages[..at].any(earlier => earlier.name == stage.name) {
       fail :repeated_name(at)
     }
@@ -110,4 +112,33 @@ pub fn Plan.check<Name: Owned + Equal>(self) fails PlanError {
     if limit <= 0s { fail :out_of_range("limit") }
     if @stages.last()?.kind != :ending { fail :limit_without_ending }
   }
+}
+
+pub spec fn Plan.is_valid<Name: Owned + Equal>(self) -> Bool {
+  @is_in_order(@stages.size)
+    and @wake_guard >= 0s
+    and @jitter.settle > 0s
+    and @patience.within >= 0s
+    and @patience.wakes > 0
+    and if @limit is some(limit) { limit > 0s and @has_ending() }
+}
+
+pub spec fn Plan.has_ending(self) -> Bool {
+  @stages.size > 0 and @stages[@stages.size - 1].kind is :ending
+}
+
+// Whether each of the first `count` stages makes sense, by itself and after all those before it.
+spec fn Plan.is_in_order<Name: Owned + Equal>(self, count: Int) -> Bool {
+  count <= @stages.size and every i in 0..count {
+    @stages[i].name != @awake
+      and 0s < @stages[i].after <= (@stages[i].up_to else @stages[i].after)
+      and (@stages[i].kind is not :ending or i == @stages.size - 1)
+      and every earlier in 0..i { @stages[earlier].can_precede(@stages[i]) }
+  }
+}
+
+spec fn Stage.can_precede<Name: Owned + Equal>(self, later: Stage<Name>) -> Bool {
+  @name != later.name
+    and @after < later.after
+    and (@up_to else @after) < (later.up_to else later.after)
 }

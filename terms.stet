@@ -4,6 +4,18 @@ part of idleladder
 
 pub spec fn Ladder.latest_time(self) -> Moment { @clock }
 
+pub spec fn Ladder.given_plan(self) -> Plan<Name> { @plan }
+
+// Whether each stage has its usual wait ahead of it, with no holds, and the limit counts from
+// `started`.
+spec fn Ladder.is_fresh(self, started: Moment, now: Moment) -> Bool {
+  @clock == now
+    and @limit_left == less(@plan.limit, max(now - started, 0s))
+    and every rung in @rungs {
+      rung.left == rung.stage.after and rung.wait == rung.stage.after and rung.holds.is_empty()
+    }
+}
+
 // Whether the limit falls no later than `limit` after `start`.
 pub spec fn Ladder.ends_by(self, start: Moment, limit: Duration) -> Bool {
   @limit_left is some(left) and left <= limit - (@clock - start)
