@@ -67,6 +67,7 @@ pub type Ladder<Name: Owned + Copy + Equal> {
 }
   claim @plan.is_valid()
   claim (@limit_left is none) == (@plan.limit is none)
+  claim @wake_guard_left <= @plan.wake_guard
 
   // The timers are for the stages that the developer gave.
   claim @rungs.size == @plan.stages.size
@@ -85,6 +86,7 @@ pub type Ladder<Name: Owned + Copy + Equal> {
 pub fn Ladder.new(take plan: Plan<Name>, now: Moment, started: Moment? = none) -> Ladder<Name>
     fails PlanError {
   claim succeeds == (old plan).is_valid()
+  claim if succeeds { not result.is_guarded_at(now) }
   claim if succeeds {
     identical(result.plan, old plan) and result.is_fresh(started else now, now)
   }
@@ -115,16 +117,14 @@ pub fn Ladder.tick(edit self, now: Moment) -> Status<Name> {
 // Takes one input. The time up to `now` passes first, so an input that comes too late finds the
 // session already over.
 pub fn Ladder.input(edit self, input: Input, now: Moment) -> Outcome<Name> {
-  claim if input is :press(_) and (old self).is_dark_at(now) { not result.should_deliver }
+  claim result.should_deliver == (old self).delivers(input, now)
+  claim result.status == @status()
   claim if input is :press(button) {
     @owes_release(button) == (result.should_deliver or (old self).owes_release(button))
       and @swallows_release(button) == not @owes_release(button)
   }
 
-  claim if input is :release(button) {
-    result.should_deliver == not (old self).swallows_release(button) and not @owes_release(button)
-  }
-
+  claim if input is :release(button) { not @owes_release(button) }
   claim every button: Text {
     input.is_press_or_release_of(button)
       or (@swallows_release(button) == (old self).swallows_release(button)
@@ -309,18 +309,23 @@ fn Ladder.idle_left(self) -> Duration? {
   if last.stage.kind is :ending and not last.is_held() { last.left } else { none }
 }
 
-fn Ladder.has_ended(self) -> Bool { @end() is some(end) and end.remaining == 0s }
+fn Ladder.has_ended(self) -> Bool {
+  claim result == @is_over_at(@clock)
+
+  @end() is some(end) and end.remaining == 0s
+}
 
 // Whether the screen is closed to input.
 fn Ladder.is_closed(self) -> Bool {
-  claim if @is_dark_at(@clock) { result }
+  claim result == @is_closed_at(@clock)
 
   @has_ended() or @rungs.last_where(rung => rung.is_reached())?.stage.kind == :dark
 }
 
 fn Ladder.advance(edit self, now: Moment) {
   claim if (old self).has_ended() { @has_ended() }
-  claim if (old self).is_dark_at(now) { @is_dark_at(now) }
+  claim @is_dark_at(now) == (old self).is_dark_at(now)
+  claim @is_over_at(now) == (old self).is_over_at(now)
 
   was_closed = @is_closed()
 

@@ -138,6 +138,56 @@ pub fn a_waking_press_is_swallowed_with_its_release(
   ladder.input(:release(button), released).should_deliver or press.should_deliver
 }
 
+// Whether the screen can be used, going only by the plan and what the app was told.
+spec fn is_lit(plan: Plan<Int>, status: Status<Int>) -> Bool {
+  not status.has_ended()
+    and every stage in plan.stages { stage.name != status.stage or stage.kind is not :dark }
+}
+
+// Returns what the screen showed, and whether a press on it was delivered.
+pub fn a_press_is_delivered_if_the_screen_is_lit(
+  edit ladder: Ladder<Int>,
+  button: Text,
+  now: Moment,
+) -> (Status<Int>, Bool) {
+  spec plan = (old ladder).given_plan()
+  spec was_lit_in_time =
+    is_lit(plan, (old ladder).status()) and now - (old ladder).latest_time() >= plan.wake_guard
+
+  claim if was_lit_in_time and is_lit(plan, result.0) { result.1 }
+  claim if not is_lit(plan, result.0) { not result.1 }
+
+  shown = ladder.tick(now)
+  (shown, ladder.input(:press(button), now).should_deliver)
+}
+
+// However busy a lit screen is, the wake guard runs out on time, and nothing starts it again.
+pub fn presses_are_delivered_while_the_screen_stays_lit(
+  edit ladder: Ladder<Int>,
+  calls: [Call],
+  button: Text,
+  now: Moment,
+) -> ProofOnly<Bool> {
+  claim result
+
+  spec var must_deliver = not ladder.is_guarded_at(ladder.latest_time())
+    or now - ladder.latest_time() >= ladder.given_plan().wake_guard
+  for call in calls {
+    invariant if must_deliver { not ladder.is_guarded_at(now) }
+
+    spec must_deliver = must_deliver and stays_lit(ladder, call.now)
+    make(edit ladder, call)
+  }
+
+  spec must_deliver = must_deliver and stays_lit(ladder, now)
+  press = ladder.input(:press(button), now)
+  proof_only(if must_deliver { press.should_deliver })
+}
+
+spec fn stays_lit(ladder: Ladder<Int>, now: Moment) -> Bool {
+  not ladder.is_closed_at(ladder.latest_time()) and not ladder.is_closed_at(now)
+}
+
 pub fn a_hold_lasts_until_it_is_removed(
   edit ladder: Ladder<Int>,
   hold: Text,

@@ -44,6 +44,23 @@ spec fn Ladder.differs_only_by_hold(self, before: Ladder<Name>, hold: Str, now: 
   }
 }
 
+// Input is only ever swallowed for one of these reasons.
+spec fn Ladder.delivers(self, input: Input, now: Moment) -> Bool {
+  if input is :release(button) { return not @swallows_release(button) }
+  if input is :repeat(button) and @gate.swallowed.has(button) { return false }
+  not (@is_closed_at(@clock) or @is_closed_at(now) or @is_guarded_at(now))
+}
+
+pub spec fn Ladder.is_guarded_at(self, now: Moment) -> Bool { @time_until(now) < @wake_guard_left }
+
+pub spec fn Ladder.is_closed_at(self, now: Moment) -> Bool { @is_over_at(now) or @is_dark_at(now) }
+
+// Whether the limit or the ending is due by `now`.
+pub spec fn Ladder.is_over_at(self, now: Moment) -> Bool {
+  (@limit_left is some(left) and left <= @time_until(now))
+    or (@plan.has_ending() and is_due(@rungs[@rungs.size - 1], @time_until(now)))
+}
+
 // Whether the last stage that's due by `now` is a dark one.
 pub spec fn Ladder.is_dark_at(self, now: Moment) -> Bool {
   any i, rung in @rungs {

@@ -18,6 +18,13 @@ test "input is delivered while the screen can be seen" {
   expect ladder.input(each(Input.press("a"), Input.scroll, Input.hint), now).should_deliver
 }
 
+test "fast typing is delivered from the first moment of a session" {
+  var ladder = kiosk.ladder()
+  for key in 0..100 {
+    expect ladder.input(:press("a"), at(key * 10ms)).should_deliver
+  }
+}
+
 test "each release goes the way of its own press" {
   var ladder = kiosk.ladder()
   expect not ladder.input(:press("shift"), at(100s)).should_deliver
