@@ -131,6 +131,8 @@ pub fn Ladder.input(edit self, input: Input, now: Moment) -> Outcome<Name> {
         and @owes_release(button) == (old self).owes_release(button))
   }
 
+  claim result.counted_as == (old self).counts_as(input, now)
+  claim @restarted_only_by(result.counted_as, old self, now)
   claim if result.counted_as is not :presence {
     @idle_left() == less((old self).idle_left(), (old self).time_until(now))
   }
@@ -149,6 +151,7 @@ pub fn Ladder.input(edit self, input: Input, now: Moment) -> Outcome<Name> {
 
 fn Ladder.restart_stages(edit self, role: Role) {
   claim if role is not :presence { @idle_left() == (old self).idle_left() }
+  claim @restarted_only_by(role, old self, @clock)
 
   // A stage stretches at least as much as those before it, so that they stay in order.
   var factor = 1

@@ -9,7 +9,7 @@ pub data Jitter {
   settle: Duration = 1s,
 }
 
-pub type Pointer { resting_at: Point? = none, settle_left: Duration = 0s }
+pub type Pointer { pub readonly resting_at: Point? = none, settle_left: Duration = 0s }
 
 pub fn Pointer.new() -> Pointer { Pointer {} }
 
@@ -18,6 +18,9 @@ pub fn Pointer.pass(edit self, time: Duration) { @settle_left -= time }
 // Returns whether this was a real move. The first position never is, since windows report one when
 // they open under a pointer that's still.
 pub fn Pointer.move_to(edit self, point: Point, jitter: Jitter) -> Bool {
+  claim result == not (old self).is_jitter(point, jitter)
+  claim @resting_at == if result or old @settle_left <= 0s { point } else { old @resting_at }
+
   has_moved = @resting_at is some(rest) and is_beyond(rest, point, jitter.radius)
   if has_moved or @settle_left <= 0s {
     @resting_at = point
@@ -28,8 +31,7 @@ pub fn Pointer.move_to(edit self, point: Point, jitter: Jitter) -> Bool {
 }
 
 fn is_beyond(from: Point, to: Point, radius: u32) -> Bool {
-  claim result
-    == ((to.x - from.x) * (to.x - from.x) + (to.y - from.y) * (to.y - from.y) > radius * radius)
+  claim result == not is_within(from, to, radius)
 
   dx = i128(to.x) - from.x
   dy = i128(to.y) - from.y
@@ -38,4 +40,14 @@ fn is_beyond(from: Point, to: Point, radius: u32) -> Bool {
   // Far points are settled first, since their squares might not fit.
   if not (-reach <= dx <= reach and -reach <= dy <= reach) { return true }
   dx * dx + dy * dy > reach * reach
+}
+
+pub spec fn Pointer.is_jitter(self, point: Point, jitter: Jitter) -> Bool {
+  if @resting_at is some(rest) { is_within(rest, point, jitter.radius) } else { true }
+}
+
+pub spec fn is_within(from: Point, to: Point, radius: Int) -> Bool {
+  opaque
+
+  (to.x - from.x) * (to.x - from.x) + (to.y - from.y) * (to.y - from.y) <= radius * radius
 }

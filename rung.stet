@@ -16,6 +16,9 @@ pub type Rung<Name: Owned> {
   // However often it's woken, a stage is never further off than the developer allowed.
   claim max(@left, @wait) <= max(@stage.after, @stage.up_to else @stage.after)
 
+  // Nor is its wait ever cut short.
+  claim if 0s < @stage.after <= (@stage.up_to else @stage.after) { @wait >= @stage.after }
+
 pub fn Rung.new(take stage: Stage<Name>) -> Rung<Name> {
   Rung { wait: stage.after, left: stage.after, stage }
 }
@@ -53,6 +56,8 @@ pub fn Rung.earned_factor(self, patience: Patience) -> Int {
 }
 
 pub fn Rung.stretch(edit self, factor: Int) {
+  require factor >= 1
+
   @wait = min(@stage.after * factor, @stage.longest_wait())
 }
 
@@ -63,4 +68,11 @@ pub fn Rung.remove_hold(edit self, hold: Str) {
   if not @holds.has(hold) { return }
   _ = @holds.swap_remove(hold)
   @restart()
+}
+
+pub spec fn Rung.has_only_aged(self, was: Rung<Name>, time: Duration) -> Bool {
+  @left == was.left - time
+    and @wait == was.wait
+    and @quick_wakes == was.quick_wakes
+    and identical(@holds, was.holds)
 }

@@ -6,6 +6,8 @@ pub spec fn Ladder.latest_time(self) -> Moment { @clock }
 
 pub spec fn Ladder.given_plan(self) -> Plan<Name> { @plan }
 
+pub spec fn Ladder.resting_place(self) -> Point? { @pointer.resting_at }
+
 // Whether each stage has its usual wait ahead of it, with no holds, and the limit counts from
 // `started`.
 spec fn Ladder.is_fresh(self, started: Moment, now: Moment) -> Bool {
@@ -41,6 +43,44 @@ spec fn Ladder.differs_only_by_hold(self, before: Ladder<Name>, hold: Str, now: 
         other == hold or @rungs[i].holds.has(other) == was.holds.has(other)
       })
       and (was.holds.has(hold) or @rungs[i].left == was.left - before.time_until(now))
+  }
+}
+
+spec fn Ladder.counts_as(self, input: Input, now: Moment) -> Role {
+  if @is_over_at(now) { return :ignored }
+  role: Role = match input {
+    :confirm => return :presence
+    :press(_) => :presence
+    :repeat(_) => :wake_only
+    :release(_) => :ignored
+    :move(point) => if @pointer.is_jitter(point, @plan.jitter) {
+      :ignored
+    } else {
+      @plan.roles.move
+    }
+    :scroll => @plan.roles.scroll
+    :hint => @plan.roles.hint
+  }
+
+  if role is :presence and @is_prompting_at(now) { :wake_only } else { role }
+}
+
+spec fn Ladder.is_prompting_at(self, now: Moment) -> Bool {
+  any rung in @rungs {
+    rung.stage.kind is :prompt and is_due(rung, @time_until(now))
+  }
+}
+
+// The stages that this role restarts have their whole wait ahead of them. For the rest, nothing has
+// happened but the time up to `now`.
+spec fn Ladder.restarted_only_by(self, role: Role, before: Ladder<Name>, now: Moment) -> Bool {
+  @rungs.size == before.rungs.size and every i, was in before.rungs {
+    if role is :presence or (role is :wake_only and was.stage.kind is :quiet | :dark) {
+      @rungs[i].left == max(@rungs[i].wait, was.left - before.time_until(now))
+        and identical(@rungs[i].holds, was.holds)
+    } else {
+      @rungs[i].has_only_aged(was, before.time_until(now))
+    }
   }
 }
 
