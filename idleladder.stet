@@ -13,7 +13,7 @@ import ./plan { restarts }
 import ./pointer { Pointer }
 import ./rung { Rung }
 
-part terms
+part terms, lemmas
 
 pub type Plan<Name: Owned> = plan.Plan<Name>
 pub type Stage<Name: Owned> = plan.Stage<Name>
@@ -81,6 +81,9 @@ pub type Ladder<Name: Owned + Copy + Equal> {
       and if (old self).has_ended() { @has_ended() }
   }
 
+  // Only a closed screen starts the wake guard.
+  claim every pub method { @guard_ran_down(old self) }
+
 // Starts a session, with someone present. A window that joins a session passes the time when that
 // `started`, or else opening a window would be a way around the limit.
 pub fn Ladder.new(take plan: Plan<Name>, now: Moment, started: Moment? = none) -> Ladder<Name>
@@ -107,7 +110,7 @@ pub fn Ladder.new(take plan: Plan<Name>, now: Moment, started: Moment? = none) -
 
 // Lets time pass. It doesn't matter how often this is called.
 pub fn Ladder.tick(edit self, now: Moment) -> Status<Name> {
-  claim @clock == now and result.has_ended() == @has_ended()
+  claim @reports(result, now) and @has_only_aged(old self)
   claim @has_ended() or (old self).will_show(result.stage, (old self).time_until(now))
 
   @advance(now)
@@ -118,7 +121,7 @@ pub fn Ladder.tick(edit self, now: Moment) -> Status<Name> {
 // session already over.
 pub fn Ladder.input(edit self, input: Input, now: Moment) -> Outcome<Name> {
   claim result.should_deliver == (old self).delivers(input, now)
-  claim result.status == @status()
+  claim @reports(result.status, now) and @caught_up(old self, now, result.counted_as, [])
   claim if input is :press(button) {
     @owes_release(button) == (result.should_deliver or (old self).owes_release(button))
       and @swallows_release(button) == not @owes_release(button)
@@ -174,10 +177,15 @@ fn Ladder.role_of(self, input: Input) -> Role {
 // happened, so reports can be late, repeated or out of order. A window that has been asleep should
 // pass all that are waiting in one call, before any other call finds that its session ran out.
 pub fn Ladder.sibling_activity(edit self, times: [Moment], now: Moment) -> Status<Name> {
+  claim @reports(result, now)
+  claim @put_off_only_by(times, old self, now)
+
   had_ended = @has_ended()
   @advance(now)
   if had_ended { return @status() }
   for time in times.sorted() {
+    invariant @put_off_only_by(times, old self, now)
+
     is_newest = not (@newest_report is some(newest) and time <= newest)
     if is_newest { @newest_report = time }
 
@@ -207,9 +215,11 @@ pub fn Ladder.add_hold(edit self, hold: Str, blocks: [Name], now: Moment) -> Sta
     every rung in old @rungs { rung.stage.name != name }
   }
 
-  claim if fails { identical(self, old self) }
+  claim if fails { identical(self, old self) } else { @caught_up(old self, now, :ignored, blocks) }
   claim if succeeds and not @has_ended() { @blocks_exactly(hold, blocks) }
-  claim if succeeds { @differs_only_by_hold(old self, hold, now) }
+  claim if succeeds {
+    @differs_only_by_hold(old self, hold, now) and @reports(result, now)
+  }
 
   for index, name in blocks {
     if not @rungs.any(rung => rung.stage.name == name) { fail UnknownStage { index } }
@@ -222,20 +232,27 @@ pub fn Ladder.add_hold(edit self, hold: Str, blocks: [Name], now: Moment) -> Sta
 // hold.
 pub fn Ladder.remove_hold(edit self, hold: Str, now: Moment) -> Status<Name> {
   claim @has_ended() or @blocks_exactly(hold, [])
-  claim @differs_only_by_hold(old self, hold, now)
+  claim @caught_up(old self, now, :ignored, [])
+  claim @differs_only_by_hold(old self, hold, now) and @reports(result, now)
 
   @set_hold(hold, [], now)
 }
 
 fn Ladder.set_hold(edit self, hold: Str, blocks: [Name], now: Moment) -> Status<Name> {
   claim @has_ended() or @blocks_exactly(hold, blocks)
-  claim if (old self).has_ended() { @has_ended() }
+  claim @caught_up(old self, now, :ignored, blocks)
   claim @clock == now and @limit_left == less((old self).limit_left, (old self).time_until(now))
-  claim @differs_only_by_hold(old self, hold, now)
+  claim @differs_only_by_hold(old self, hold, now) and @reports(result, now)
+  claim @guard_ran_down(old self)
 
   @advance(now)
   if @has_ended() { return @status() }
+  spec aged = @rungs
   for at, edit rung in @rungs {
+    invariant every i in 0..at {
+      is_due(@rungs[i], 0s) == (is_due(aged[i], 0s) and not blocks.has(aged[i].stage.name))
+    }
+
     invariant every done in @rungs[..at] { done.holds.has(hold) == blocks.has(done.stage.name) }
 
     if blocks.has(rung.stage.name) { rung.add_hold(hold) } else { rung.remove_hold(hold) }
@@ -247,7 +264,7 @@ fn Ladder.set_hold(edit self, hold: Str, blocks: [Name], now: Moment) -> Status<
 // Begins a new session with the same plan and no holds. Unlike a new Ladder, it still swallows the
 // release of a press that was swallowed, such as the one that asked for this session.
 pub fn Ladder.new_session(edit self, now: Moment) -> Status<Name> {
-  claim @is_fresh(now, now) and result == @status()
+  claim @is_fresh(now, now) and @reports(result, now)
   claim result.stage == @plan.awake and not result.has_ended()
 
   @advance(now)
@@ -326,9 +343,10 @@ fn Ladder.is_closed(self) -> Bool {
 }
 
 fn Ladder.advance(edit self, now: Moment) {
-  claim if (old self).has_ended() { @has_ended() }
+  claim @clock == now and @has_only_aged(old self)
   claim @is_dark_at(now) == (old self).is_dark_at(now)
   claim @is_over_at(now) == (old self).is_over_at(now)
+  claim @guard_ran_down(old self)
 
   was_closed = @is_closed()
 

@@ -51,3 +51,7 @@ pub spec fn is_within(from: Point, to: Point, radius: Int) -> Bool {
 
   (to.x - from.x) * (to.x - from.x) + (to.y - from.y) * (to.y - from.y) <= radius * radius
 }
+
+pub spec fn Pointer.has_only_aged(self, was: Pointer, time: Duration) -> Bool {
+  @resting_at == was.resting_at and @settle_left == was.settle_left - time
+}

@@ -15,14 +15,21 @@ pub type Event =
 // The times needn't be in order, since a clock can be set back.
 pub data Call { event: Event, now: Moment }
 
-fn make(edit ladder: Ladder<Int>, call: Call) {
+// Returns the call's own status, or none if it was refused.
+fn make(edit ladder: Ladder<Int>, call: Call) -> ignorable Status<Int>? {
+  claim if result is some(status) {
+    status == ladder.status() and ladder.latest_time() == call.now
+  } else {
+    identical(ladder, old ladder)
+  }
+
   match call.event {
-    :tick => _ = ladder.tick(call.now)
-    :input(input) => _ = ladder.input(input, call.now)
-    :siblings(times) => _ = ladder.sibling_activity(times, call.now)
-    :add_hold(hold, blocks) => _ = ladder.add_hold(hold, blocks, call.now) catch _ { return }
-    :remove_hold(hold) => _ = ladder.remove_hold(hold, call.now)
-    :new_session => _ = ladder.new_session(call.now)
+    :tick => ladder.tick(call.now)
+    :input(input) => ladder.input(input, call.now).status
+    :siblings(times) => ladder.sibling_activity(times, call.now)
+    :add_hold(hold, blocks) => ladder.add_hold(hold, blocks, call.now) catch _ { return none }
+    :remove_hold(hold) => ladder.remove_hold(hold, call.now)
+    :new_session => ladder.new_session(call.now)
   }
 }
 
@@ -145,6 +152,11 @@ spec fn is_lit(plan: Plan<Int>, status: Status<Int>) -> Bool {
     and every stage in plan.stages { stage.name != status.stage or stage.kind is not :dark }
 }
 
+proof fn lit_means_open(ladder: Ladder<Int>) {
+  claim is_lit(ladder.given_plan(), ladder.status())
+    == not ladder.is_closed_at(ladder.latest_time())
+}
+
 // Returns what the screen showed, and whether a press on it was delivered.
 pub fn a_press_is_delivered_if_the_screen_is_lit(
   edit ladder: Ladder<Int>,
@@ -158,7 +170,9 @@ pub fn a_press_is_delivered_if_the_screen_is_lit(
   claim if was_lit_in_time and is_lit(plan, result.0) { result.1 }
   claim if not is_lit(plan, result.0) { not result.1 }
 
+  proof lit_means_open(ladder)
   shown = ladder.tick(now)
+  proof lit_means_open(ladder)
   (shown, ladder.input(:press(button), now).should_deliver)
 }
 
@@ -263,4 +277,64 @@ pub fn jitter_does_no_more_than_a_tick(
   var untouched = copy ladder
   outcome = ladder.input(:move(here), now)
   outcome.counted_as is :ignored and outcome.status == untouched.tick(now)
+}
+
+fn tick_at_each(edit ladder: Ladder<Int>, ticks: [Moment]) {
+  proved require ticks.is_sorted() and every time in ticks { time >= ladder.latest_time() }
+
+  claim ladder.has_only_aged(old ladder)
+  claim ladder.latest_time() == (ticks.last() else (old ladder).latest_time())
+
+  for at, time in ticks {
+    invariant ladder.has_only_aged(old ladder)
+    invariant ladder.latest_time() == (ticks[..at].last() else (old ladder).latest_time())
+
+    _ = ladder.tick(time)
+  }
+}
+
+spec fn are_in_order(first: Moment, times: [Moment], last: Moment) -> Bool {
+  first <= last and times.is_sorted() and every time in times { first <= time <= last }
+}
+
+pub fn one_gap_is_like_many_ticks(
+  edit asleep: Ladder<Int>,
+  edit busy: Ladder<Int>,
+  ticks: [Moment],
+  now: Moment,
+) -> Bool {
+  proved require identical(asleep, busy) and are_in_order(busy.latest_time(), ticks, now)
+
+  claim result
+
+  tick_at_each(edit busy, ticks)
+  is_same = asleep.tick(now) == busy.tick(now)
+  prove busy.has_only_aged(asleep)
+  prove busy.has_same_timers(asleep)
+  is_same
+}
+
+// A sibling's report is left out, since it can save a session until a call has said that it ended.
+pub fn a_call_after_a_gap_returns_the_same_stage(
+  edit asleep: Ladder<Int>,
+  edit busy: Ladder<Int>,
+  ticks: [Moment],
+  call: Call,
+) -> Bool {
+  proved require identical(asleep, busy) and are_in_order(busy.latest_time(), ticks, call.now)
+  proved require call.event is not :siblings(_)
+
+  claim result
+
+  tick_at_each(edit busy, ticks)
+  proof asleep.aging_changes_no_forecast(busy, call.now)
+  after_gap = make(edit asleep, call)
+  after_ticks = make(edit busy, call)
+  prove (after_gap is none) == (after_ticks is none)
+  prove if after_gap is not none { asleep.has_same_stages_due(busy, call.now) } by {
+    cases call.event
+  }
+
+  proof asleep.the_stages_due_decide_the_stage(busy)
+  after_gap?.stage == after_ticks?.stage
 }

@@ -34,15 +34,20 @@ pub spec fn Ladder.blocks_exactly(self, hold: Str, names: [Name]) -> Bool {
   every rung in @rungs { rung.holds.has(hold) == names.has(rung.stage.name) }
 }
 
-// The other holds are as they were, and each timer that this one wasn't blocking has run on to
-// `now`.
+// The other holds are as they were. A stage that this one has let go begins its wait again, and
+// each of the rest has run on to `now`.
 spec fn Ladder.differs_only_by_hold(self, before: Ladder<Name>, hold: Str, now: Moment) -> Bool {
   @rungs.size == before.rungs.size and every i, was in before.rungs {
     @rungs[i].stage.name == was.stage.name
       and (every other: Text {
         other == hold or @rungs[i].holds.has(other) == was.holds.has(other)
       })
-      and (was.holds.has(hold) or @rungs[i].left == was.left - before.time_until(now))
+      and @rungs[i].left
+        == if was.holds.has(hold) and not @rungs[i].holds.has(hold) {
+          max(was.wait, was.left - before.time_until(now))
+        } else {
+          was.left - before.time_until(now)
+        }
   }
 }
 
@@ -71,17 +76,69 @@ spec fn Ladder.is_prompting_at(self, now: Moment) -> Bool {
   }
 }
 
+spec fn wakes(role: Role, kind: Kind) -> Bool {
+  role is :presence or (role is :wake_only and kind is :quiet | :dark)
+}
+
+// The session is over if it had run out by `now`. Otherwise the stages that are due are all those
+// that had come due by then, less the ones that this call woke or blocked.
+spec fn Ladder.caught_up(
+  self,
+  before: Ladder<Name>,
+  now: Moment,
+  role: Role,
+  blocks: [Name],
+) -> Bool {
+  @rungs.size == before.rungs.size
+    and @is_over_at(now) == before.is_over_at(now)
+    and (@is_over_at(now) or every i, was in before.rungs {
+      is_due(@rungs[i], @time_until(now))
+        == (is_due(was, before.time_until(now))
+          and not wakes(role, was.stage.kind)
+          and not blocks.has(was.stage.name))
+    })
+}
+
 // The stages that this role restarts have their whole wait ahead of them. For the rest, nothing has
 // happened but the time up to `now`.
 spec fn Ladder.restarted_only_by(self, role: Role, before: Ladder<Name>, now: Moment) -> Bool {
   @rungs.size == before.rungs.size and every i, was in before.rungs {
-    if role is :presence or (role is :wake_only and was.stage.kind is :quiet | :dark) {
+    if wakes(role, was.stage.kind) {
       @rungs[i].left == max(@rungs[i].wait, was.left - before.time_until(now))
         and identical(@rungs[i].holds, was.holds)
     } else {
       @rungs[i].has_only_aged(was, before.time_until(now))
     }
   }
+}
+
+// Each timer has run on to `now`, or else counts from one of the times that a sibling gave.
+spec fn Ladder.put_off_only_by(self, times: [Moment], before: Ladder<Name>, now: Moment) -> Bool {
+  @rungs.size == before.rungs.size and every i, was in before.rungs {
+    @rungs[i].wait == was.wait
+      and identical(@rungs[i].holds, was.holds)
+      and @rungs[i].left >= was.left - before.time_until(now)
+      and if @rungs[i].left > was.left - before.time_until(now) {
+        not was.stage.is_local
+          and any time in times { @rungs[i].left == was.wait - max(now - time, 0s) }
+      }
+  }
+}
+
+// Whether the ladder has caught up with `now`, and this is its status.
+spec fn Ladder.reports(self, status: Status<Name>, now: Moment) -> Bool {
+  @clock == now and status == @status()
+}
+
+// Whether nothing has happened but the passing of time.
+pub spec fn Ladder.has_only_aged(self, before: Ladder<Name>) -> Bool {
+  passed = before.time_until(@clock)
+  identical(@plan, before.plan)
+    and @limit_left == less(before.limit_left, passed)
+    and @newest_report == before.newest_report
+    and @pointer.has_only_aged(before.pointer, passed)
+    and @rungs.size == before.rungs.size
+    and every i, was in before.rungs { @rungs[i].has_only_aged(was, passed) }
 }
 
 // Input is only ever swallowed for one of these reasons.
@@ -92,6 +149,12 @@ spec fn Ladder.delivers(self, input: Input, now: Moment) -> Bool {
 }
 
 pub spec fn Ladder.is_guarded_at(self, now: Moment) -> Bool { @time_until(now) < @wake_guard_left }
+
+spec fn Ladder.guard_ran_down(self, before: Ladder<Name>) -> Bool {
+  before.is_closed_at(before.clock)
+    or before.is_closed_at(@clock)
+    or @wake_guard_left == before.wake_guard_left - before.time_until(@clock)
+}
 
 pub spec fn Ladder.is_closed_at(self, now: Moment) -> Bool { @is_over_at(now) or @is_dark_at(now) }
 

@@ -27,6 +27,19 @@ test "a long gap skips the stages in between" {
   expect ladder.tick(at(24h * 365 * 10_000)).stage == :signed_out
 }
 
+test "any call that isn't activity finds the stage that a long gap led to" {
+  var ladder = kiosk.ladder()
+  (gap, stage) = each((60s, Screen.dimmed), (299s, Screen.warned), (9h, Screen.signed_out))
+  status = match each(0..4) {
+    0 => ladder.input(:release("a"), at(gap)).status
+    1 => ladder.sibling_activity([at(0s)], at(gap))
+    2 => ladder.add_hold("menu", [:bare], at(gap))
+    else => ladder.remove_hold("menu", at(gap))
+  }
+
+  expect status.stage == stage
+}
+
 test "a plan without an ending rests on its last stage" {
   var plan = kiosk.plan()
   plan.stages.truncate(2)

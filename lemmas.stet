@@ -1,0 +1,37 @@
+// Steps for the proofs that compare two ladders.
+
+part of idleladder
+
+internal spec fn Ladder.has_same_timers(self, other: Ladder<Name>) -> Bool {
+  identical(@rungs, other.rungs)
+}
+
+internal spec fn Ladder.has_same_stages_due(self, other: Ladder<Name>, now: Moment) -> Bool {
+  identical(@plan, other.plan)
+    and @is_over_at(now) == other.is_over_at(now)
+    and (@is_over_at(now) or every i, rung in @rungs {
+      is_due(rung, @time_until(now)) == is_due(other.rungs[i], other.time_until(now))
+    })
+}
+
+internal proof fn Ladder.aging_changes_no_forecast(self, aged: Ladder<Name>, now: Moment) {
+  require aged.has_only_aged(self), @latest_time() <= aged.latest_time() <= now
+
+  claim @has_same_stages_due(aged, now)
+  claim every input: Input { @counts_as(input, now) == aged.counts_as(input, now) }
+}
+
+internal proof fn Ladder.the_stages_due_decide_the_stage(self, other: Ladder<Name>) {
+  claim if @clock == other.clock and @has_same_stages_due(other, @clock) {
+    @status().stage == other.status().stage
+  }
+
+  if @rungs.find_last_where(rung => is_due(rung, 0s)) is some(at) {
+    prove is_latest_due(@rungs, at, 0s)
+    prove if @clock == other.clock
+        and @has_same_stages_due(other, @clock)
+        and not @is_over_at(@clock) {
+      is_latest_due(other.rungs, at, 0s)
+    }
+  }
+}
