@@ -1,0 +1,63 @@
+// What a long gap in the clock does.
+
+part of proved
+
+fn tick_at_each(edit ladder: Ladder<Int>, ticks: [Moment]) {
+  proved require ticks.is_sorted() and every time in ticks { time >= ladder.latest_time() }
+
+  claim ladder.has_only_aged(old ladder)
+  claim ladder.latest_time() == (ticks.last() else (old ladder).latest_time())
+
+  for at, time in ticks {
+    invariant ladder.has_only_aged(old ladder)
+    invariant ladder.latest_time() == (ticks[..at].last() else (old ladder).latest_time())
+
+    _ = ladder.tick(time)
+  }
+}
+
+spec fn are_in_order(first: Moment, times: [Moment], last: Moment) -> Bool {
+  first <= last and times.is_sorted() and every time in times { first <= time <= last }
+}
+
+pub fn one_gap_is_like_many_ticks(
+  edit asleep: Ladder<Int>,
+  edit busy: Ladder<Int>,
+  ticks: [Moment],
+  now: Moment,
+) -> Bool {
+  proved require identical(asleep, busy) and are_in_order(busy.latest_time(), ticks, now)
+
+  claim result
+
+  tick_at_each(edit busy, ticks)
+  is_same = asleep.tick(now) == busy.tick(now)
+  prove busy.has_only_aged(asleep)
+  prove busy.has_same_timers(asleep)
+  is_same
+}
+
+// A sibling's report is left out, since it can save a session until a call has said that it ended.
+pub fn a_call_after_a_gap_returns_the_same_stage(
+  edit asleep: Ladder<Int>,
+  edit busy: Ladder<Int>,
+  ticks: [Moment],
+  call: Call,
+) -> Bool {
+  proved require identical(asleep, busy) and are_in_order(busy.latest_time(), ticks, call.now)
+  proved require call.event is not :siblings(_)
+
+  claim result
+
+  tick_at_each(edit busy, ticks)
+  proof asleep.aging_changes_no_forecast(busy, call.now)
+  after_gap = make(edit asleep, call)
+  after_ticks = make(edit busy, call)
+  prove (after_gap is none) == (after_ticks is none)
+  prove if after_gap is not none { asleep.has_same_stages_due(busy, call.now) } by {
+    cases call.event
+  }
+
+  proof asleep.the_stages_due_decide_the_stage(busy)
+  after_gap?.stage == after_ticks?.stage
+}

@@ -1,0 +1,27 @@
+// What a hold blocks.
+
+part of proved
+
+pub fn a_hold_lasts_until_it_is_removed(
+  edit ladder: Ladder<Int>,
+  hold: Text,
+  blocks: [Int],
+  start: Moment,
+  calls: [Call],
+) {
+  proved require is_one_session(calls)
+  proved require every call in calls {
+    not (call.event is :add_hold(name, _) | :remove_hold(name) and name == hold)
+  }
+
+  claim if succeeds {
+    ladder.status().has_ended() or ladder.blocks_exactly(hold, blocks)
+  }
+
+  _ = ladder.add_hold(hold, blocks, start)
+  for call in calls {
+    invariant ladder.status().has_ended() or ladder.blocks_exactly(hold, blocks)
+
+    make(edit ladder, call)
+  }
+}

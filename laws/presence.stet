@@ -1,0 +1,55 @@
+// Input that isn't a sign of anyone being there.
+
+part of proved
+
+// Whether the input is one that must never count as presence, going only by the plan.
+spec fn can_only_wake(plan: Plan<Int>, input: Input) -> Bool {
+  match input {
+    :press(_) | :confirm => false
+    :repeat(_) | :release(_) => true
+    :move(_) => plan.roles.move is not :presence
+    :scroll => plan.roles.scroll is not :presence
+    :hint => plan.roles.hint is not :presence
+  }
+}
+
+// Such an input doesn't put off the end here, and isn't reported to the siblings either.
+pub fn waking_never_keeps_a_session_open(
+  edit ladder: Ladder<Int>,
+  input: Input,
+  now: Moment,
+) -> Bool {
+  claim if can_only_wake((old ladder).given_plan(), input) { result }
+
+  var untouched = copy ladder
+  outcome = ladder.input(input, now)
+  outcome.counted_as is not :presence and outcome.status.end == untouched.tick(now).end
+}
+
+// A pointer that has never been further than the radius from here isn't moving, whatever else has
+// happened.
+pub fn jitter_does_no_more_than_a_tick(
+  plan: Plan<Int>,
+  opened: Moment,
+  calls: [Call],
+  here: Point,
+  now: Moment,
+) -> Bool {
+  proved require every call in calls {
+    if call.event is :input(:move(point)) { is_within(point, here, plan.jitter.radius) }
+  }
+
+  claim if succeeds { result }
+
+  var ladder = Ladder<Int>.new(plan, opened)
+  for call in calls {
+    invariant identical(ladder.given_plan(), plan)
+    invariant if ladder.resting_place() is some(rest) { is_within(rest, here, plan.jitter.radius) }
+
+    make(edit ladder, call)
+  }
+
+  var untouched = copy ladder
+  outcome = ladder.input(:move(here), now)
+  outcome.counted_as is :ignored and outcome.status == untouched.tick(now)
+}
