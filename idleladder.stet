@@ -179,12 +179,19 @@ fn Ladder.role_of(self, input: Input) -> Role {
 pub fn Ladder.sibling_activity(edit self, times: [Moment], now: Moment) -> Status<Name> {
   claim @reports(result, now)
   claim @put_off_only_by(times, old self, now)
+  claim every time in times {
+    if time <= now and not (old self).is_over_at(time) { @counts_from(time) }
+  }
 
   had_ended = @has_ended()
   @advance(now)
   if had_ended { return @status() }
-  for time in times.sorted() {
+  in_order = times.sorted()
+  for at, time in in_order {
     invariant @put_off_only_by(times, old self, now)
+    invariant every done in in_order[..at] {
+      if done <= now and not (old self).is_over_at(done) { @counts_from(done) }
+    }
 
     is_newest = not (@newest_report is some(newest) and time <= newest)
     if is_newest { @newest_report = time }
@@ -217,6 +224,7 @@ pub fn Ladder.add_hold(edit self, hold: Str, blocks: [Name], now: Moment) -> Sta
 
   claim if fails { identical(self, old self) } else { @caught_up(old self, now, :ignored, blocks) }
   claim if succeeds and not @has_ended() { @blocks_exactly(hold, blocks) }
+  claim if succeeds and @has_ended() { @has_only_aged(old self) }
   claim if succeeds {
     @differs_only_by_hold(old self, hold, now) and @reports(result, now)
   }
@@ -231,7 +239,7 @@ pub fn Ladder.add_hold(edit self, hold: Str, blocks: [Name], now: Moment) -> Sta
 // The stages that the hold blocked begin their waits again. Nothing happens if there's no such
 // hold.
 pub fn Ladder.remove_hold(edit self, hold: Str, now: Moment) -> Status<Name> {
-  claim @has_ended() or @blocks_exactly(hold, [])
+  claim if @has_ended() { @has_only_aged(old self) } else { @blocks_exactly(hold, []) }
   claim @caught_up(old self, now, :ignored, [])
   claim @differs_only_by_hold(old self, hold, now) and @reports(result, now)
 
@@ -239,7 +247,7 @@ pub fn Ladder.remove_hold(edit self, hold: Str, now: Moment) -> Status<Name> {
 }
 
 fn Ladder.set_hold(edit self, hold: Str, blocks: [Name], now: Moment) -> Status<Name> {
-  claim @has_ended() or @blocks_exactly(hold, blocks)
+  claim if @has_ended() { @has_only_aged(old self) } else { @blocks_exactly(hold, blocks) }
   claim @caught_up(old self, now, :ignored, blocks)
   claim @clock == now and @limit_left == less((old self).limit_left, (old self).time_until(now))
   claim @differs_only_by_hold(old self, hold, now) and @reports(result, now)
@@ -275,7 +283,7 @@ pub fn Ladder.new_session(edit self, now: Moment) -> Status<Name> {
 
 // The status as of the latest call.
 pub fn Ladder.status(self) -> Status<Name> {
-  claim result.has_ended() == @has_ended()
+  claim result.end == @end() and result.has_ended() == @has_ended()
   claim if @has_ended() { result.stage == @last_name() } else { @will_show(result.stage, 0s) }
 
   end = @end()

@@ -1,6 +1,6 @@
 // Rules that span several calls. Each function makes the real calls, and is only here to be proved.
 
-import ./idleladder { Input, Ladder, Plan, Point, Status }
+import ./idleladder { Input, Ladder, Plan, Point, Stage, Status }
 import ./pointer { is_within }
 
 part laws/delivery, laws/ending, laws/gaps, laws/holds, laws/presence

@@ -23,6 +23,20 @@ pub spec fn Ladder.ends_by(self, start: Moment, limit: Duration) -> Bool {
   @limit_left is some(left) and left <= limit - (@clock - start)
 }
 
+// Whether the limit falls no sooner than `limit` after `start`.
+pub spec fn Ladder.lasts_for(self, start: Moment, limit: Duration) -> Bool {
+  @limit_left is some(left) and left >= limit - (@clock - start)
+}
+
+// What the last stage's timer will have left at `now`, whether or not it's held.
+pub spec fn Ladder.last_timer_at(self, now: Moment) -> Duration {
+  (@rungs.last()?.left else 0s) - @time_until(now)
+}
+
+pub spec fn Ladder.is_last_stage_held(self) -> Bool {
+  @rungs.last() is some(last) and not last.holds.is_empty()
+}
+
 // Whether the app has been given a press of this button, and no release since.
 pub spec fn Ladder.owes_release(self, button: Text) -> Bool { @gate.owed.has(button) }
 
@@ -42,6 +56,9 @@ spec fn Ladder.differs_only_by_hold(self, before: Ladder<Name>, hold: Str, now: 
       and (every other: Text {
         other == hold or @rungs[i].holds.has(other) == was.holds.has(other)
       })
+      and (was.holds.has(hold)
+        or @rungs[i].holds.has(hold)
+        or identical(@rungs[i].holds, was.holds))
       and @rungs[i].left
         == if was.holds.has(hold) and not @rungs[i].holds.has(hold) {
           max(was.wait, was.left - before.time_until(now))
@@ -51,7 +68,7 @@ spec fn Ladder.differs_only_by_hold(self, before: Ladder<Name>, hold: Str, now: 
   }
 }
 
-spec fn Ladder.counts_as(self, input: Input, now: Moment) -> Role {
+pub spec fn Ladder.counts_as(self, input: Input, now: Moment) -> Role {
   if @is_over_at(now) { return :ignored }
   role: Role = match input {
     :confirm => return :presence
@@ -122,6 +139,13 @@ spec fn Ladder.put_off_only_by(self, times: [Moment], before: Ladder<Name>, now:
         not was.stage.is_local
           and any time in times { @rungs[i].left == was.wait - max(now - time, 0s) }
       }
+  }
+}
+
+// Whether every stage that listens to siblings is at least its wait away from `time`.
+spec fn Ladder.counts_from(self, time: Moment) -> Bool {
+  every rung in @rungs {
+    rung.stage.is_local or rung.left >= rung.wait - (@clock - time)
   }
 }
 
