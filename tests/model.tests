@@ -1,8 +1,9 @@
-// Runs the package beside a plain model, on generated plans and histories. The model counts whole
-// seconds from the start and stores when things happened, where the package keeps countdowns. It
-// finds its own countdowns by trying each second in turn.
+// Runs the package beside a plain model, on generated plans and histories. The model stores when
+// things happened, where the package keeps countdowns. It finds its own countdowns by trying each
+// deadline in turn.
 import idleladder {
   Cause, Countdown, End, Input, Jitter, Kind, Ladder, Patience, Plan, Point, Role, Roles, Stage,
+  Status,
 }
 import ./kiosk { at }
 
@@ -11,23 +12,46 @@ type Few = Int where 0 <= it <= 3
 type Either = a | b
 type Look = quiet | dark | warning | prompt
 
+// A microsecond either way, to land just short of a boundary or just past it.
+type Nudge = Int where -1 <= it <= 1
+
+// What a setup's numbers count in.
+table Unit | size: Duration {
+  second   | 1s
+  uneven   | 333_333us
+  tiny     | 1us
+  huge     | 25h
+}
+
 data Draft { look: Look, gap: Few, growth: Few, is_local: Bool }
 
 data Setup {
-  drafts: [Draft; 4],
+  unit: Unit,
+  drafts: [Draft; most_stages],
+  // How many of the drafts are left out of the plan.
+  unused: StageCount,
   has_ending: Bool,
   has_limit: Bool,
   limit: Few,
+  // How long ago the session began, if this window joins one.
+  age: (Age, Nudge)?,
   roles: Roles,
+  radius: Few,
+  settle: Few,
   within: Few,
   wakes: Few,
   wake_guard: Few,
 }
 
+type StageCount = Int where 0 <= it <= most_stages
+type Age = Int where -2 <= it <= 15
+
 type Action =
   | tick
+  // These three only move the clock, so that any kind of call can be the first to notice.
   | long_gap(Few)
   | set_clock_back(Few)
+  | wait_for_next_stage(Nudge)
   | press(Either)
   | repeat(Either)
   | release(Either)
@@ -35,93 +59,99 @@ type Action =
   | scroll
   | hint
   | confirm
-  | siblings(Few, Few)
-  | add_hold(Either, [Bool; 4])
+  | siblings(Few, Few, Nudge)
+  | add_hold(Either, Blocks)
   | remove_hold(Either)
   | new_session
 
-data Step { delay: Few, action: Action }
+type Blocks = [Bool; most_stages]
 
-// Stages are named 0 to 3, and this is the name for being in none of them.
+data Step { action: Action, pause: Few }
+
+// Stages are named from 0 up, and this is the name for being in none of them.
 const awake = -1
-const last = 3
-const settle = 2
-const radius = 2
-
-// Nothing in these plans waits this many seconds.
-const horizon = 60
+const most_stages = 6
+const no_blocks: Blocks = [false; most_stages]
 
 fn plan_of(setup: Setup) -> Plan<Int> {
+  unit = setup.unit.size
+  count = most_stages - setup.unused
   var stages = List<Stage<Int>>(), after = 0s, growth = 0s
-  for name, draft in setup.drafts {
-    after += (draft.gap + 1) * 1s
-    growth += draft.growth * 2s
-    kind = if setup.has_ending and name == last {
+  for name, draft in setup.drafts[..count] {
+    after += (draft.gap + 1) * unit
+    growth += draft.growth * 2 * unit
+    kind = if setup.has_ending and name == count - 1 {
       Kind.ending
     } else {
       Kind.from_name(draft.look.name) else panic("each look is a kind")
     }
 
-    stages.push(Stage { name, kind, after, up_to: after + growth, is_local: draft.is_local })
+    up_to: Duration? = if growth > 0s { after + growth } else { none }
+    stages.push(Stage { name, kind, after, up_to, is_local: draft.is_local })
   }
 
+  has_limit = count > 0 and setup.has_ending and setup.has_limit
   Plan {
     awake,
     stages,
-    limit: if setup.has_ending and setup.has_limit { (setup.limit + 1) * 7s } else { none },
+    limit: if has_limit { (setup.limit + 1) * 7 * unit } else { none },
     roles: setup.roles,
-    jitter: Jitter { radius, settle: settle * 1s },
-    patience: Patience { within: setup.within * 1s, wakes: u32(setup.wakes + 1) },
-    wake_guard: setup.wake_guard * 1s,
+    jitter: Jitter { radius: u32(setup.radius), settle: (setup.settle + 1) * unit },
+    patience: Patience { within: setup.within * unit, wakes: u32(setup.wakes + 1) },
+    wake_guard: setup.wake_guard * unit,
   }
 }
 
+// Its times count from when the window opened.
 type Model {
   plan: Plan<Int>,
-  now: Int = 0,
-  clock: Int = 0,
-  started: Int = 0,
+  // The time that has passed, and the clock's reading, which is less if it has been set back.
+  now: Duration = 0s,
+  clock: Duration = 0s,
+  started: Duration = 0s,
   // For each stage, every time that it has been put off until. The latest is the one that counts.
-  put_off: List<List<Int>> = [],
-  waits: List<Int> = [],
+  put_off: List<List<Duration>> = [],
+  waits: List<Duration> = [],
   streaks: List<Int> = [],
-  holds: Map<Either, [Bool; 4]> = Map(),
+  holds: Map<Either, Blocks> = Map(),
   // The presses that haven't been released, and whether each was delivered.
   presses: List<(Text, Bool)> = [],
-  closed_at: Int = -horizon,
-  rest: (Point, Int)? = none,
-  reports: List<Int> = [],
+  closed_at: Duration? = none,
+  rest: (Point, Duration)? = none,
+  reports: List<Duration> = [],
 }
 
-fn Model.begin(edit self) {
-  @started = @now
-  @waits = @plan.stages.map(stage => stage.after.seconds())
+fn Model.begin(edit self, started: Duration? = none) {
+  @started = min(started else @now, @now)
+  @waits = @plan.stages.map(stage => stage.after)
   @put_off = @waits.map(wait => [@now + wait])
-  @streaks = [0, 0, 0, 0]
+  @streaks = @waits.map(_ => 0)
   @holds = Map()
 }
 
-fn Model.due(self, stage: Int) -> Int { @put_off[stage].max() else panic("each stage has a time") }
+fn Model.due(self, stage: Int) -> Duration {
+  @put_off[stage].max() else panic("each stage has a time")
+}
+
 fn Model.is_held(self, stage: Int) -> Bool { @holds.any((_, blocks) => blocks[stage]) }
 
-fn Model.is_reached(self, stage: Int, time: Int) -> Bool {
+fn Model.is_reached(self, stage: Int, time: Duration) -> Bool {
   not @is_held(stage) and time >= @due(stage)
 }
 
-fn Model.is_idle_over(self, time: Int) -> Bool {
-  @plan.stages[last].kind is :ending and @is_reached(last, time)
+fn Model.is_idle_over(self, time: Duration) -> Bool {
+  @plan.stages.any(stage => stage.kind is :ending and @is_reached(stage.name, time))
 }
 
-fn Model.is_past_limit(self, time: Int) -> Bool {
-  @plan.limit is some(limit) and time >= @started + limit.seconds()
+fn Model.is_past_limit(self, time: Duration) -> Bool {
+  @plan.limit is some(limit) and time >= @started + limit
 }
 
-fn Model.is_over(self, time: Int) -> Bool { @is_idle_over(time) or @is_past_limit(time) }
+fn Model.is_over(self, time: Duration) -> Bool { @is_idle_over(time) or @is_past_limit(time) }
 
-fn Model.stage(self, time: Int) -> Int {
-  if @is_past_limit(time) { return last }
-  for stage in reverse 0..=last {
-    if @is_reached(stage, time) { return stage }
+fn Model.stage(self, time: Duration) -> Int {
+  for stage in reverse 0..@plan.stages.size {
+    if @is_past_limit(time) or @is_reached(stage, time) { return stage }
   }
 
   awake
@@ -132,37 +162,38 @@ fn Model.is_closed(self) -> Bool {
   stage != awake and @plan.stages[stage].kind is :dark | :ending
 }
 
-fn Model.next(self) -> Countdown<Int>? {
-  for ahead in 1..horizon {
-    stage = @stage(@now + ahead)
-    if stage != @stage(@now) { return Countdown { stage, remaining: ahead * 1s } }
-  }
+// The only times at which anything can change by itself.
+fn Model.deadlines(self) -> List<Duration> {
+  var times = @plan.stages.map(stage => @due(stage.name))
+  if @plan.limit is some(limit) { times.push(@started + limit) }
+  times.sorted()
+}
 
-  none
+fn Model.next(self) -> Countdown<Int>? {
+  time = try @deadlines().first_where(time => time > @now and @stage(time) != @stage(@now))
+  Countdown { stage: @stage(time), remaining: time - @now }
 }
 
 fn Model.end(self) -> End? {
-  for time in @started..@now + horizon {
-    if not @is_over(time) { continue }
-    cause = if @is_past_limit(time) { Cause.limit } else { Cause.idle }
-    return End { cause, remaining: max(time - @now, 0) * 1s }
-  }
-
-  none
+  time = try @deadlines().first_where(time => @is_over(time))
+  cause = if @is_past_limit(time) { Cause.limit } else { Cause.idle }
+  End { cause, remaining: max(time - @now, 0s) }
 }
 
+fn Model.status(self) -> Status<Int> { Status { stage: @stage(@now), next: @next(), end: @end() } }
+
 // Returns whether the screen was dark or ended at the last call, or is now.
-fn Model.pass(edit self, seconds: Int) -> Bool {
+fn Model.read_clock(edit self, clock: Duration) -> Bool {
   was_closed = @is_closed()
-  @now += max(seconds, 0)
-  @clock += seconds
+  @now += max(clock - @clock, 0s)
+  @clock = clock
   is_closed = was_closed or @is_closed()
   if is_closed { @closed_at = @now }
   is_closed
 }
 
 fn Model.delivers(edit self, input: Input, is_closed: Bool) -> Bool {
-  can_see = not is_closed and @now >= @closed_at + @plan.wake_guard.seconds()
+  can_see = not is_closed and not (@closed_at is some(time) and @now < time + @plan.wake_guard)
   match input {
     :press(button) => {
       if can_see { @presses.retain(press => press.0 != button) }
@@ -185,8 +216,8 @@ fn Model.has_moved(edit self, to: Point) -> Bool {
     return false
   }
 
-  is_far = (to.x - from.x).pow(2) + (to.y - from.y).pow(2) > radius * radius
-  if is_far or @now - since >= settle { @rest = (to, @now) }
+  is_far = (to.x - from.x).pow(2) + (to.y - from.y).pow(2) > Int(@plan.jitter.radius).pow(2)
+  if is_far or @now - since >= @plan.jitter.settle { @rest = (to, @now) }
   is_far
 }
 
@@ -206,19 +237,15 @@ fn Model.count(edit self, input: Input) -> Role {
     role = :wake_only
   }
 
-  var earned = [1, 1, 1, 1]
+  var earned = [1; most_stages]
   for i, stage in copy @plan.stages {
     if role is :wake_only and stage.kind is not :quiet | :dark { continue }
     if @is_reached(i, @now) {
-      @streaks[i] = if @now - @due(i) <= @plan.patience.within.seconds() {
-        @streaks[i] + 1
-      } else {
-        0
-      }
+      @streaks[i] = if @now - @due(i) <= @plan.patience.within { @streaks[i] + 1 } else { 0 }
     }
 
-    usual = stage.after.seconds()
-    longest = (stage.up_to else stage.after).seconds()
+    usual = stage.after
+    longest = stage.up_to else stage.after
     for wake in 1..=@streaks[i] {
       if wake >= @plan.patience.wakes and usual * earned[i] < longest { earned[i] += 1 }
     }
@@ -230,20 +257,20 @@ fn Model.count(edit self, input: Input) -> Role {
   role
 }
 
-fn Model.hear(edit self, report: Int) {
+fn Model.hear(edit self, report: Duration) {
   is_stale = report > @clock and @reports.any(earlier => earlier >= report)
   @reports.push(report)
-  time = @now - max(@clock - report, 0)
+  time = @now - max(@clock - report, 0s)
   if is_stale or @is_idle_over(time) { return }
-  for i in 0..=last {
+  for i in 0..@plan.stages.size {
     if not @plan.stages[i].is_local { @put_off[i].push(time + @waits[i]) }
   }
 }
 
-fn Model.hold(edit self, name: Either, blocks: [Bool; 4]) {
+fn Model.hold(edit self, name: Either, blocks: Blocks) {
   if @is_over(@now) { return }
-  before = @holds.get(name) else [false; 4]
-  for i in 0..=last {
+  before = @holds.get(name) else no_blocks
+  for i in 0..@plan.stages.size {
     if before[i] and not blocks[i] { @put_off[i].push(@now + @waits[i]) }
   }
 
@@ -264,53 +291,72 @@ fn input_of(action: Action) -> Input? {
 }
 
 fn compare(setup: Setup, steps: [Step]) {
-  var ladder = Ladder<Int>.new(plan_of(setup), at(0s)), model = Model { plan: plan_of(setup) }
-  model.begin()
+  unit = setup.unit.size
+  plan = plan_of(setup)
+  started = setup.age.map(((age, nudge)) => nudge * 1us - age * unit)
+  var ladder = Ladder<Int>.new(plan, at(0s), started.map(time => at(time)))
+  var model = Model { plan }, clock = 0s, delay = 0s
+  model.begin(started)
+  expect ladder.status() == model.status()
+
   for step in steps {
-    was_over = model.is_over(model.now)
-    is_closed = model.pass(match step.action {
-      :long_gap(size) => size * 6 + step.delay
-      :set_clock_back(size) => -size * 3
-      else => step.delay
-    })
-
-    now = at(model.clock * 1s)
-    status = match step.action {
-      :siblings(first, second) => {
-        reports = [model.clock + 1 - first, model.clock + 3 - second * 3]
-        if not was_over {
-          for report in reports.sorted() { model.hear(report) }
-        }
-
-        ladder.sibling_activity(reports.map(report => at(report * 1s)), now)
-      }
-      :add_hold(name, blocks) => {
-        model.hold(name, blocks)
-        ladder.add_hold(name.name, [0, 1, 2, 3].filter(stage => blocks[stage]), now)
-      }
-      :remove_hold(name) => {
-        model.hold(name, [false; 4])
-        ladder.remove_hold(name.name, now)
-      }
-      :new_session => {
-        model.begin()
-        ladder.new_session(now)
-      }
-      else => if input_of(step.action) is some(input) {
-        outcome = ladder.input(input, now)
-        expect outcome.should_deliver == model.delivers(input, is_closed)
-        expect outcome.counted_as == model.count(input)
-        outcome.status
-      } else {
-        ladder.tick(now)
+    match step.action {
+      :long_gap(size) => delay += (size * 6 + step.pause) * unit
+      :set_clock_back(size) => delay = -size * 3 * unit
+      :wait_for_next_stage(nudge) => delay = (model.next()?.remaining else 0s) + nudge * 1us
+      else => {
+        clock += delay
+        delay = step.pause * unit
+        compare_call(edit ladder, edit model, step.action, clock, unit)
       }
     }
-
-    expect status.stage == model.stage(model.now)
-    expect status.next == model.next()
-    expect status.end == model.end()
-    expect status == ladder.status()
   }
+}
+
+fn compare_call(
+  edit ladder: Ladder<Int>,
+  edit model: Model,
+  action: Action,
+  clock: Duration,
+  unit: Duration,
+) {
+  was_over = model.is_over(model.now)
+  is_closed = model.read_clock(clock)
+  now = at(clock)
+  status = match action {
+    :siblings(first, second, nudge) => {
+      reports = [clock + (1 - first) * unit + nudge * 1us, clock + (3 - second * 3) * unit]
+      if not was_over {
+        for report in reports.sorted() { model.hear(report) }
+      }
+
+      ladder.sibling_activity(reports.map(report => at(report)), now)
+    }
+    :add_hold(name, blocks) => {
+      model.hold(name, blocks)
+      names = model.plan.stages.map(stage => stage.name)
+      ladder.add_hold(name.name, names.filter(stage => blocks[stage]), now)
+    }
+    :remove_hold(name) => {
+      model.hold(name, no_blocks)
+      ladder.remove_hold(name.name, now)
+    }
+    :new_session => {
+      model.begin()
+      ladder.new_session(now)
+    }
+    else => if input_of(action) is some(input) {
+      outcome = ladder.input(input, now)
+      expect outcome.should_deliver == model.delivers(input, is_closed)
+      expect outcome.counted_as == model.count(input)
+      outcome.status
+    } else {
+      ladder.tick(now)
+    }
+  }
+
+  expect status == model.status()
+  expect status == ladder.status()
 }
 
 test "it agrees with the model" (setup: Setup, steps: List<Step>) { compare(setup, steps) }

@@ -1,4 +1,4 @@
-import idleladder { Ladder }
+import idleladder { End, Ladder, Plan }
 import ./kiosk { Screen, at }
 
 test "a sibling's activity counts from when it happened" {
@@ -60,4 +60,20 @@ test "windows that share their presence end together" {
   }
 
   for edit window in windows { expect window.tick(at(34m)).end?.remaining == 1m }
+}
+
+test "busy windows that joined at different times reach the limit together" {
+  plan = Plan { ..kiosk.plan(), limit: 10m }
+  var windows = List<Ladder<Screen>>()
+  for turn in 0..9 {
+    now = at(turn * 70.25s)
+    windows.push(Ladder<Screen>.new(plan, now, started: at(0s)))
+    for edit window in windows { expect window.input(:scroll, now).counted_as == :presence }
+    for edit window in windows { _ = window.sibling_activity([now], now + 1ms) }
+  }
+
+  for edit window in windows {
+    expect window.tick(at(10m - 1us)).end == End { cause: :limit, remaining: 1us }
+    expect window.tick(at(10m)).has_ended()
+  }
 }
