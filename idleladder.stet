@@ -111,7 +111,7 @@ pub fn Ladder.new(take plan: Plan<Name>, now: Moment, started: Moment? = none) -
 // Lets time pass. It doesn't matter how often this is called.
 pub fn Ladder.tick(edit self, now: Moment) -> Status<Name> {
   claim @reports(result, now) and @has_only_aged(old self)
-  claim @has_ended() or (old self).will_show(result.stage, (old self).time_until(now))
+  claim (old self).shows_after(result.stage, (old self).time_until(now))
 
   @advance(now)
   @status()
@@ -285,6 +285,7 @@ pub fn Ladder.new_session(edit self, now: Moment) -> Status<Name> {
 pub fn Ladder.status(self) -> Status<Name> {
   claim result.end == @end() and result.has_ended() == @has_ended()
   claim if @has_ended() { result.stage == @last_name() } else { @will_show(result.stage, 0s) }
+  claim if @has_ended() { result.next is none } else { @foretells(result) }
 
   end = @end()
   if @has_ended() { return Status { stage: @last_name(), next: none, end } }
@@ -292,6 +293,7 @@ pub fn Ladder.status(self) -> Status<Name> {
   var stage = @plan.awake, next: Countdown<Name>? = none
   for at, rung in @rungs {
     invariant is_last_due(@rungs[..at], @plan.awake, stage, 0s)
+    invariant is_next_due(@rungs[..at], @plan.awake, stage, next)
 
     if rung.is_reached() {
       stage = rung.stage.name

@@ -1,4 +1,4 @@
-// Steps for the proofs that compare two ladders.
+// Steps for the proofs that compare two calls.
 
 part of idleladder
 
@@ -33,5 +33,14 @@ internal proof fn Ladder.the_stages_due_decide_the_stage(self, other: Ladder<Nam
         and not @is_over_at(@clock) {
       is_latest_due(other.rungs, at, 0s)
     }
+  }
+}
+
+internal proof fn Ladder.only_one_stage_will_show(self, now: Moment, one: Name, other: Name) {
+  spec passed = @time_until(now)
+  claim if @shows_after(one, passed) and @shows_after(other, passed) { one == other }
+
+  if @rungs.find_last_where(rung => is_due(rung, passed)) is some(at) {
+    prove is_latest_due(@rungs, at, passed)
   }
 }

@@ -200,6 +200,44 @@ spec fn Ladder.will_show(self, name: Name, passed: Duration) -> Bool {
   is_last_due(@rungs, @plan.awake, name, passed)
 }
 
+// If nothing happens, the status's stage shows until its countdown runs out, and then the next
+// does.
+spec fn Ladder.foretells(self, status: Status<Name>) -> Bool {
+  (every passed: Duration {
+    if is_before(passed, status.next) { @shows_after(status.stage, passed) }
+  })
+    and if status.next is some(next) {
+      next.remaining > 0s and @shows_after(next.stage, next.remaining)
+    }
+}
+
+spec fn Ladder.shows_after(self, name: Name, passed: Duration) -> Bool {
+  if @limit_left is some(left) and left <= passed {
+    @plan.stages.last()?.name == name
+  } else {
+    @will_show(name, passed)
+  }
+}
+
+// The same as `foretells`, for some of the stages and with no limit.
+spec fn is_next_due<Name: Owned + Equal>(
+  rungs: [Rung<Name>],
+  awake: Name,
+  name: Name,
+  next: Countdown<Name>?,
+) -> Bool {
+  (every passed: Duration {
+    if is_before(passed, next) { is_last_due(rungs, awake, name, passed) }
+  })
+    and if next is some(first) {
+      first.remaining > 0s and is_last_due(rungs, awake, first.stage, first.remaining)
+    }
+}
+
+spec fn is_before<Name: Owned>(passed: Duration, next: Countdown<Name>?) -> Bool {
+  passed >= 0s and if next is some(first) { passed < first.remaining }
+}
+
 spec fn is_last_due<Name: Owned + Equal>(
   rungs: [Rung<Name>],
   awake: Name,

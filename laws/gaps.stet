@@ -61,3 +61,20 @@ pub fn a_call_after_a_gap_returns_the_same_stage(
   proof asleep.the_stages_due_decide_the_stage(busy)
   after_gap?.stage == after_ticks?.stage
 }
+
+// So an app that sleeps until the countdown runs out misses no stage.
+pub fn the_stage_changes_when_its_countdown_said(edit ladder: Ladder<Int>, now: Moment) -> Int {
+  spec before = (old ladder).status()
+  spec passed = now - (old ladder).latest_time()
+
+  claim if before.next is none { result == before.stage }
+  claim if before.next is some(next) and passed <= next.remaining {
+    result == if passed < next.remaining { before.stage } else { next.stage }
+  }
+
+  spec start = ladder
+  stage = ladder.tick(now).stage
+  proof start.only_one_stage_will_show(now, stage, before.stage)
+  proof start.only_one_stage_will_show(now, stage, before.next?.stage else stage)
+  stage
+}
