@@ -1,4 +1,4 @@
-// Steps for the proofs that compare two calls.
+// Steps for the proofs in laws/.
 
 part of idleladder
 
@@ -42,5 +42,16 @@ internal proof fn Ladder.only_one_stage_will_show(self, now: Moment, one: Name, 
 
   if @rungs.find_last_where(rung => is_due(rung, passed)) is some(at) {
     prove is_latest_due(@rungs, at, passed)
+  }
+}
+
+internal proof fn Ladder.shows_no_held_stage(self, hold: Str, blocks: [Name]) {
+  spec status = @status()
+  claim if not status.has_ended() and @blocks_exactly(hold, blocks) {
+    status.stage == @plan.awake or not blocks.has(status.stage)
+  }
+
+  if @rungs.find_last_where(rung => is_due(rung, 0s)) is some(at) {
+    prove is_latest_due(@rungs, at, 0s)
   }
 }

@@ -18,10 +18,19 @@ pub fn a_hold_lasts_until_it_is_removed(
     ladder.status().has_ended() or ladder.blocks_exactly(hold, blocks)
   }
 
+  // Nobody sees a stage that they've blocked, unless the session ends anyway.
+  claim if succeeds {
+    ladder.status().has_ended() or not blocks.has(ladder.status().stage)
+  }
+
   _ = ladder.add_hold(hold, blocks, start)
+  prove not blocks.has(ladder.given_plan().awake)
   for call in calls {
+    invariant identical(ladder.given_plan(), (old ladder).given_plan())
     invariant ladder.status().has_ended() or ladder.blocks_exactly(hold, blocks)
 
     make(edit ladder, call)
   }
+
+  proof ladder.shows_no_held_stage(hold, blocks)
 }
