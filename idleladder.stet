@@ -136,6 +136,7 @@ pub fn Ladder.input(edit self, input: Input, now: Moment) -> Outcome<Name> {
 
   claim result.counted_as == (old self).counts_as(input, now)
   claim @restarted_only_by(result.counted_as, old self, now)
+  claim @learned_from(result.counted_as, old self, now)
   claim if result.counted_as is not :presence {
     @idle_left() == less((old self).idle_left(), (old self).time_until(now))
   }
@@ -155,6 +156,7 @@ pub fn Ladder.input(edit self, input: Input, now: Moment) -> Outcome<Name> {
 fn Ladder.restart_stages(edit self, role: Role) {
   claim if role is not :presence { @idle_left() == (old self).idle_left() }
   claim @restarted_only_by(role, old self, @clock)
+  claim @learned_from(role, old self, @clock)
 
   // A stage stretches at least as much as those before it, so that they stay in order.
   var factor = 1

@@ -7,7 +7,7 @@ pub type Rung<Name: Owned> {
   pub readonly stage: Stage<Name>,
   // The stage's usual wait, or a longer one for someone who keeps waking it.
   pub readonly wait: Duration,
-  quick_wakes: Size = 0,
+  pub readonly quick_wakes: Size = 0,
   // The time until the stage is due. Once it's due, this goes negative and says how long ago.
   pub readonly left: Duration,
   // The names of the holds that block this stage. While there are any, `left` means nothing.

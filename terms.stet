@@ -14,7 +14,10 @@ spec fn Ladder.is_fresh(self, started: Moment, now: Moment) -> Bool {
   @clock == now
     and @limit_left == less(@plan.limit, max(now - started, 0s))
     and every rung in @rungs {
-      rung.left == rung.stage.after and rung.wait == rung.stage.after and rung.holds.is_empty()
+      rung.left == rung.stage.after
+        and rung.wait == rung.stage.after
+        and rung.quick_wakes == 0
+        and rung.holds.is_empty()
     }
 }
 
@@ -125,6 +128,23 @@ spec fn Ladder.restarted_only_by(self, role: Role, before: Ladder<Name>, now: Mo
         and identical(@rungs[i].holds, was.holds)
     } else {
       @rungs[i].has_only_aged(was, before.time_until(now))
+    }
+  }
+}
+
+// A quick wake adds to a stage's streak, and a slow one ends it. Once the streak is long enough,
+// the stage waits at least twice its usual time, and then three times, as far as it's allowed.
+spec fn Ladder.learned_from(self, role: Role, before: Ladder<Name>, now: Moment) -> Bool {
+  @rungs.size == before.rungs.size and every i, was in before.rungs {
+    if not (wakes(role, was.stage.kind) and is_due(was, before.time_until(now))) {
+      @rungs[i].quick_wakes == was.quick_wakes
+    } else if before.time_until(now) - was.left > @plan.patience.within {
+      @rungs[i].quick_wakes == 0
+    } else {
+      @rungs[i].wait == (was.stage.up_to else was.stage.after)
+        or (@rungs[i].quick_wakes == was.quick_wakes + 1
+          and @rungs[i].wait
+            >= was.stage.after * (@rungs[i].quick_wakes - @plan.patience.wakes + 2))
     }
   }
 }
