@@ -185,14 +185,31 @@ pub fn Ladder.sibling_activity(edit self, times: [Moment], now: Moment) -> Statu
     if time <= now and not (old self).is_over_at(time) { @counts_from(time) }
   }
 
+  // Activity from after the session ran out doesn't bring it back.
+  spec is_too_late = (old self).is_over_at(now)
+    and every time in times { (old self).is_over_at(time) }
+  claim if is_too_late { result.has_ended() }
+
   had_ended = @has_ended()
   @advance(now)
   if had_ended { return @status() }
   in_order = times.sorted()
   for at, time in in_order {
     invariant @put_off_only_by(times, old self, now)
+    invariant if is_too_late {
+      (@limit_left is some(left) and left <= 0s)
+        or @last_timer_at(now) == (old self).last_timer_at(now)
+    }
+
     invariant every done in in_order[..at] {
       if done <= now and not (old self).is_over_at(done) { @counts_from(done) }
+    }
+
+    prove times.has(time)
+    prove if is_too_late { (old self).is_over_at(time) }
+    prove if is_too_late {
+      (@limit_left is some(left) and left <= 0s)
+        or (@idle_left() is some(idle) and idle + max(now - time, 0s) <= 0s)
     }
 
     is_newest = not (@newest_report is some(newest) and time <= newest)
@@ -208,6 +225,14 @@ pub fn Ladder.sibling_activity(edit self, times: [Moment], now: Moment) -> Statu
 
 fn Ladder.count_sibling(edit self, ago: Duration) {
   require ago >= 0s
+
+  spec is_late = (old self).idle_left() is some(left) and left + ago <= 0s
+  claim @rungs.size == (old @rungs).size and every i, was in old @rungs {
+    @rungs[i].left
+        == if is_late or was.stage.is_local { was.left } else { max(was.left, was.wait - ago) }
+      and @rungs[i].wait == was.wait
+      and identical(@rungs[i].holds, was.holds)
+  }
 
   came_too_late = @idle_left() is some(left) and left + ago <= 0s
   if came_too_late { return }
