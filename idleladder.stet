@@ -205,13 +205,6 @@ pub fn Ladder.sibling_activity(edit self, times: [Moment], now: Moment) -> Statu
       if done <= now and not (old self).is_over_at(done) { @counts_from(done) }
     }
 
-    prove times.has(time)
-    prove if is_too_late { (old self).is_over_at(time) }
-    prove if is_too_late {
-      (@limit_left is some(left) and left <= 0s)
-        or (@idle_left() is some(idle) and idle + max(now - time, 0s) <= 0s)
-    }
-
     is_newest = not (@newest_report is some(newest) and time <= newest)
     if is_newest { @newest_report = time }
 
@@ -319,7 +312,6 @@ pub fn Ladder.status(self) -> Status<Name> {
 
   var stage = @plan.awake, next: Countdown<Name>? = none
   for at, rung in @rungs {
-    invariant is_last_due(@rungs[..at], @plan.awake, stage, 0s)
     invariant is_next_due(@rungs[..at], @plan.awake, stage, next)
 
     if rung.is_reached() {

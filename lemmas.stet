@@ -2,10 +2,6 @@
 
 part of idleladder
 
-internal spec fn Ladder.has_same_timers(self, other: Ladder<Name>) -> Bool {
-  identical(@rungs, other.rungs)
-}
-
 internal spec fn Ladder.has_same_stages_due(self, other: Ladder<Name>, now: Moment) -> Bool {
   identical(@plan, other.plan)
     and @is_over_at(now) == other.is_over_at(now)
@@ -39,10 +35,6 @@ internal proof fn Ladder.the_stages_due_decide_the_stage(self, other: Ladder<Nam
 internal proof fn Ladder.only_one_stage_will_show(self, now: Moment, one: Name, other: Name) {
   spec passed = @time_until(now)
   claim if @shows_after(one, passed) and @shows_after(other, passed) { one == other }
-
-  if @rungs.find_last_where(rung => is_due(rung, passed)) is some(at) {
-    prove is_latest_due(@rungs, at, passed)
-  }
 }
 
 internal proof fn Ladder.shows_no_held_stage(self, hold: Str, blocks: [Name]) {

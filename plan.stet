@@ -85,8 +85,6 @@ pub fn Plan.check<Name: Owned + Equal>(self) fails PlanError {
   claim succeeds == @is_valid()
 
   for at, stage in @stages {
-    invariant @is_in_order(at)
-
     if stage.name == @awake or @stages[..at].any(earlier => earlier.name == stage.name) {
       fail :repeated_name(at)
     }

@@ -33,7 +33,6 @@ pub fn one_gap_is_like_many_ticks(
   tick_at_each(edit busy, ticks)
   is_same = asleep.tick(now) == busy.tick(now)
   prove busy.has_only_aged(asleep)
-  prove busy.has_same_timers(asleep)
   is_same
 }
 

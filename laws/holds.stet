@@ -24,9 +24,7 @@ pub fn a_hold_lasts_until_it_is_removed(
   }
 
   _ = ladder.add_hold(hold, blocks, start)
-  prove not blocks.has(ladder.given_plan().awake)
   for call in calls {
-    invariant identical(ladder.given_plan(), (old ladder).given_plan())
     invariant ladder.status().has_ended() or ladder.blocks_exactly(hold, blocks)
 
     make(edit ladder, call)

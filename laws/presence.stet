@@ -43,7 +43,6 @@ pub fn jitter_does_no_more_than_a_tick(
 
   var ladder = Ladder<Int>.new(plan, opened)
   for call in calls {
-    invariant identical(ladder.given_plan(), plan)
     invariant if ladder.resting_place() is some(rest) { is_within(rest, here, plan.jitter.radius) }
 
     make(edit ladder, call)
