@@ -53,8 +53,15 @@ pub fn a_call_after_a_gap_returns_the_same_stage(
   after_gap = make(edit asleep, call)
   after_ticks = make(edit busy, call)
   prove (after_gap is none) == (after_ticks is none)
-  prove if after_gap is not none { asleep.has_same_stages_due(busy, call.now) } by {
-    cases call.event
+
+  // Taken together, these cases need a much longer search.
+  proof {
+    spec agree = after_gap is none or asleep.has_same_stages_due(busy, call.now)
+    prove if call.event is :tick { agree }
+    prove if call.event is :input(_) { agree }
+    prove if call.event is :add_hold(_, _) { agree }
+    prove if call.event is :remove_hold(_) { agree }
+    prove if call.event is :new_session { agree }
   }
 
   proof asleep.the_stages_due_decide_the_stage(busy)
