@@ -13,6 +13,9 @@
 - **If a delivered press and then a waking press of one button share a release, does the app get
   it?** That happens when the first release is lost, and rule 1 then asks for both. It's delivered,
   since the app would otherwise see a stuck button. If a second release follows, that's swallowed.
+- **May input that only wakes earn a longer wait for the ending?** It can, at one remove. Its quick
+  wakes lengthen a dark stage's wait and leave the end where it was, but at the next presence the
+  later stages grow to match. That needs an `up_to` on the ending, so we take it to be within rule 6.
 
 ## Rules that must always hold
 1. The press that wakes a dark screen never reaches the app, and nor does its release. A press that
@@ -37,7 +40,10 @@
 - The wake guard also follows `new_session` on an ended or dark screen.
 - The release of a delivered press is delivered on a dark screen and after the end. So is a release
   whose press the ladder never saw.
-- A swallowed button's repeats are swallowed until it's released or pressed again.
+- A swallowed press's repeats are swallowed until its release has been, or until another press of
+  that button is delivered.
+- Presses of one button aren't counted, since a second press usually means that a release was lost.
+  So two devices that can be down at once need different names for their buttons.
 - A hold that's added while one of its stages is showing leaves that stage at once. It replaces any
   hold of the same name. Removing a hold that isn't there does nothing.
 - A hold that blocks the warning but not the ending lets the session end without a warning.

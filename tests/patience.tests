@@ -60,6 +60,13 @@ test "input that only wakes earns a longer wait, but doesn't put off the end" {
   expect reader.ladder.tick(at(300s)).has_ended()
 }
 
+test "a longer wait that hints earned reaches the ending only once someone is present" {
+  var reader = reader(warning_up_to: 10m, ending_up_to: 11m)
+  for _ in 0..2 { _ = reader.wake_after(1s, :hint) }
+  expect reader.ladder.status().end?.remaining == at(300s) - reader.now
+  expect reader.ladder.input(:scroll, reader.now).status.end?.remaining == 10m
+}
+
 test "a new session forgets what the last one earned" {
   var reader = reader()
   for _ in 0..3 { _ = reader.wake_after(1s) }
