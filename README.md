@@ -78,7 +78,7 @@ grow with it, as far as their own `up_to`. A slow wake resets it. `plan.patience
 | `:move(point)`, `:scroll` | presence, unless `plan.roles` says otherwise |
 | `:hint`, such as a motion sensor | only waking, unless `plan.roles` says otherwise |
 | `:repeat(button)`, a key's auto-repeat | only waking |
-| `:release(button)` | nothing. It's delivered unless its press was swallowed |
+| `:release(button)` | nothing. It's delivered unless its press was swallowed, and always if the app still has the button down |
 
 A move is jitter, and counts as nothing, unless it gets more than 4 units from where the pointer was
 resting. That place follows the pointer once a second, so drift doesn't add up (`plan.jitter`). Input
@@ -86,21 +86,62 @@ is still swallowed for 200ms after a dark screen lights up, since one touch can 
 then a press (`plan.wake_guard`).
 
 ## What's proved
-The proofs are checked for stages named by Ints, with any plan and any times.
+The proofs are checked for stages named by Ints, with any plan and any times. The rules that span
+several calls are in [laws/](laws).
+
+**The end of a session**
 - Once the limit's time has passed, the session has ended, whatever inputs, holds, sibling reports or
-  clock changes came before. An ended session stays ended until `new_session`.
-- A press is swallowed if a dark stage is showing at that time. The release of a button that's down
-  is delivered exactly when the app has had a press of it since its last release, whatever came
-  between, including more presses and `new_session`.
-- Unless the session has ended, `tick` returns the last stage that's due and not held, given all the
+  clock changes came before. That includes a joined session, and one begun by `new_session`. An ended
+  session stays ended until `new_session`.
+- If nobody is present and the ending isn't held, the session has ended once the ending's `up_to` has
+  passed, or its `after` if it has none. Waking the screen or repeating old reports doesn't put that
+  off.
+- Unless the clock is set back, it never ends early. The limit doesn't come before its time, and an
+  idle ending comes at least `after` from the start, from an input that counted as presence, and from
+  a sibling's activity that counted. Left idle with no reports, it ends just when `end.remaining` said.
+
+**Delivery**
+- A press is swallowed exactly when the screen is dark or ended, was so at the previous call, or is
+  within the wake guard. On a screen that stays lit, the guard is over within `wake_guard`, and a new
+  Ladder has none.
+- The release of a button that's down is delivered exactly when the app has had a press of it since
+  its last release, whatever came between, including more presses and `new_session`.
+
+**Time**
+- Until the session ends, every call returns the last stage that's due and not held, given all the
   time since the previous call.
-- Until the session ends, a hold is on exactly the stages that it names, until it's removed or
-  replaced. Adding or removing it leaves other holds, and the timers of other stages, alone.
-- An input that's reported as anything but presence doesn't move the end of the session.
-- No stage's timer is ever set for longer than its `up_to`, or than its `after` if it has none.
+- One long gap gives the same status from `tick` as any number of ticks along the way, and the same
+  stage from `input`, `add_hold` and `remove_hold`.
+- After a sibling's report, each stage's timer has either run on, or counts from one of the reported
+  times. Activity counts if it isn't in the future and came before the session ran out, unless a call
+  has already said that it ended. Activity from after it ran out doesn't save it.
+- If nothing happens, the stage stays the same until `next.remaining` is up, and is then `next.stage`.
+
+**Presence**
+- Each input counts as the table above says, with presence only waking under a prompt, and nothing
+  counting after the end. So a repeat, or a hint that only wakes, is never reported as presence.
+- Input that only wakes restarts the quiet and dark stages and no others, so it doesn't move the end.
+- Jitter counts as nothing, and leaves every stage's timer alone. A move is always jitter if it's
+  within the radius of every earlier position.
+
+**Holds, waits and plans**
+- Until the session ends, a hold is on exactly the stages that it names, and none of them shows, until
+  it's removed or replaced. Adding or removing it leaves other holds, and the timers of other stages,
+  alone.
+- Enough quick wakes in a row at least double a stage's wait, one more at least triples it, and so on
+  until `up_to`. No timer is ever set for longer than that, or than `after` if there's no `up_to`.
+- A plan is refused only for one of the reasons in `PlanError`, and always for those. Each session
+  starts with the plan's usual waits and no holds.
 - No index or sum goes out of range, apart from the count of quick wakes, which is checked at run time.
 
-The rest is only tested, by examples and against a plain model: the countdowns, when an idle session
-ends, which inputs count as what (including jitter), that a press on a lit screen is delivered, the
-wake guard, prompts, the timing of sibling reports, how waits grow, and `new_session`. Which plans
-are refused is tested by examples.
+## What's only tested
+- When the pointer's resting place follows it, so that drift doesn't add up to a move.
+- That the wake guard starts, and lasts its full time.
+- That a report from the future counts only once, and that a chain of reports carries a window through
+  a sleep that's longer than the ending's wait.
+- That a wait grows no faster than described, that a slow wake shortens it again, and that later stages
+  grow with it.
+- Which `cause` is given when both are possible, and which `PlanError` a bad plan gets.
+
+All of that is tested by examples. All but `PlanError` is also compared with a plain model, on plans of
+0 to 6 stages, times down to a microsecond, and sessions that were joined partway.
