@@ -224,6 +224,7 @@ fn Ladder.count_sibling(edit self, ago: Duration) {
     @rungs[i].left
         == if is_late or was.stage.is_local { was.left } else { max(was.left, was.wait - ago) }
       and @rungs[i].wait == was.wait
+      and @rungs[i].quick_wakes == was.quick_wakes
       and identical(@rungs[i].holds, was.holds)
   }
 

@@ -56,6 +56,8 @@ pub spec fn Ladder.blocks_exactly(self, hold: Str, names: [Name]) -> Bool {
 spec fn Ladder.differs_only_by_hold(self, before: Ladder<Name>, hold: Str, now: Moment) -> Bool {
   @rungs.size == before.rungs.size and every i, was in before.rungs {
     @rungs[i].stage.name == was.stage.name
+      and @rungs[i].wait == was.wait
+      and @rungs[i].quick_wakes == was.quick_wakes
       and (every other: Text {
         other == hold or @rungs[i].holds.has(other) == was.holds.has(other)
       })
@@ -153,6 +155,7 @@ spec fn Ladder.learned_from(self, role: Role, before: Ladder<Name>, now: Moment)
 spec fn Ladder.put_off_only_by(self, times: [Moment], before: Ladder<Name>, now: Moment) -> Bool {
   @rungs.size == before.rungs.size and every i, was in before.rungs {
     @rungs[i].wait == was.wait
+      and @rungs[i].quick_wakes == was.quick_wakes
       and identical(@rungs[i].holds, was.holds)
       and @rungs[i].left >= was.left - before.time_until(now)
       and if @rungs[i].left > was.left - before.time_until(now) {
