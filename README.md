@@ -98,7 +98,8 @@ several calls are in [laws/](laws).
   off.
 - Unless the clock is set back, it never ends early. The limit doesn't come before its time, and an
   idle ending comes at least `after` from the start, from an input that counted as presence, and from
-  a sibling's activity that counted. Left idle with no reports, it ends just when `end.remaining` said.
+  a sibling's activity that counted. With no presence, reports or hold on the ending, it ends just when
+  `end.remaining` said.
 
 **Delivery**
 - A press is swallowed exactly when the screen is dark or ended, was so at the previous call, or is
@@ -113,13 +114,13 @@ several calls are in [laws/](laws).
 - One long gap gives the same status from `tick` as any number of ticks along the way, and the same
   stage from `input`, `add_hold` and `remove_hold`.
 - After a sibling's report, each stage's timer has either run on, or counts from one of the reported
-  times. Activity counts if it isn't in the future and came before the session ran out, unless a call
-  has already said that it ended. Activity from after it ran out doesn't save it.
+  times. Activity counts for every stage that isn't local if it isn't in the future and came before
+  the session ran out, unless a call has already said that it ended. Later activity doesn't save it.
 - If nothing happens, the stage stays the same until `next.remaining` is up, and is then `next.stage`.
 
 **Presence**
-- Each input counts as the table above says, with presence only waking under a prompt, and nothing
-  counting after the end. So a repeat, or a hint that only wakes, is never reported as presence.
+- Each input counts as the table above says, except that only `:confirm` is presence under a prompt,
+  and nothing counts after the end. So a repeat, or a hint that only wakes, is never presence.
 - Input that only wakes restarts the quiet and dark stages and no others, so it doesn't move the end.
 - Jitter counts as nothing, and leaves every stage's timer alone. A move is always jitter if it's
   within the radius of every earlier position.
