@@ -9,6 +9,7 @@ fn tick_at_each(edit ladder: Ladder<Int>, ticks: [Moment]) {
   claim ladder.latest_time() == (ticks.last() else (old ladder).latest_time())
 
   for at, time in ticks {
+    // With the clock going forward, the short gaps add up to one long one.
     invariant ladder.has_only_aged(old ladder)
     invariant ladder.latest_time() == (ticks[..at].last() else (old ladder).latest_time())
 
