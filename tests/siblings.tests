@@ -42,6 +42,16 @@ test "a report from the future counts as now, and only once" {
   expect ladder.sibling_activity([at(9h)], at(200s)).end?.remaining == 200s
 }
 
+test "a busy sibling whose clock is ahead keeps the session open, after one that's further ahead" {
+  var ladder = kiosk.ladder()
+  _ = ladder.sibling_activity([at(9h)], at(0s))
+  if each(false, true) { _ = ladder.new_session(at(0s)) }
+  for turn in 1..=60 {
+    now = at(turn * 10s)
+    expect ladder.sibling_activity([now + 5ms], now).end?.remaining == 300s
+  }
+}
+
 test "a sibling doesn't extend the limit" {
   var ladder = kiosk.ladder(limit: 100s)
   expect ladder.sibling_activity([at(99s)], at(100s)).has_ended()
