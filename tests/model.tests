@@ -118,7 +118,8 @@ type Model {
   presses: List<(Text, Bool)> = [],
   closed_at: Duration? = none,
   rest: (Point, Duration)? = none,
-  reports: List<Duration> = [],
+  // Every report so far, and whether it was from the future.
+  reports: List<(Duration, Bool)> = [],
 }
 
 fn Model.begin(edit self, started: Duration? = none) {
@@ -258,8 +259,10 @@ fn Model.count(edit self, input: Input) -> Role {
 }
 
 fn Model.hear(edit self, report: Duration) {
-  is_stale = report > @clock and @reports.any(earlier => earlier >= report)
-  @reports.push(report)
+  is_early = report > @clock
+  predates_set_back = @reports.any(((earlier, was_early)) => not was_early and earlier >= report)
+  is_stale = is_early and (@reports.has((report, true)) or predates_set_back)
+  @reports.push((report, is_early))
   time = @now - max(@clock - report, 0s)
   if is_stale or @is_idle_over(time) { return }
   for i in 0..@plan.stages.size {

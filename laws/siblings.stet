@@ -1,0 +1,31 @@
+// Which of the siblings' reports count.
+
+part of proved
+
+spec fn passes(call: Call, report: Moment) -> Bool {
+  call.event is :siblings(times) and times.has(report)
+}
+
+// Whatever was reported before it, and however far ahead the sibling's clock is.
+pub fn a_new_report_keeps_the_session_open(
+  plan: Plan<Int>,
+  ending: Stage<Int>,
+  opened: Moment,
+  calls: [Call],
+  times: [Moment],
+  report: Moment,
+  now: Moment,
+) -> ProofOnly<Bool> {
+  proved require is_ending_of(plan, ending) and not ending.is_local
+  proved require never_goes_back(opened, calls, now)
+  proved require times.has(report) and every call in calls { not passes(call, report) }
+
+  claim if succeeds { result }
+
+  var ladder = Ladder<Int>.new(plan, opened)
+  for call in calls { make(edit ladder, call) }
+  spec seen = min(report, now)
+  spec is_in_time = not ladder.is_over_at(seen)
+  _ = ladder.sibling_activity(times, now)
+  proof_only(if is_in_time { ladder.last_timer_at(now) >= ending.after - (now - seen) })
+}
