@@ -11,6 +11,7 @@ import ./gate { Gate }
 import ./input as inputs
 import ./plan { restarts }
 import ./pointer { Pointer }
+import ./reports { Reports }
 import ./rung { Rung }
 
 part terms, lemmas
@@ -62,8 +63,7 @@ pub type Ladder<Name: Owned + Copy + Equal> {
   wake_guard_left: Duration = 0s,
   gate: Gate = Gate.new(),
   pointer: Pointer = Pointer.new(),
-  // The latest time that any sibling has reported.
-  newest_report: Moment? = none,
+  heard: Reports = Reports.new(),
 }
   claim @plan.is_valid()
   claim (@limit_left is none) == (@plan.limit is none)
@@ -182,8 +182,16 @@ pub fn Ladder.sibling_activity(edit self, times: [Moment], now: Moment) -> Statu
   claim @reports(result, now)
   claim @put_off_only_by(times, old self, now)
   claim every time in times {
-    if time <= now and not (old self).is_over_at(time) { @counts_from(time) }
+    if (old self).is_news(time, now) and not (old self).is_over_at(min(time, now)) {
+      @counts_from(min(time, now))
+    }
   }
+
+  claim every time: Moment {
+    if @was_early(time) { (old self).was_early(time) or times.has(time) }
+  }
+
+  claim @heard.latest == (old self).heard.latest or not @has_heard_on_time_after(now)
 
   // Activity from after the session ran out doesn't bring it back.
   spec is_too_late = (old self).is_over_at(now)
@@ -193,24 +201,20 @@ pub fn Ladder.sibling_activity(edit self, times: [Moment], now: Moment) -> Statu
   had_ended = @has_ended()
   @advance(now)
   if had_ended { return @status() }
-  in_order = times.sorted()
-  for at, time in in_order {
+  @heard.forget_up_to(now)
+  news = @heard.hear(times, now)
+  for at, time in news {
     invariant @put_off_only_by(times, old self, now)
     invariant if is_too_late {
       (@limit_left is some(left) and left <= 0s)
         or @last_timer_at(now) == (old self).last_timer_at(now)
     }
 
-    invariant every done in in_order[..at] {
-      if done <= now and not (old self).is_over_at(done) { @counts_from(done) }
+    invariant every done in news[..at] {
+      if not (old self).is_over_at(min(done, now)) { @counts_from(min(done, now)) }
     }
 
-    is_newest = not (@newest_report is some(newest) and time <= newest)
-    if is_newest { @newest_report = time }
-
-    // A sibling's clock may be ahead, so a time in the future counts as now. It only does so once,
-    // or reading the same report again and again would keep the session open.
-    if time <= now or is_newest { @count_sibling(max(now - time, 0s)) }
+    @count_sibling(max(now - time, 0s))
   }
 
   @status()

@@ -151,6 +151,17 @@ spec fn Ladder.learned_from(self, role: Role, before: Ladder<Name>, now: Moment)
   }
 }
 
+spec fn Ladder.is_news(self, report: Moment, now: Moment) -> Bool {
+  report <= now or not (@was_early(report) or @has_heard_on_time_after(now))
+}
+
+// Whether this report is remembered as having come before its time.
+pub spec fn Ladder.was_early(self, report: Moment) -> Bool { @heard.early.has(report) }
+
+pub spec fn Ladder.has_heard_on_time_after(self, time: Moment) -> Bool {
+  @heard.latest is some(latest) and latest > time
+}
+
 // Each timer has run on to `now`, or else counts from one of the times that a sibling gave.
 spec fn Ladder.put_off_only_by(self, times: [Moment], before: Ladder<Name>, now: Moment) -> Bool {
   @rungs.size == before.rungs.size and every i, was in before.rungs {
@@ -182,7 +193,7 @@ pub spec fn Ladder.has_only_aged(self, before: Ladder<Name>) -> Bool {
   passed = before.time_until(@clock)
   identical(@plan, before.plan)
     and @limit_left == less(before.limit_left, passed)
-    and @newest_report == before.newest_report
+    and identical(@heard, before.heard)
     and @pointer.has_only_aged(before.pointer, passed)
     and @rungs.size == before.rungs.size
     and every i, was in before.rungs { @rungs[i].has_only_aged(was, passed) }

@@ -23,7 +23,13 @@ pub fn a_new_report_keeps_the_session_open(
   claim if succeeds { result }
 
   var ladder = Ladder<Int>.new(plan, opened)
-  for call in calls { make(edit ladder, call) }
+  for call in calls {
+    invariant is_ending_of(ladder.given_plan(), ending)
+    invariant not ladder.was_early(report) and not ladder.has_heard_on_time_after(now)
+
+    make(edit ladder, call)
+  }
+
   spec seen = min(report, now)
   spec is_in_time = not ladder.is_over_at(seen)
   _ = ladder.sibling_activity(times, now)

@@ -1,0 +1,50 @@
+// Tells a sibling's new reports from ones that have been heard before. A sibling's clock may be
+// ahead, so a report from the future counts as now. If it did so each time that it was read, it
+// would keep the session open.
+
+pub type Reports {
+  // The reports that came before their time.
+  pub readonly early: Set<Moment> = Set(),
+  // The latest of the others. It's only in the future if the clock has been set back since.
+  pub readonly latest: Moment? = none,
+  // How large `early` may grow before it's next cleared out.
+  room: Int = least_room,
+}
+
+const least_room = 1024
+
+pub fn Reports.new() -> Reports { Reports {} }
+
+// Returns the times that should count, oldest first.
+pub fn Reports.hear(edit self, times: [Moment], now: Moment) -> List<Moment> {
+  claim every time in result { times.has(time) }
+  claim every time in times { result.has(time) == (old self).is_news(time, now) }
+  claim every time: Moment {
+    @early.has(time) == ((old @early).has(time) or (time > now and times.has(time)))
+  }
+
+  claim @latest == old @latest or (@latest is some(latest) and latest <= now)
+
+  news = times.filter(time => @is_news(time, now)).sorted()
+  for at, time in times {
+    invariant every other: Moment {
+      @early.has(other) == ((old @early).has(other) or (other > now and times[..at].has(other)))
+    }
+
+    if time > now { @early.add(time) } else { @latest = max(@latest else time, time) }
+  }
+
+  news
+}
+
+pub fn Reports.is_news(self, time: Moment, now: Moment) -> Bool {
+  predates_set_back = @latest is some(latest) and time <= latest
+  time <= now or not (@early.has(time) or predates_set_back)
+}
+
+// Bounds the memory. It waits for the set to double, so that each report takes little work.
+pub fn Reports.forget_up_to(edit self, cutoff: Moment) {
+  if @early.size < @room { return }
+  @early.retain(time => time > cutoff)
+  @room = max(2 * @early.size, least_room)
+}
