@@ -42,6 +42,27 @@ test "a report from the future counts as now, and only once" {
   expect ladder.sibling_activity([at(9h)], at(200s)).end?.remaining == 200s
 }
 
+test "a report from the future doesn't count again when its time comes" {
+  var ladder = kiosk.ladder()
+  for second in 100..400 { _ = ladder.sibling_activity([at(350s)], at(second * 1s)) }
+  expect ladder.tick(at(400s)).has_ended()
+}
+
+test "a report that's read again and again doesn't count twice when the clock is set back" {
+  var ladder = kiosk.ladder()
+  _ = ladder.sibling_activity([at(250s)], at(250s))
+  for second in 0..300 { _ = ladder.sibling_activity([at(250s)], at(second * 1s)) }
+  expect ladder.tick(at(300s)).has_ended()
+}
+
+test "a report that came after the end doesn't count in the next session" {
+  var ladder = kiosk.ladder()
+  expect ladder.tick(at(1h)).has_ended()
+  _ = ladder.sibling_activity([at(9h)], at(1h))
+  _ = ladder.new_session(at(1h))
+  expect ladder.sibling_activity([at(9h)], at(1h + 100s)).end?.remaining == 200s
+}
+
 test "a busy sibling whose clock is ahead keeps the session open, after one that's further ahead" {
   var ladder = kiosk.ladder()
   _ = ladder.sibling_activity([at(9h)], at(0s))
