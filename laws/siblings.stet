@@ -35,3 +35,21 @@ pub fn a_new_report_keeps_the_session_open(
   _ = ladder.sibling_activity(times, now)
   proof_only(if is_in_time { ladder.last_timer_at(now) >= ending.after - (now - seen) })
 }
+
+// An app that keeps reading the same report mustn't keep an unattended session open.
+pub fn a_report_from_the_future_counts_only_once(
+  edit ladder: Ladder<Int>,
+  report: Moment,
+  first: Moment,
+  calls: [Call],
+  now: Moment,
+) -> Bool {
+  proved require first < report and never_goes_back(first, calls, now)
+
+  claim result
+
+  _ = ladder.sibling_activity([report], first)
+  for call in calls { make(edit ladder, call) }
+  var untouched = copy ladder
+  ladder.sibling_activity([report], now).end?.remaining == untouched.tick(now).end?.remaining
+}

@@ -258,13 +258,13 @@ fn Model.count(edit self, input: Input) -> Role {
   role
 }
 
-fn Model.hear(edit self, report: Duration) {
+fn Model.hear(edit self, report: Duration, was_over: Bool) {
   is_early = report > @clock
   predates_set_back = @reports.any(((earlier, was_early)) => not was_early and earlier >= report)
-  is_stale = is_early and (@reports.has((report, true)) or predates_set_back)
+  is_stale = @reports.has((report, true)) or (is_early and predates_set_back)
   @reports.push((report, is_early))
   time = @now - max(@clock - report, 0s)
-  if is_stale or @is_idle_over(time) { return }
+  if was_over or is_stale or @is_idle_over(time) { return }
   for i in 0..@plan.stages.size {
     if not @plan.stages[i].is_local { @put_off[i].push(time + @waits[i]) }
   }
@@ -329,10 +329,7 @@ fn compare_call(
   status = match action {
     :siblings(first, second, nudge) => {
       reports = [clock + (1 - first) * unit + nudge * 1us, clock + (3 - second * 3) * unit]
-      if not was_over {
-        for report in reports.sorted() { model.hear(report) }
-      }
-
+      for report in reports.sorted() { model.hear(report, was_over) }
       ladder.sibling_activity(reports.map(report => at(report)), now)
     }
     :add_hold(name, blocks) => {

@@ -63,6 +63,22 @@ test "a report that came after the end doesn't count in the next session" {
   expect ladder.sibling_activity([at(9h)], at(1h + 100s)).end?.remaining == 200s
 }
 
+type Tens = Int where 0 <= it <= 20
+
+// A sibling's report is up to 100s behind or ahead.
+data Turn { pause: Tens, report: Tens?, starts_over: Bool }
+
+test "passing every report again changes nothing" (turns: List<Turn>) {
+  var once = kiosk.ladder(), again = kiosk.ladder(), reports = List<Moment>(), now = at(0s)
+  for turn in turns {
+    now += turn.pause * 10s
+    known = reports.size
+    if turn.report is some(tens) { reports.push_unique(now + (tens - 10) * 10s) }
+    expect again.sibling_activity(reports, now) == once.sibling_activity(reports[known..], now)
+    if turn.starts_over { expect again.new_session(now) == once.new_session(now) }
+  }
+}
+
 test "a busy sibling whose clock is ahead keeps the session open, after one that's further ahead" {
   var ladder = kiosk.ladder()
   _ = ladder.sibling_activity([at(9h)], at(0s))
