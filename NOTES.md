@@ -33,8 +33,8 @@
 - If the clock is set back, no time passes on that call, and counting goes on from the new reading. A
   jump forward counts in full.
 - A `started` time in the future counts as now.
-- A sibling's report from the future counts as now, the first time that it's passed. Passed again once
-  its time has come, it counts like any other.
+- A sibling's report from the future counts as now, and never again. Reports are told apart only by
+  their times, so another with exactly that time is taken for a repeat.
 - After the clock is set back, a report from the future is taken for an old one, and ignored, unless
   it's later than every report that came on time.
 - The first pointer position is never a move. Jitter is still delivered while the screen is lit.

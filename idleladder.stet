@@ -188,7 +188,11 @@ pub fn Ladder.sibling_activity(edit self, times: [Moment], now: Moment) -> Statu
   }
 
   claim every time: Moment {
-    if @was_early(time) { (old self).was_early(time) or times.has(time) }
+    if (old self).was_early(time) or (time > now and times.has(time)) {
+      @was_early(time) or now - time > @plan.longest_wait()
+    } else {
+      not @was_early(time)
+    }
   }
 
   claim @heard.latest == (old self).heard.latest or not @has_heard_on_time_after(now)
@@ -200,9 +204,9 @@ pub fn Ladder.sibling_activity(edit self, times: [Moment], now: Moment) -> Statu
 
   had_ended = @has_ended()
   @advance(now)
-  if had_ended { return @status() }
-  @heard.forget_up_to(now)
   news = @heard.hear(times, now)
+  @heard.forget_older_than(@plan.longest_wait(), now)
+  if had_ended { return @status() }
   for at, time in news {
     invariant @put_off_only_by(times, old self, now)
     invariant if is_too_late {

@@ -59,6 +59,9 @@ pub data Plan<Name: Owned> {
   wake_guard: Duration = 200ms,
 }
 
+// Activity from longer ago than this can't put off any stage.
+internal fn Plan.longest_wait(self) -> Duration { @stages.last()?.longest_wait() else 0s }
+
 // A number is an index into the plan's stages.
 pub type PlanError =
   | repeated_name(Int)

@@ -1,6 +1,6 @@
 // Tells a sibling's new reports from ones that have been heard before. A sibling's clock may be
-// ahead, so a report from the future counts as now. If it did so each time that it was read, it
-// would keep the session open.
+// ahead, so a report from the future counts as now. If it counted again, whether before its time or
+// after, it would keep the session open. A repeat of any other report does no harm.
 
 pub type Reports {
   // The reports that came before their time.
@@ -37,14 +37,14 @@ pub fn Reports.hear(edit self, times: [Moment], now: Moment) -> List<Moment> {
   news
 }
 
-pub fn Reports.is_news(self, time: Moment, now: Moment) -> Bool {
-  predates_set_back = @latest is some(latest) and time <= latest
-  time <= now or not (@early.has(time) or predates_set_back)
+fn Reports.is_news(self, time: Moment, now: Moment) -> Bool {
+  predates_set_back = @latest is some(latest) and now < time <= latest
+  not (@early.has(time) or predates_set_back)
 }
 
 // Bounds the memory. It waits for the set to double, so that each report takes little work.
-pub fn Reports.forget_up_to(edit self, cutoff: Moment) {
+pub fn Reports.forget_older_than(edit self, age: Duration, now: Moment) {
   if @early.size < @room { return }
-  @early.retain(time => time > cutoff)
+  @early.retain(time => now - time <= age)
   @room = max(2 * @early.size, least_room)
 }

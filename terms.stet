@@ -152,7 +152,7 @@ spec fn Ladder.learned_from(self, role: Role, before: Ladder<Name>, now: Moment)
 }
 
 spec fn Ladder.is_news(self, report: Moment, now: Moment) -> Bool {
-  report <= now or not (@was_early(report) or @has_heard_on_time_after(now))
+  not @was_early(report) and (report <= now or not @has_heard_on_time_after(now))
 }
 
 // Whether this report is remembered as having come before its time.
@@ -162,7 +162,7 @@ pub spec fn Ladder.has_heard_on_time_after(self, time: Moment) -> Bool {
   @heard.latest is some(latest) and latest > time
 }
 
-// Each timer has run on to `now`, or else counts from one of the times that a sibling gave.
+// Each timer has run on to `now`, or else counts from a report that hadn't come early before.
 spec fn Ladder.put_off_only_by(self, times: [Moment], before: Ladder<Name>, now: Moment) -> Bool {
   @rungs.size == before.rungs.size and every i, was in before.rungs {
     @rungs[i].wait == was.wait
@@ -170,8 +170,9 @@ spec fn Ladder.put_off_only_by(self, times: [Moment], before: Ladder<Name>, now:
       and identical(@rungs[i].holds, was.holds)
       and @rungs[i].left >= was.left - before.time_until(now)
       and if @rungs[i].left > was.left - before.time_until(now) {
-        not was.stage.is_local
-          and any time in times { @rungs[i].left == was.wait - max(now - time, 0s) }
+        not was.stage.is_local and any time in times {
+          not before.was_early(time) and @rungs[i].left == was.wait - max(now - time, 0s)
+        }
       }
   }
 }

@@ -106,8 +106,9 @@ spec fn shows_presence(ladder: Ladder<Int>, call: Call, seen: Moment, ending: St
   match call.event {
     :tick | :add_hold(_, _) | :remove_hold(_) => false
     :input(input) => seen == call.now and ladder.counts_as(input, seen) is :presence
-    :siblings(times) =>
-      times.has(seen) and seen <= call.now and not ladder.is_over_at(seen) and not ending.is_local
+    :siblings(times) => times.has(seen)
+      and seen <= call.now
+      and not (ladder.was_early(seen) or ladder.is_over_at(seen) or ending.is_local)
     :new_session => seen == call.now
   }
 }

@@ -49,7 +49,14 @@ pub fn a_report_from_the_future_counts_only_once(
   claim result
 
   _ = ladder.sibling_activity([report], first)
-  for call in calls { make(edit ladder, call) }
+  for at, call in calls {
+    invariant ladder.latest_time() <= (calls.get(at)?.now else now)
+    invariant ladder.was_early(report)
+      or ladder.latest_time() - report > ladder.given_plan().longest_wait()
+
+    make(edit ladder, call)
+  }
+
   var untouched = copy ladder
   ladder.sibling_activity([report], now).end?.remaining == untouched.tick(now).end?.remaining
 }

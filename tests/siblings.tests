@@ -79,6 +79,19 @@ test "passing every report again changes nothing" (turns: List<Turn>) {
   }
 }
 
+test "a report counts only once, though there are so many that old ones are forgotten" {
+  var ladder = kiosk.ladder()
+  for second in 0..5000 {
+    now = at(second * 1s)
+    _ = ladder.sibling_activity([now + 200s], now)
+  }
+
+  reports = List.filled_by(5000, second => at(second * 1s + 200s))
+  for second in 5000..5299 {
+    expect ladder.sibling_activity(reports, at(second * 1s)).end?.remaining == (5299 - second) * 1s
+  }
+}
+
 test "a busy sibling whose clock is ahead keeps the session open, after one that's further ahead" {
   var ladder = kiosk.ladder()
   _ = ladder.sibling_activity([at(9h)], at(0s))
