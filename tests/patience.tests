@@ -1,4 +1,4 @@
-import idleladder { Input, Ladder }
+import idleladder { Input, Ladder, Stage }
 import ./kiosk { Screen, at }
 
 // Someone who reads without touching anything, and wakes the screen each time that it dims.
@@ -65,6 +65,25 @@ test "a longer wait that hints earned reaches the ending only once someone is pr
   for _ in 0..2 { _ = reader.wake_after(1s, :hint) }
   expect reader.ladder.status().end?.remaining == at(300s) - reader.now
   expect reader.ladder.input(:scroll, reader.now).status.end?.remaining == 10m
+}
+
+test "a hint doesn't let a dark stage overtake a warning whose wait has grown" {
+  var plan = kiosk.plan()
+  plan.stages[1] = Stage { name: :warned, kind: :warning, after: 240s, up_to: 480s }
+  plan.stages[2] = Stage { name: :dimmed, kind: :dark, after: 270s, up_to: 540s }
+  plan.stages[3].up_to = 600s
+  var ladder = Ladder<Screen>.new(plan, at(0s))
+  for time in [241s, 482s] { _ = ladder.input(:scroll, at(time)) }
+  _ = ladder.input(:hint, at(483s))
+  if each(false, true) {
+    _ = ladder.sibling_activity([at(900s)], at(900s))
+  } else {
+    _ = ladder.add_hold("video", [:warned, :dimmed, :signed_out], at(500s))
+    _ = ladder.remove_hold("video", at(900s))
+  }
+
+  expect ladder.tick(at(900s + 480s)).stage == :warned
+  expect ladder.tick(at(900s + 540s)).stage == :dimmed
 }
 
 test "a new session forgets what the last one earned" {
