@@ -73,6 +73,13 @@ pub type Ladder<Name: Owned + Copy + Equal> {
   claim @rungs.size == @plan.stages.size
     and every i, rung in @rungs { rung.stage == @plan.stages[i] }
 
+  // However the waits grow and shrink, no later stage overtakes a warning and hides it.
+  claim every i, rung in @rungs {
+    if rung.stage.kind is :warning | :prompt {
+      every later in i + 1..@rungs.size { rung.wait < @rungs[later].wait }
+    }
+  }
+
   claim every method { identical(@plan, (old self).plan) }
 
   // Only time changes what's left of the limit, and nothing undoes an ending.
