@@ -76,7 +76,7 @@ pub type Ladder<Name: Owned + Copy + Equal> {
   // However the waits grow and shrink, no later stage overtakes a warning and hides it.
   claim every i, rung in @rungs {
     if rung.stage.kind is :warning | :prompt {
-      every later in i + 1..@rungs.size { rung.wait < @rungs[later].wait }
+      every later in @rungs[i + 1..] { rung.factor <= later.factor and rung.wait < later.wait }
     }
   }
 
@@ -165,14 +165,37 @@ fn Ladder.restart_stages(edit self, role: Role) {
   claim @restarted_only_by(role, old self, @clock)
   claim @learned_from(role, old self, @clock)
 
-  // A stage stretches at least as much as those before it, so that they stay in order.
+  // A stage stretches at least as much as those before it, even those that this input leaves alone,
+  // so that they stay in order.
   var factor = 1
-  for edit rung in @rungs {
-    if not restarts(role, rung.stage.kind) { continue }
-    rung.note_input(@plan.patience)
-    factor = max(factor, rung.earned_factor(@plan.patience))
-    rung.stretch(factor)
-    rung.restart()
+  for at, edit rung in @rungs {
+    invariant every i in 0..at {
+      @rungs[i].factor <= factor
+        and has_learned(@rungs[i], (old @rungs)[i], role, 0s, @plan.patience)
+        and if not wakes(role, @rungs[i].stage.kind) { @rungs[i].factor == (old @rungs)[i].factor }
+    }
+
+    invariant every later in 0..at {
+      if wakes(role, @rungs[later].stage.kind) {
+        every i in 0..later { @rungs[i].factor <= @rungs[later].factor }
+      }
+    }
+
+    if restarts(role, rung.stage.kind) {
+      rung.note_input(@plan.patience)
+      rung.stretch(max(factor, rung.earned_factor(@plan.patience)))
+      rung.restart()
+    }
+
+    factor = max(factor, rung.factor)
+  }
+
+  prove every later in 0..@rungs.size {
+    every i in 0..later {
+      if @rungs[i].factor <= @rungs[later].factor { @rungs[i].wait < @rungs[later].wait }
+    }
+  } by {
+    a_longer_stage_stays_longer(@rungs[i], @rungs[later])
   }
 }
 

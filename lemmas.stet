@@ -1,4 +1,4 @@
-// Steps for the proofs in laws/.
+// Steps for the proofs of the Ladder, and for those in laws/.
 
 part of idleladder
 
@@ -46,4 +46,11 @@ internal proof fn Ladder.shows_no_held_stage(self, hold: Str, blocks: [Name]) {
   if @rungs.find_last_where(rung => is_due(rung, 0s)) is some(at) {
     prove is_latest_due(@rungs, at, 0s)
   }
+}
+
+proof fn a_longer_stage_stays_longer<Name: Owned>(short: Rung<Name>, long: Rung<Name>) {
+  require 0s < short.stage.after < long.stage.after <= long.stage.longest_wait()
+  require short.stage.after <= short.stage.longest_wait() < long.stage.longest_wait()
+
+  claim if short.factor <= long.factor { short.wait < long.wait }
 }

@@ -7,6 +7,8 @@ pub type Rung<Name: Owned> {
   pub readonly stage: Stage<Name>,
   // The stage's usual wait, or a longer one for someone who keeps waking it.
   pub readonly wait: Duration,
+  // How many times its usual wait that is, unless `up_to` cut it short.
+  pub readonly factor: Int = 1,
   pub readonly quick_wakes: Size = 0,
   // The time until the stage is due. Once it's due, this goes negative and says how long ago.
   pub readonly left: Duration,
@@ -18,6 +20,11 @@ pub type Rung<Name: Owned> {
 
   // Nor is its wait ever cut short.
   claim if 0s < @stage.after <= (@stage.up_to else @stage.after) { @wait >= @stage.after }
+
+  claim @factor >= 1
+    and if @stage.after <= @stage.longest_wait() {
+      @wait == min(@stage.after * @factor, @stage.longest_wait())
+    }
 
 pub fn Rung.new(take stage: Stage<Name>) -> Rung<Name> {
   Rung { wait: stage.after, left: stage.after, stage }
@@ -58,6 +65,7 @@ pub fn Rung.earned_factor(self, patience: Patience) -> Int {
 pub fn Rung.stretch(edit self, factor: Int) {
   require factor >= 1
 
+  @factor = factor
   @wait = min(@stage.after * factor, @stage.longest_wait())
 }
 
@@ -73,6 +81,7 @@ pub fn Rung.remove_hold(edit self, hold: Str) {
 pub spec fn Rung.has_only_aged(self, was: Rung<Name>, time: Duration) -> Bool {
   @left == was.left - time
     and @wait == was.wait
+    and @factor == was.factor
     and @quick_wakes == was.quick_wakes
     and identical(@holds, was.holds)
 }

@@ -134,20 +134,29 @@ spec fn Ladder.restarted_only_by(self, role: Role, before: Ladder<Name>, now: Mo
   }
 }
 
-// A quick wake adds to a stage's streak, and a slow one ends it. Once the streak is long enough,
-// the stage waits at least twice its usual time, and then three times, as far as it's allowed.
 spec fn Ladder.learned_from(self, role: Role, before: Ladder<Name>, now: Moment) -> Bool {
   @rungs.size == before.rungs.size and every i, was in before.rungs {
-    if not (wakes(role, was.stage.kind) and is_due(was, before.time_until(now))) {
-      @rungs[i].quick_wakes == was.quick_wakes
-    } else if before.time_until(now) - was.left > @plan.patience.within {
-      @rungs[i].quick_wakes == 0
-    } else {
-      @rungs[i].wait == (was.stage.up_to else was.stage.after)
-        or (@rungs[i].quick_wakes == was.quick_wakes + 1
-          and @rungs[i].wait
-            >= was.stage.after * (@rungs[i].quick_wakes - @plan.patience.wakes + 2))
-    }
+    has_learned(@rungs[i], was, role, before.time_until(now), @plan.patience)
+  }
+}
+
+// A quick wake adds to a stage's streak, and a slow one ends it. Once the streak is long enough,
+// the stage waits at least twice its usual time, and then three times, as far as it's allowed.
+spec fn has_learned<Name: Owned>(
+  rung: Rung<Name>,
+  was: Rung<Name>,
+  role: Role,
+  passed: Duration,
+  patience: Patience,
+) -> Bool {
+  if not (wakes(role, was.stage.kind) and is_due(was, passed)) {
+    rung.quick_wakes == was.quick_wakes
+  } else if passed - was.left > patience.within {
+    rung.quick_wakes == 0
+  } else {
+    rung.wait == (was.stage.up_to else was.stage.after)
+      or (rung.quick_wakes == was.quick_wakes + 1
+        and rung.wait >= was.stage.after * (rung.quick_wakes - patience.wakes + 2))
   }
 }
 

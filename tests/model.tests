@@ -112,6 +112,8 @@ type Model {
   // For each stage, every time that it has been put off until. The latest is the one that counts.
   put_off: List<List<Duration>> = [],
   waits: List<Duration> = [],
+  // How many times its usual wait each stage was last given, before `up_to` applied.
+  factors: List<Int> = [],
   streaks: List<Int> = [],
   holds: Map<Either, Blocks> = Map(),
   // The presses that haven't been released, and whether each was delivered.
@@ -126,6 +128,7 @@ fn Model.begin(edit self, started: Duration? = none) {
   @started = min(started else @now, @now)
   @waits = @plan.stages.map(stage => stage.after)
   @put_off = @waits.map(wait => [@now + wait])
+  @factors = @waits.map(_ => 1)
   @streaks = @waits.map(_ => 0)
   @holds = Map()
 }
@@ -238,7 +241,6 @@ fn Model.count(edit self, input: Input) -> Role {
     role = :wake_only
   }
 
-  var earned = [1; most_stages]
   for i, stage in copy @plan.stages {
     if role is :wake_only and stage.kind is not :quiet | :dark { continue }
     if @is_reached(i, @now) {
@@ -247,11 +249,13 @@ fn Model.count(edit self, input: Input) -> Role {
 
     usual = stage.after
     longest = stage.up_to else stage.after
+    var earned = 1
     for wake in 1..=@streaks[i] {
-      if wake >= @plan.patience.wakes and usual * earned[i] < longest { earned[i] += 1 }
+      if wake >= @plan.patience.wakes and usual * earned < longest { earned += 1 }
     }
 
-    @waits[i] = min(usual * (earned.max() else 1), longest)
+    @factors[i] = max(earned, @factors[..i].max() else 1)
+    @waits[i] = min(usual * @factors[i], longest)
     @put_off[i].push(@now + @waits[i])
   }
 
