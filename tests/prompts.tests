@@ -1,4 +1,4 @@
-import idleladder { Ladder, Stage }
+import idleladder { Input, Ladder, Plan, Stage }
 import ./kiosk { Screen, at }
 
 // The prompt comes at 240s, the screen goes off behind it at 270s, and the session ends at 300s.
@@ -37,6 +37,24 @@ test "waking a dark screen reveals the prompt behind it" {
   var ladder = prompting_ladder()
   outcome = ladder.input(:press("a"), at(280s))
   expect not outcome.should_deliver and outcome.status.stage == :warned
+}
+
+test "presence dismisses a warning that hides the prompt, but only confirming puts off the end" {
+  plan = Plan<Text> {
+    awake: "active",
+    stages: [
+      Stage { name: "still there?", kind: :prompt, after: 240s },
+      Stage { name: "last call", kind: :warning, after: 270s },
+      Stage { name: "signed out", kind: :ending, after: 300s },
+    ],
+  }
+
+  var ladder = Ladder<Text>.new(plan, at(0s))
+  expect ladder.input(:hint, at(275s)).status.stage == "last call"
+  outcome = ladder.input(each(Input.press("a"), Input.scroll), at(280s))
+  expect outcome.status.stage == "still there?"
+  expect outcome.counted_as == :wake_only and outcome.status.end?.remaining == 20s
+  expect ladder.input(:confirm, at(285s)).status.end?.remaining == 300s
 }
 
 test "confirming is too late once the session has ended" {
