@@ -52,3 +52,17 @@ pub fn jitter_does_no_more_than_a_tick(
   outcome = ladder.input(:move(here), now)
   outcome.counted_as is :ignored and outcome.status == untouched.tick(now)
 }
+
+// Nobody is left facing a stage that they can neither dismiss nor answer.
+pub fn a_press_clears_every_stage_but_a_prompt(
+  edit ladder: Ladder<Int>,
+  button: Text,
+  now: Moment,
+) -> Status<Int> {
+  spec plan = (old ladder).given_plan()
+  claim result.has_ended()
+    or result.stage == plan.awake
+    or any stage in plan.stages { stage.name == result.stage and stage.kind is :prompt }
+
+  ladder.input(:press(button), now).status
+}
