@@ -63,7 +63,7 @@ that are due and not held, the last one shows. A stage with `is_local` ignores s
 |-|-|-|
 | `:quiet` | delivered | presence, or input that only wakes |
 | `:dark` | swallowed | presence, or input that only wakes |
-| `:warning` | delivered | presence |
+| `:warning` | delivered | presence, even if an earlier prompt still has to be confirmed |
 | `:prompt` | delivered | presence, but once it's reached, only `:confirm` or a sibling |
 | `:ending` | swallowed | presence, but once it's reached, nothing |
 

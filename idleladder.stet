@@ -127,8 +127,11 @@ pub fn Ladder.tick(edit self, now: Moment) -> Status<Name> {
 // Takes one input. The time up to `now` passes first, so an input that comes too late finds the
 // session already over.
 pub fn Ladder.input(edit self, input: Input, now: Moment) -> Outcome<Name> {
+  spec is_unconfirmed = (old self).is_unconfirmed(input, now)
+
   claim result.should_deliver == (old self).delivers(input, now)
-  claim @reports(result.status, now) and @caught_up(old self, now, result.counted_as, [])
+  claim @reports(result.status, now)
+  claim @caught_up(old self, now, result.counted_as, [], is_unconfirmed)
   claim if input is :press(button) {
     @owes_release(button) == (result.should_deliver or (old self).owes_release(button))
       and @swallows_release(button) == not @owes_release(button)
@@ -142,7 +145,7 @@ pub fn Ladder.input(edit self, input: Input, now: Moment) -> Outcome<Name> {
   }
 
   claim result.counted_as == (old self).counts_as(input, now)
-  claim @restarted_only_by(result.counted_as, old self, now)
+  claim @restarted_only_by(result.counted_as, old self, now, is_unconfirmed)
   claim @learned_from(result.counted_as, old self, now)
   claim if result.counted_as is not :presence {
     @idle_left() == less((old self).idle_left(), (old self).time_until(now))
@@ -155,14 +158,19 @@ pub fn Ladder.input(edit self, input: Input, now: Moment) -> Outcome<Name> {
   should_deliver = @gate.admit(input, is_usable)
 
   is_jitter = input is :move(point) and not @pointer.move_to(point, @plan.jitter)
-  role = if is_jitter or @has_ended() { Role.ignored } else { @role_of(input) }
+  var role = if is_jitter or @has_ended() { Role.ignored } else { @plan.roles.of(input) }
+  if role is :presence and input is not :confirm and @reached_prompt() is some(prompt) {
+    role = :wake_only
+    @uncover(prompt)
+  }
+
   @restart_stages(role)
   Outcome { should_deliver, counted_as: role, status: @status() }
 }
 
 fn Ladder.restart_stages(edit self, role: Role) {
   claim if role is not :presence { @idle_left() == (old self).idle_left() }
-  claim @restarted_only_by(role, old self, @clock)
+  claim @restarted_only_by(role, old self, @clock, is_unconfirmed: false)
   claim @learned_from(role, old self, @clock)
 
   // A stage stretches at least as much as those before it, even those that this input leaves alone,
@@ -199,10 +207,20 @@ fn Ladder.restart_stages(edit self, role: Role) {
   }
 }
 
-fn Ladder.role_of(self, input: Input) -> Role {
-  role = @plan.roles.of(input)
-  is_prompting = @rungs.any(rung => rung.stage.kind is :prompt and rung.is_reached())
-  if role is :presence and is_prompting and input is not :confirm { :wake_only } else { role }
+fn Ladder.reached_prompt(self) -> Size? {
+  @rungs.find_where(rung => rung.stage.kind is :prompt and rung.is_reached())
+}
+
+// A later warning would hide a prompt's buttons, so someone who has yet to confirm still puts it
+// off.
+fn Ladder.uncover(edit self, prompt: Size) {
+  proved require @reached_prompt() == prompt
+
+  claim @restarted_only_by(:ignored, old self, @clock, is_unconfirmed: true)
+
+  for at, edit rung in @rungs {
+    if at > prompt and rung.stage.kind is :warning { rung.restart() }
+  }
 }
 
 // Takes the times when someone was present in the session's other windows. Each counts from when it
@@ -281,7 +299,12 @@ pub fn Ladder.add_hold(edit self, hold: Str, blocks: [Name], now: Moment) -> Sta
     every rung in old @rungs { rung.stage.name != name }
   }
 
-  claim if fails { identical(self, old self) } else { @caught_up(old self, now, :ignored, blocks) }
+  claim if fails {
+    identical(self, old self)
+  } else {
+    @caught_up(old self, now, :ignored, blocks, is_unconfirmed: false)
+  }
+
   claim if succeeds and not @has_ended() { @blocks_exactly(hold, blocks) }
   claim if succeeds and @has_ended() { @has_only_aged(old self) }
   claim if succeeds {
@@ -299,7 +322,7 @@ pub fn Ladder.add_hold(edit self, hold: Str, blocks: [Name], now: Moment) -> Sta
 // hold.
 pub fn Ladder.remove_hold(edit self, hold: Str, now: Moment) -> Status<Name> {
   claim if @has_ended() { @has_only_aged(old self) } else { @blocks_exactly(hold, []) }
-  claim @caught_up(old self, now, :ignored, [])
+  claim @caught_up(old self, now, :ignored, [], is_unconfirmed: false)
   claim @differs_only_by_hold(old self, hold, now) and @reports(result, now)
 
   @set_hold(hold, [], now)
@@ -307,7 +330,7 @@ pub fn Ladder.remove_hold(edit self, hold: Str, now: Moment) -> Status<Name> {
 
 fn Ladder.set_hold(edit self, hold: Str, blocks: [Name], now: Moment) -> Status<Name> {
   claim if @has_ended() { @has_only_aged(old self) } else { @blocks_exactly(hold, blocks) }
-  claim @caught_up(old self, now, :ignored, blocks)
+  claim @caught_up(old self, now, :ignored, blocks, is_unconfirmed: false)
   claim @clock == now and @limit_left == less((old self).limit_left, (old self).time_until(now))
   claim @differs_only_by_hold(old self, hold, now) and @reports(result, now)
   claim @guard_ran_down(old self)

@@ -15,6 +15,7 @@ internal proof fn Ladder.aging_changes_no_forecast(self, aged: Ladder<Name>, now
 
   claim @has_same_stages_due(aged, now)
   claim every input: Input { @counts_as(input, now) == aged.counts_as(input, now) }
+  claim every at in 0..@rungs.size { @covers_prompt(at, now) == aged.covers_prompt(at, now) }
 }
 
 internal proof fn Ladder.the_stages_due_decide_the_stage(self, other: Ladder<Name>) {
@@ -45,6 +46,26 @@ internal proof fn Ladder.shows_no_held_stage(self, hold: Str, blocks: [Name]) {
 
   if @rungs.find_last_where(rung => is_due(rung, 0s)) is some(at) {
     prove is_latest_due(@rungs, at, 0s)
+  }
+}
+
+// Whether the last stage that's due, if there is one, is a prompt.
+internal spec fn Ladder.is_awake_or_prompting(self) -> Bool {
+  every at, rung in @rungs {
+    if is_latest_due(@rungs, at, 0s) { rung.stage.kind is :prompt }
+  }
+}
+
+internal proof fn Ladder.shows_no_stage_but_a_prompt(self) {
+  spec status = @status()
+  claim if not status.has_ended() and @is_awake_or_prompting() {
+    status.stage == @plan.awake
+      or any stage in @plan.stages { stage.name == status.stage and stage.kind is :prompt }
+  }
+
+  if @rungs.find_last_where(rung => is_due(rung, 0s)) is some(at) {
+    prove is_latest_due(@rungs, at, 0s)
+    prove @plan.stages[at] == @rungs[at].stage
   }
 }
 

@@ -98,6 +98,18 @@ spec fn Ladder.is_prompting_at(self, now: Moment) -> Bool {
   }
 }
 
+// Whether the input would be presence, but for a prompt.
+spec fn Ladder.is_unconfirmed(self, input: Input, now: Moment) -> Bool {
+  @counts_as(input, now) is :wake_only and @plan.roles.of(input) is :presence
+}
+
+// Whether a stage is a warning that comes after a prompt that's due.
+spec fn Ladder.covers_prompt(self, at: Int, now: Moment) -> Bool {
+  0 <= at < @rungs.size and @rungs[at].stage.kind is :warning and any earlier in 0..at {
+    @rungs[earlier].stage.kind is :prompt and is_due(@rungs[earlier], @time_until(now))
+  }
+}
+
 spec fn wakes(role: Role, kind: Kind) -> Bool {
   role is :presence or (role is :wake_only and kind is :quiet | :dark)
 }
@@ -110,6 +122,7 @@ spec fn Ladder.caught_up(
   now: Moment,
   role: Role,
   blocks: [Name],
+  is_unconfirmed: Bool,
 ) -> Bool {
   @rungs.size == before.rungs.size
     and @is_over_at(now) == before.is_over_at(now)
@@ -117,15 +130,22 @@ spec fn Ladder.caught_up(
       is_due(@rungs[i], @time_until(now))
         == (is_due(was, before.time_until(now))
           and not wakes(role, was.stage.kind)
+          and not (is_unconfirmed and before.covers_prompt(i, now))
           and not blocks.has(was.stage.name))
     })
 }
 
-// The stages that this role restarts have their whole wait ahead of them. For the rest, nothing has
-// happened but the time up to `now`.
-spec fn Ladder.restarted_only_by(self, role: Role, before: Ladder<Name>, now: Moment) -> Bool {
+// The stages that this input restarts have their whole wait ahead of them. For the rest, nothing
+// has happened but the time up to `now`.
+spec fn Ladder.restarted_only_by(
+  self,
+  role: Role,
+  before: Ladder<Name>,
+  now: Moment,
+  is_unconfirmed: Bool,
+) -> Bool {
   @rungs.size == before.rungs.size and every i, was in before.rungs {
-    if wakes(role, was.stage.kind) {
+    if wakes(role, was.stage.kind) or (is_unconfirmed and before.covers_prompt(i, now)) {
       @rungs[i].left == max(@rungs[i].wait, was.left - before.time_until(now))
         and identical(@rungs[i].holds, was.holds)
     } else {

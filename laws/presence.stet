@@ -64,5 +64,8 @@ pub fn a_press_clears_every_stage_but_a_prompt(
     or result.stage == plan.awake
     or any stage in plan.stages { stage.name == result.stage and stage.kind is :prompt }
 
-  ladder.input(:press(button), now).status
+  status = ladder.input(:press(button), now).status
+  prove status.has_ended() or ladder.is_awake_or_prompting()
+  proof ladder.shows_no_stage_but_a_prompt()
+  status
 }

@@ -236,9 +236,14 @@ fn Model.count(edit self, input: Input) -> Role {
   }
 
   if role is :ignored or @is_over(@now) { return :ignored }
-  if input is not :confirm
-      and @plan.stages.any(stage => stage.kind is :prompt and @is_reached(stage.name, @now)) {
+  prompts = @plan.stages.filter(stage => stage.kind is :prompt and @is_reached(stage.name, @now))
+  if role is :presence and input is not :confirm and not prompts.is_empty() {
     role = :wake_only
+    for i, stage in copy @plan.stages {
+      if stage.kind is :warning and prompts.any(prompt => prompt.after < stage.after) {
+        @put_off[i].push(@now + @waits[i])
+      }
+    }
   }
 
   for i, stage in copy @plan.stages {
