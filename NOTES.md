@@ -6,16 +6,29 @@
   its cause, so that an app can show a notice of its own.
 - **Is the session lost if a sibling's activity is reported only after this window's session ran
   out?** Yes, if this window has already said that it ended, or if the activity itself came too late.
-  We chose the safer side: nothing brings a session back.
+  We chose the safer side: nothing brings a session back. So a window that slept past its ending
+  needs a chain of reports, and ends if it's given only the latest.
 - **Which inputs "should only wake it"?** We read that in two ways, and do both. An input on a dark
   screen isn't delivered. And some inputs, such as a motion sensor, light the screen without putting
   off the warning or the end.
 - **If a delivered press and then a waking press of one button share a release, does the app get
   it?** That happens when the first release is lost, and rule 1 then asks for both. It's delivered,
   since the app would otherwise see a stuck button. If a second release follows, that's swallowed.
+  The cost is that a waking press's release can reach the app hours later, even in a new session.
 - **May input that only wakes earn a longer wait for the ending?** It can, at one remove. Its quick
   wakes lengthen a dark stage's wait and leave the end where it was, but at the next presence the
   later stages grow to match. That needs an `up_to` on the ending, so we take it to be within rule 6.
+- **Should the limit hold in real time if the clock is set back?** It doesn't. An 8h film with no
+  calls in it lasts 9h if the clock goes back an hour, and a window that joins afterward gains that
+  hour too. To prevent it, callers would have to pass a second clock that can't be set.
+- **May a session end with no warning, though the plan has one?** It can. A hold may block the warning
+  but not the ending, or be removed so late that the warning's new wait outlasts the session. A
+  sibling may put off the warning but not a local ending. We could refuse such holds and plans.
+- **Should a hold reach the sibling windows?** It doesn't, so a window with no hold ends its session
+  while a film plays in another. The app has to add the hold to each.
+- **Should the wake guard follow a dark stage that was never returned?** It does. If a window catches
+  up on a sibling just after its dark stage came due, it stays lit, but a press in the next 200ms is
+  swallowed. We kept that, since the machine may have been asleep with its screen off.
 
 ## Rules that must always hold
 1. The press that wakes a dark screen never reaches the app, and nor does its release. A press that
@@ -28,6 +41,8 @@
    session open.
 7. Someone who keeps waking a stage at once gets a longer wait, but never longer than the developer
    allowed.
+8. A sibling's report counts once, however often it's passed, unless the clock is set back.
+9. Someone who's present can dismiss or answer any stage but the ending.
 
 ## Other rules
 - If the clock is set back, no time passes on that call, and counting goes on from the new reading. A
@@ -48,7 +63,8 @@
   So two devices that can be down at once need different names for their buttons.
 - A hold that's added while one of its stages is showing leaves that stage at once. It replaces any
   hold of the same name. Removing a hold that isn't there does nothing.
-- A hold that blocks the warning but not the ending lets the session end without a warning.
+- A quick wake of one stage is usually a slow wake of the one before, so it loses any longer wait that
+  it had from that one.
 - No activity brings a stage sooner, even when a slow wake has just shortened its wait.
 - Only this window's own input earns a longer wait, and `new_session` forgets it.
 - If the limit and the idle ending fall together, the cause is the limit.

@@ -90,12 +90,13 @@ The proofs are checked for stages named by Ints, with any plan and any times. Th
 several calls are in [laws/](laws).
 
 **The end of a session**
-- Once the limit's time has passed, the session has ended, whatever inputs, holds, sibling reports or
-  clock changes came before. That includes a joined session, and one begun by `new_session`. An ended
-  session stays ended until `new_session`.
+- Once the clock reads the limit's time, the session has ended, whatever inputs, holds or sibling
+  reports came before. That includes a joined session, and one begun by `new_session`. An ended
+  session stays ended until `new_session`. This goes by the readings that you pass, so setting the
+  clock back can make a session last longer in real time.
 - If nobody is present and the ending isn't held, the session has ended once the ending's `up_to` has
-  passed, or its `after` if it has none. Waking the screen or repeating old reports doesn't put that
-  off.
+  passed, or its `after` if it has none. Waking the screen or repeating reports of earlier times
+  doesn't put that off.
 - Unless the clock is set back, it never ends early. The limit doesn't come before its time, and an
   idle ending comes at least `after` from the start, from an input that counted as presence, and from
   a sibling's activity that counted. With no presence, reports or hold on the ending, it ends just when
@@ -113,15 +114,21 @@ several calls are in [laws/](laws).
   time since the previous call.
 - One long gap gives the same status from `tick` as any number of ticks along the way, and the same
   stage from `input`, `add_hold` and `remove_hold`.
-- After a sibling's report, each stage's timer has either run on, or counts from one of the reported
-  times. Activity counts for every stage that isn't local if it isn't in the future and came before
-  the session ran out, unless a call has already said that it ended. Later activity doesn't save it.
 - If nothing happens, the stage stays the same until `next.remaining` is up, and is then `next.stage`.
+
+**Siblings**, unless the clock is set back
+- A new report counts for every stage that isn't local, from its time, or from now if that's in the
+  future. It has to be from before the session ran out, and no call may have said that it ended.
+  Later activity doesn't save the session.
+- After a report, each stage's timer has either run on, or counts from one of the reported times.
+- Passing a report from the future again never moves the end, even once its time has come.
 
 **Presence**
 - Each input counts as the table above says, except that only `:confirm` is presence under a prompt,
   and nothing counts after the end. So a repeat, or a hint that only wakes, is never presence.
-- Input that only wakes restarts the quiet and dark stages and no others, so it doesn't move the end.
+- Input that only wakes doesn't move the end. It restarts the quiet and dark stages and no others,
+  except that presence under a prompt also restarts the warnings after it.
+- After a press, no stage shows but a prompt or the ending.
 - Jitter counts as nothing, and leaves every stage's timer alone. A move is always jitter if it's
   within the radius of every earlier position.
 
@@ -131,6 +138,7 @@ several calls are in [laws/](laws).
   alone.
 - Enough quick wakes in a row at least double a stage's wait, one more at least triples it, and so on
   until `up_to`. No timer is ever set for longer than that, or than `after` if there's no `up_to`.
+  A warning or a prompt always has a shorter wait than the stages after it.
 - A plan is refused only for one of the reasons in `PlanError`, and always for those. Each session
   starts with the plan's usual waits and no holds.
 - No index or sum goes out of range, apart from the count of quick wakes, which is checked at run time.
@@ -138,11 +146,12 @@ several calls are in [laws/](laws).
 ## What's only tested
 - When the pointer's resting place follows it, so that drift doesn't add up to a move.
 - That the wake guard starts, and lasts its full time.
-- That a report from the future counts only once, and that a chain of reports carries a window through
-  a sleep that's longer than the ending's wait.
+- That a chain of reports carries a window through a sleep that's longer than the ending's wait, that
+  a repeated report moves no other stage, and how reports count after the clock is set back.
+- That reports from the future are forgotten once they're too old to matter.
 - That a wait grows no faster than described, that a slow wake shortens it again, and that later stages
   grow with it.
 - Which `cause` is given when both are possible, and which `PlanError` a bad plan gets.
 
-All of that is tested by examples. All but `PlanError` is also compared with a plain model, on plans of
-0 to 6 stages, times down to a microsecond, and sessions that were joined partway.
+All of that is tested by examples. All but `PlanError` and forgetting is also compared with a plain
+model, on plans of 0 to 6 stages, times down to a microsecond, and sessions that were joined partway.
