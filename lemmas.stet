@@ -25,11 +25,6 @@ internal proof fn Ladder.the_stages_due_decide_the_stage(self, other: Ladder<Nam
 
   if @rungs.find_last_where(rung => is_due(rung, 0s)) is some(at) {
     prove is_latest_due(@rungs, at, 0s)
-    prove if @clock == other.clock
-        and @has_same_stages_due(other, @clock)
-        and not @is_over_at(@clock) {
-      is_latest_due(other.rungs, at, 0s)
-    }
   }
 }
 

@@ -85,7 +85,6 @@ pub fn a_press_is_delivered_if_the_screen_is_lit(
   claim if was_lit_in_time and is_lit(plan, result.0) { result.1 }
   claim if not is_lit(plan, result.0) { not result.1 }
 
-  proof lit_means_open(ladder)
   shown = ladder.tick(now)
   proof lit_means_open(ladder)
   (shown, ladder.input(:press(button), now).should_deliver)
