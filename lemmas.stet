@@ -44,6 +44,20 @@ internal proof fn Ladder.shows_no_held_stage(self, hold: Str, blocks: [Name]) {
   }
 }
 
+internal proof fn Ladder.dark_means_a_dark_stage_shows(self) {
+  spec status = @status()
+  claim if not status.has_ended() {
+    @is_dark_at(@clock)
+      == any stage in @plan.stages { stage.name == status.stage and stage.kind is :dark }
+  }
+
+  // The stage that shows is the last one due, and no other has its name.
+  if @rungs.find_last_where(rung => is_due(rung, 0s)) is some(at) {
+    prove is_latest_due(@rungs, at, 0s)
+    prove @plan.stages[at] == @rungs[at].stage
+  }
+}
+
 // Whether the last stage that's due, if there is one, is a prompt.
 internal spec fn Ladder.is_awake_or_prompting(self) -> Bool {
   every at, rung in @rungs {

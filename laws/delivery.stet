@@ -70,6 +70,9 @@ spec fn is_lit(plan: Plan<Int>, status: Status<Int>) -> Bool {
 proof fn lit_means_open(ladder: Ladder<Int>) {
   claim is_lit(ladder.given_plan(), ladder.status())
     == not ladder.is_closed_at(ladder.latest_time())
+
+  // Without this, the search is long.
+  ladder.dark_means_a_dark_stage_shows()
 }
 
 // Returns what the screen showed, and whether a press on it was delivered.
