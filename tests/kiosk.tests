@@ -15,6 +15,20 @@ pub fn plan() -> Plan<Screen> {
   }
 }
 
+// The plan in README.md, under these names.
+pub fn readme_plan() -> Plan<Screen> {
+  Plan {
+    awake: :active,
+    stages: [
+      Stage { name: :bare, kind: :quiet, after: 3s, is_local: true },
+      Stage { name: :dimmed, kind: :dark, after: 1m, up_to: 3m },
+      Stage { name: :warned, kind: :warning, after: 4m },
+      Stage { name: :signed_out, kind: :ending, after: 5m },
+    ],
+    limit: 8h,
+  }
+}
+
 pub fn at(offset: Duration) -> Moment { Moment.from_seconds(1_800_000_000) + offset }
 
 pub fn ladder(limit: Duration? = none) -> Ladder<Screen> {
