@@ -80,6 +80,11 @@ pub type Ladder<Name: Owned + Copy + Equal> {
     }
   }
 
+  // No input or report puts the first warning off until the session has ended.
+  claim every pub method except [add_hold, remove_hold] {
+    if (old self).warns_in_time() { @warns_in_time() }
+  }
+
   claim every method { identical(@plan, (old self).plan) }
 
   // Only time changes what's left of the limit, and nothing undoes an ending.

@@ -128,6 +128,13 @@ pub spec fn Plan.has_ending(self) -> Bool {
   @stages.size > 0 and @stages[@stages.size - 1].kind is :ending
 }
 
+// Whether this stage is the first warning or prompt.
+pub spec fn Plan.first_warns_at(self, at: Int) -> Bool {
+  0 <= at < @stages.size
+    and @stages[at].kind is :warning | :prompt
+    and every earlier in 0..at { @stages[earlier].kind is not :warning | :prompt }
+}
+
 // Whether each of the first `count` stages makes sense, by itself and after all those before it.
 spec fn Plan.is_in_order<Name: Owned + Equal>(self, count: Int) -> Bool {
   count <= @stages.size and every i in 0..count {

@@ -40,6 +40,15 @@ pub spec fn Ladder.is_last_stage_held(self) -> Bool {
   @rungs.last() is some(last) and not last.holds.is_empty()
 }
 
+// Whether the first warning or prompt is due already, or will be before an ending that isn't held.
+spec fn Ladder.warns_in_time(self) -> Bool {
+  if @idle_left() is some(left) {
+    every at, rung in @rungs {
+      if @plan.first_warns_at(at) { rung.left <= 0s or rung.left < left }
+    }
+  }
+}
+
 // Whether the app has been given a press of this button, and no release since.
 pub spec fn Ladder.owes_release(self, button: Text) -> Bool { @gate.owed.has(button) }
 
