@@ -22,8 +22,7 @@
   calls in it lasts 9h if the clock goes back an hour, and a window that joins afterward gains that
   hour too. To prevent it, callers would have to pass a second clock that can't be set.
 - **May a session end with no warning, though the plan has one?** It can. A hold may block the warning
-  but not the ending, or be removed so late that the warning's new wait outlasts the session. A
-  sibling may put off the warning but not a local ending. We could refuse such holds and plans.
+  but not the ending, or be removed so late that the warning's new wait outlasts the session.
 - **Should a hold reach the sibling windows?** It doesn't, so a window with no hold ends its session
   while a film plays in another. The app has to add the hold to each.
 - **Should the wake guard follow a dark stage that was never returned?** It does. If a window catches
@@ -47,6 +46,7 @@
 ## Other rules
 - If the clock is set back, no time passes on that call, and counting goes on from the new reading. A
   jump forward counts in full.
+- A plan gets `:warning_not_local` only if nothing else is wrong with it.
 - A `started` time in the future counts as now.
 - A sibling's report from the future counts as now, and never again. Reports are told apart only by
   their times, so another with exactly that time is taken for a repeat.

@@ -57,7 +57,9 @@ A status has the `stage`, the `next` stage with its `remaining` time, the sessio
 
 ## Stages
 Each `after` counts from the last activity, and has to be longer than the one before. Of the stages
-that are due and not held, the last one shows. A stage with `is_local` ignores siblings.
+that are due and not held, the last one shows. A stage with `is_local` ignores siblings. If the
+ending is local, each warning and prompt has to be too, or the plan fails with `:warning_not_local`
+and the index of the first that isn't.
 
 | Kind | Input is | What restarts it |
 |-|-|-|

@@ -70,6 +70,7 @@ pub type PlanError =
   | ending_not_last(Int)
   | limit_without_ending
   | out_of_range(Text)
+  | warning_not_local(Int)
 
 pub PlanError is Shown {
   fn text(self) -> Text {
@@ -80,6 +81,8 @@ pub PlanError is Shown {
       :ending_not_last(at) => "stages[{at}] ends the session, so it has to be the last stage"
       :limit_without_ending => "a plan with a limit needs a last stage that ends the session"
       :out_of_range(setting) => "the plan's {setting} is out of range"
+      :warning_not_local(at) =>
+        "stages[{at}] warns of an ending that's local, so it has to be local too"
     }
   }
 }
@@ -113,6 +116,13 @@ pub fn Plan.check<Name: Owned + Equal>(self) fails PlanError {
     if limit <= 0s { fail :out_of_range("limit") }
     if @stages.last()?.kind != :ending { fail :limit_without_ending }
   }
+
+  // Otherwise a sibling could put off a warning until after the end.
+  if @stages.last() is some(last) and last.kind is :ending and last.is_local {
+    for at, stage in @stages {
+      if stage.kind is :warning | :prompt and not stage.is_local { fail :warning_not_local(at) }
+    }
+  }
 }
 
 pub spec fn Plan.is_valid<Name: Owned + Equal>(self) -> Bool {
@@ -121,7 +131,10 @@ pub spec fn Plan.is_valid<Name: Owned + Equal>(self) -> Bool {
     and @jitter.settle > 0s
     and @patience.within >= 0s
     and @patience.wakes > 0
-    and if @limit is some(limit) { limit > 0s and @has_ending() }
+    and (if @limit is some(limit) { limit > 0s and @has_ending() })
+    and if @has_ending() and @stages[@stages.size - 1].is_local {
+      every stage in @stages { stage.is_local or stage.kind is not :warning | :prompt }
+    }
 }
 
 pub spec fn Plan.has_ending(self) -> Bool {

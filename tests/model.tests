@@ -102,6 +102,17 @@ fn plan_of(setup: Setup) -> Plan<Int> {
   }
 }
 
+// Expects a local ending to be refused until each warning and prompt is local, and makes them so.
+fn mend_locals(edit plan: Plan<Int>) {
+  if not plan.stages.any(stage => stage.kind is :ending and stage.is_local) { return }
+  for i in 0..plan.stages.size {
+    if plan.stages[i].kind is :warning | :prompt and not plan.stages[i].is_local {
+      expect plan.check() fails :warning_not_local(refused) and refused == i
+      plan.stages[i].is_local = true
+    }
+  }
+}
+
 // Its times count from when the window opened.
 type Model {
   plan: Plan<Int>,
@@ -304,7 +315,8 @@ fn input_of(action: Action) -> Input? {
 
 fn compare(setup: Setup, steps: [Step]) {
   unit = setup.unit.size
-  plan = plan_of(setup)
+  var plan = plan_of(setup)
+  mend_locals(edit plan)
   started = setup.age.map(((age, nudge)) => nudge * 1us - age * unit)
   var ladder = Ladder<Int>.new(plan, at(0s), started.map(time => at(time)))
   var model = Model { plan }, clock = 0s, delay = 0s

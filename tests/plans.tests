@@ -1,4 +1,4 @@
-import idleladder { Jitter, Patience, Plan }
+import idleladder { Jitter, Patience, Plan, PlanError }
 import ./kiosk
 
 test "a plan needs neither an ending nor any stages" {
@@ -68,4 +68,32 @@ test "patience needs a time and a number of wakes" {
   expect Plan { ..kiosk.plan(), patience: Patience { wakes: 0 } }.check() fails :out_of_range(
     "patience.wakes"
   )
+}
+
+test "a local ending needs each warning and prompt to be local" {
+  var plan = kiosk.plan()
+  plan.stages[1].kind = each(:warning, :prompt)
+  plan.stages[3].is_local = true
+  expect plan.check() fails :warning_not_local(1)
+  plan.stages[1].is_local = true
+  expect plan.check() fails :warning_not_local(2)
+  plan.stages[2].is_local = true
+  plan.check()
+  expect "{PlanError.warning_not_local(2)}"
+    == "stages[2] warns of an ending that's local, so it has to be local too"
+}
+
+test "a last stage that isn't an ending can be local by itself" {
+  var plan = kiosk.plan()
+  plan.stages[3].kind = :dark
+  plan.stages[3].is_local = true
+  plan.check()
+}
+
+test "any other fault is reported ahead of a warning that isn't local" {
+  var plan = kiosk.plan()
+  plan.stages[3].is_local = true
+  expect Plan { ..plan, limit: 0s }.check() fails :out_of_range("limit")
+  plan.stages[3].after = 240s
+  expect plan.check() fails :wait_too_short(3)
 }

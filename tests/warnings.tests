@@ -5,7 +5,7 @@ import ./kiosk { Screen, at, readme_plan }
 test "a local ending is refused if siblings can put off its warning" {
   var plan = readme_plan()
   plan.stages[3].is_local = true
-  expect Ladder<Screen>.new(plan, at(0s)) fails _
+  expect Ladder<Screen>.new(plan, at(0s)) fails :warning_not_local(2)
 }
 
 test "a local warning comes before a local ending, whatever a sibling reports" {
