@@ -1,6 +1,16 @@
 // Nobody is signed out for idleness before their warning has come due.
-import idleladder { End, Ladder }
+import idleladder { Countdown, End, Ladder }
 import ./kiosk { Screen, at, readme_plan }
+
+fn readme_ladder() -> Ladder<Screen> { Ladder<Screen>.new(readme_plan(), at(0s)) }
+
+// Expects each stage to begin at just that time, if nothing happens.
+fn expect_stages(edit ladder: Ladder<Screen>, stages: [(Screen, Duration)]) {
+  for (stage, time) in stages {
+    expect ladder.tick(at(time - 1us)).stage != stage
+    expect ladder.tick(at(time)).stage == stage
+  }
+}
 
 test "a local ending is refused if siblings can put off its warning" {
   var plan = readme_plan()
@@ -13,8 +23,92 @@ test "a local warning comes before a local ending, whatever a sibling reports" {
   for stage in [2, 3] { plan.stages[stage].is_local = true }
   var ladder = Ladder<Screen>.new(plan, at(0s))
   _ = ladder.sibling_activity([at(200s)], at(200s))
-  expect ladder.tick(at(240s - 1us)).stage == :bare
-  status = ladder.tick(at(240s))
-  expect status.stage == :warned and status.end == End { cause: :idle, remaining: 60s }
-  expect ladder.tick(at(300s)).has_ended()
+  expect_stages(edit ladder, [(:warned, 240s), (:signed_out, 300s)])
+}
+
+test "a hold that's long gone doesn't put off the warning" {
+  var ladder = readme_ladder()
+  _ = ladder.add_hold("menu", [:warned], at(61s))
+  status = ladder.remove_hold("menu", at(62s))
+  expect status.stage == :dimmed and status.end == End { cause: :idle, remaining: 238s }
+  expect status.next == Countdown { stage: Screen.warned, remaining: 178s }
+  expect_stages(edit ladder, [(:warned, 240s), (:signed_out, 300s)])
+}
+
+test "a warning that's freed after its time comes at once" {
+  var ladder = readme_ladder()
+  _ = ladder.add_hold("slides", [:dimmed, :warned], at(1s))
+  status = ladder.remove_hold("slides", at(270s))
+  expect status.stage == :warned and status.end?.remaining == 30s
+  outcome = ladder.input(:press("a"), at(280s))
+  expect outcome.should_deliver
+  expect outcome.status.stage == :active and outcome.status.end?.remaining == 300s
+}
+
+test "a warning that's freed along with the ending waits in full" {
+  var ladder = readme_ladder()
+  _ = ladder.add_hold("video", [:dimmed, :warned, :signed_out], at(1s))
+  _ = ladder.remove_hold("video", at(600s))
+  expect_stages(edit ladder, [(:dimmed, 660s), (:warned, 840s), (:signed_out, 900s)])
+}
+
+test "a warning with two holds waits from the removal of the one that held the ending" {
+  var ladder = readme_ladder()
+  _ = ladder.add_hold("A", [:warned, :signed_out], at(1s))
+  _ = ladder.add_hold("B", [:warned], at(1s))
+  _ = ladder.remove_hold("A", at(100s))
+  _ = ladder.remove_hold("B", at(200s))
+  expect_stages(edit ladder, [(:warned, 340s), (:signed_out, 400s)])
+}
+
+test "a prompt comes at once when its hold is replaced after its time" {
+  var plan = readme_plan()
+  plan.stages[2].kind = :prompt
+  var ladder = Ladder<Screen>.new(plan, at(0s))
+  _ = ladder.add_hold("slides", [:warned], at(1s))
+  status = ladder.add_hold("slides", [:dimmed], at(250s))
+  expect status.stage == :warned and status.end?.remaining == 50s
+}
+
+test "a freed warning waits in full while another hold is on the ending" {
+  var ladder = readme_ladder()
+  _ = ladder.add_hold("upload", [:signed_out], at(1s))
+  _ = ladder.add_hold("menu", [:warned], at(1s))
+  _ = ladder.remove_hold("menu", at(100s))
+  expect_stages(edit ladder, [(:warned, 340s)])
+}
+
+test "a freed warning waits in full if the plan has no ending" {
+  var plan = kiosk.plan()
+  plan.stages.truncate(3)
+  var ladder = Ladder<Screen>.new(plan, at(0s))
+  _ = ladder.add_hold("menu", [:warned], at(1s))
+  _ = ladder.remove_hold("menu", at(100s))
+  expect_stages(edit ladder, [(:warned, 340s)])
+}
+
+test "a hold that moves from the warning to the ending doesn't put off the warning" {
+  var ladder = readme_ladder()
+  _ = ladder.add_hold("menu", [:warned], at(1s))
+  _ = ladder.add_hold("menu", [:signed_out], at(100s))
+  expect_stages(edit ladder, [(:warned, 240s)])
+}
+
+test "a hold that stays on the warning lets the session end unwarned" {
+  var ladder = readme_ladder()
+  _ = ladder.add_hold("menu", [:warned], at(1s))
+  expect ladder.tick(at(60s)).next == Countdown { stage: Screen.signed_out, remaining: 240s }
+  expect ladder.remove_hold("menu", at(300s)).has_ended()
+}
+
+test "a wake is quick if it comes soon after a late warning was freed" {
+  var plan = readme_plan()
+  plan.stages[2].up_to = 8m
+  plan.stages[3].up_to = 10m
+  plan.patience.wakes = 1
+  var ladder = Ladder<Screen>.new(plan, at(0s))
+  _ = ladder.add_hold("menu", [:warned], at(1s))
+  _ = ladder.remove_hold("menu", at(270s))
+  (wake, end) = each((275s, 10m), (275s + 1us, 5m))
+  expect ladder.input(:scroll, at(wake)).status.end?.remaining == end
 }
