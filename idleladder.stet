@@ -80,10 +80,8 @@ pub type Ladder<Name: Owned + Copy + Equal> {
     }
   }
 
-  // No input or report puts the first warning off until the session has ended.
-  claim every pub method except [add_hold, remove_hold] {
-    if (old self).warns_in_time() { @warns_in_time() }
-  }
+  // Nothing puts the first warning off until the session has ended.
+  claim @warns_in_time()
 
   claim every method { identical(@plan, (old self).plan) }
 

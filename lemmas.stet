@@ -44,6 +44,18 @@ internal proof fn Ladder.shows_no_held_stage(self, hold: Str, blocks: [Name]) {
   }
 }
 
+internal proof fn Ladder.shows_a_due_stage_or_a_later_one(self, due: Int) {
+  require 0 <= due < @rungs.size and is_due(@rungs[due], 0s)
+  require @plan.has_ending() and not @has_ended()
+
+  claim any at in due..@plan.stages.size - 1 { @plan.stages[at].name == @status().stage }
+
+  if @rungs.find_last_where(rung => is_due(rung, 0s)) is some(at) {
+    prove is_latest_due(@rungs, at, 0s)
+    prove @plan.stages[at] == @rungs[at].stage
+  }
+}
+
 internal proof fn Ladder.dark_means_a_dark_stage_shows(self) {
   spec status = @status()
   claim if not status.has_ended() {

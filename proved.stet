@@ -3,7 +3,7 @@
 import ./idleladder { Input, Ladder, Plan, Point, Stage, Status }
 import ./pointer { is_within }
 
-part laws/delivery, laws/ending, laws/gaps, laws/holds, laws/presence, laws/siblings
+part laws/delivery, laws/ending, laws/gaps, laws/holds, laws/presence, laws/siblings, laws/warnings
 
 // Anything that can happen to a ladder, with stages named by numbers.
 pub type Event =

@@ -36,6 +36,10 @@ pub spec fn Ladder.last_timer_at(self, now: Moment) -> Duration {
   (@rungs.last()?.left else 0s) - @time_until(now)
 }
 
+pub spec fn Ladder.is_held(self, at: Int) -> Bool {
+  @rungs.get(at) is some(rung) and not rung.holds.is_empty()
+}
+
 pub spec fn Ladder.is_last_stage_held(self) -> Bool {
   @rungs.last() is some(last) and not last.holds.is_empty()
 }

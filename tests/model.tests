@@ -293,8 +293,11 @@ fn Model.hear(edit self, report: Duration, was_over: Bool) {
 fn Model.hold(edit self, name: Either, blocks: Blocks) {
   if @is_over(@now) { return }
   before = @holds.get(name) else no_blocks
-  for i in 0..@plan.stages.size {
-    if before[i] and not blocks[i] { @put_off[i].push(@now + @waits[i]) }
+  is_ending_free = @plan.stages.any(stage => stage.kind is :ending and not @is_held(stage.name))
+  for i, stage in copy @plan.stages {
+    if not before[i] or blocks[i] { continue }
+    keeps_its_time = is_ending_free and stage.kind is :warning | :prompt
+    @put_off[i].push(if keeps_its_time { @now } else { @now + @waits[i] })
   }
 
   @holds[name] = blocks
