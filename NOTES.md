@@ -22,7 +22,7 @@
   calls in it lasts 9h if the clock goes back an hour, and a window that joins afterward gains that
   hour too. To prevent it, callers would have to pass a second clock that can't be set.
 - **May a session end with no warning, though the plan has one?** It can. A hold may block the warning
-  but not the ending, or be removed so late that the warning's new wait outlasts the session.
+  but not the ending.
 - **Should a hold reach the sibling windows?** It doesn't, so a window with no hold ends its session
   while a film plays in another. The app has to add the hold to each.
 - **Should the wake guard follow a dark stage that was never returned?** It does. If a window catches
@@ -42,6 +42,8 @@
    allowed.
 8. A sibling's report counts once, however often it's passed, unless the clock is set back.
 9. Someone who's present can dismiss or answer any stage but the ending.
+10. Before a session ends for idleness, the plan's first warning or prompt comes due, unless a hold
+    is on it to the end.
 
 ## Other rules
 - If the clock is set back, no time passes on that call, and counting goes on from the new reading. A
@@ -63,6 +65,9 @@
   So two devices that can be down at once need different names for their buttons.
 - A hold that's added while one of its stages is showing leaves that stage at once. It replaces any
   hold of the same name. Removing a hold that isn't there does nothing.
+- Each hold's removal acts on a stage's wait when it happens, even if another hold still blocks that
+  stage.
+- A warning or prompt that's freed after its time begins then, so a wake just afterward is quick.
 - A quick wake of one stage is usually a slow wake of the one before, so it loses any longer wait that
   it had from that one.
 - No activity brings a stage sooner, even when a slow wake has just shortened its wait.

@@ -48,7 +48,7 @@ machine wakes from sleep too. [demo/main.stet](demo/main.stet) has the whole loo
 | `input(input, now)` | Returns `should_deliver`, `counted_as` and `status`. If it counted as `:presence`, send `now` to the sibling windows. |
 | `sibling_activity(times, now)` | Takes the times that siblings sent. A window that slept should pass all that are waiting at once, before any other call. |
 | `add_hold(name, stages, now)` | Blocks those stages, while the others come on time. It fails on a stage that isn't in the plan. |
-| `remove_hold(name, now)` | Starts the waits of the blocked stages again. |
+| `remove_hold(name, now)` | Frees the blocked stages, as [Holds](#holds) says. |
 | `new_session(now)` | Starts over, with a full limit and no holds. |
 | `status()` | Repeats the latest status. |
 
@@ -72,6 +72,11 @@ and the index of the first that isn't.
 A stage with `up_to` waits longer for someone who keeps waking it. Two wakes in a row, each within 5s
 of the stage beginning, double its wait, a third triples it, and so on until `up_to`. Later stages
 grow with it, as far as their own `up_to`. A slow wake resets it. `plan.patience` sets those numbers.
+
+## Holds
+When a hold is removed or replaced, the stages that it lets go start their waits again. A warning or
+a prompt does so only if the ending was held just before that call, or the plan has no ending.
+Otherwise it comes when it would have without that hold, and at once if that time has passed.
 
 ## Inputs
 | Input | Counts as |

@@ -134,7 +134,7 @@ pub fn Ladder.input(edit self, input: Input, now: Moment) -> Outcome<Name> {
 
   claim result.should_deliver == (old self).delivers(input, now)
   claim @reports(result.status, now)
-  claim @caught_up(old self, now, result.counted_as, [], is_unconfirmed)
+  claim @caught_up(old self, now, result.counted_as, is_unconfirmed)
   claim if input is :press(button) {
     @owes_release(button) == (result.should_deliver or (old self).owes_release(button))
       and @swallows_release(button) == not @owes_release(button)
@@ -305,7 +305,7 @@ pub fn Ladder.add_hold(edit self, hold: Str, blocks: [Name], now: Moment) -> Sta
   claim if fails {
     identical(self, old self)
   } else {
-    @caught_up(old self, now, :ignored, blocks, is_unconfirmed: false)
+    @caught_up_with_hold(old self, now, hold, blocks)
   }
 
   claim if succeeds and not @has_ended() { @blocks_exactly(hold, blocks) }
@@ -321,11 +321,11 @@ pub fn Ladder.add_hold(edit self, hold: Str, blocks: [Name], now: Moment) -> Sta
   @set_hold(hold, blocks, now)
 }
 
-// The stages that the hold blocked begin their waits again. Nothing happens if there's no such
-// hold.
+// The stages that the hold blocked begin their waits again, except that a warning or a prompt keeps
+// its time if there's an ending that wasn't held. Nothing happens if there's no such hold.
 pub fn Ladder.remove_hold(edit self, hold: Str, now: Moment) -> Status<Name> {
   claim if @has_ended() { @has_only_aged(old self) } else { @blocks_exactly(hold, []) }
-  claim @caught_up(old self, now, :ignored, [], is_unconfirmed: false)
+  claim @caught_up_with_hold(old self, now, hold, [])
   claim @differs_only_by_hold(old self, hold, now) and @reports(result, now)
 
   @set_hold(hold, [], now)
@@ -333,22 +333,32 @@ pub fn Ladder.remove_hold(edit self, hold: Str, now: Moment) -> Status<Name> {
 
 fn Ladder.set_hold(edit self, hold: Str, blocks: [Name], now: Moment) -> Status<Name> {
   claim if @has_ended() { @has_only_aged(old self) } else { @blocks_exactly(hold, blocks) }
-  claim @caught_up(old self, now, :ignored, blocks, is_unconfirmed: false)
+  claim @caught_up_with_hold(old self, now, hold, blocks)
   claim @clock == now and @limit_left == less((old self).limit_left, (old self).time_until(now))
   claim @differs_only_by_hold(old self, hold, now) and @reports(result, now)
   claim @guard_ran_down(old self)
 
   @advance(now)
   if @has_ended() { return @status() }
-  spec aged = @rungs
+  is_ending_coming = @idle_left() is not none
+  spec aged = self
   for at, edit rung in @rungs {
     invariant every i in 0..at {
-      is_due(@rungs[i], 0s) == (is_due(aged[i], 0s) and not blocks.has(aged[i].stage.name))
+      is_due(@rungs[i], 0s) == aged.is_due_with_hold(aged.rungs[i], now, hold, blocks)
     }
 
+    invariant every i in 0..at {
+      @rungs[i].left == aged.left_with_hold(aged.rungs[i], @rungs[i], now, hold)
+    }
+
+    invariant every i in 0..at { has_same_other_holds(@rungs[i], aged.rungs[i], hold) }
     invariant every done in @rungs[..at] { done.holds.has(hold) == blocks.has(done.stage.name) }
 
-    if blocks.has(rung.stage.name) { rung.add_hold(hold) } else { rung.remove_hold(hold) }
+    if blocks.has(rung.stage.name) {
+      rung.add_hold(hold)
+    } else {
+      rung.remove_hold(hold, is_ending_coming)
+    }
   }
 
   @status()

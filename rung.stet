@@ -12,7 +12,7 @@ pub type Rung<Name: Owned> {
   pub readonly quick_wakes: Size = 0,
   // The time until the stage is due. Once it's due, this goes negative and says how long ago.
   pub readonly left: Duration,
-  // The names of the holds that block this stage. While there are any, `left` means nothing.
+  // The names of the holds that block this stage. `left` runs on behind them.
   pub readonly holds: Set<Text> = Set(),
 }
   // However often it's woken, a stage is never further off than the developer allowed.
@@ -71,11 +71,19 @@ pub fn Rung.stretch(edit self, factor: Int) {
 
 pub fn Rung.add_hold(edit self, hold: Str) { @holds.add(hold) }
 
-// The wait starts over, or the end of a film would sign its viewer out on the spot.
-pub fn Rung.remove_hold(edit self, hold: Str) {
+// The wait starts over, or the end of a film would sign its viewer out on the spot. But a warning
+// keeps its time while the ending is counting down, or it might come too late. If that time has
+// passed, it begins now, so that a wake can still be quick.
+pub fn Rung.remove_hold(edit self, hold: Str, is_ending_coming: Bool) {
+  require @stage.after > 0s
+
   if not @holds.has(hold) { return }
   _ = @holds.swap_remove(hold)
-  @restart()
+  if is_ending_coming and @stage.kind is :warning | :prompt {
+    @left = max(@left, 0s)
+  } else {
+    @restart()
+  }
 }
 
 pub spec fn Rung.has_only_aged(self, was: Rung<Name>, time: Duration) -> Bool {

@@ -64,26 +64,40 @@ pub spec fn Ladder.blocks_exactly(self, hold: Str, names: [Name]) -> Bool {
   every rung in @rungs { rung.holds.has(hold) == names.has(rung.stage.name) }
 }
 
-// The other holds are as they were. A stage that this one has let go begins its wait again, and
-// each of the rest has run on to `now`.
+// Whether a stage is a warning or a prompt, and there's an ending that isn't held.
+spec fn Ladder.keeps_its_time(self, rung: Rung<Name>) -> Bool {
+  rung.stage.kind is :warning | :prompt and @plan.has_ending() and not @is_last_stage_held()
+}
+
+// The other holds are as they were. A stage that this one has let go begins its wait again, unless
+// it keeps its time, and each of the rest has run on to `now`.
 spec fn Ladder.differs_only_by_hold(self, before: Ladder<Name>, hold: Str, now: Moment) -> Bool {
   @rungs.size == before.rungs.size and every i, was in before.rungs {
     @rungs[i].stage.name == was.stage.name
       and @rungs[i].wait == was.wait
       and @rungs[i].quick_wakes == was.quick_wakes
-      and (every other: Text {
-        other == hold or @rungs[i].holds.has(other) == was.holds.has(other)
-      })
-      and (was.holds.has(hold)
-        or @rungs[i].holds.has(hold)
-        or identical(@rungs[i].holds, was.holds))
-      and @rungs[i].left
-        == if was.holds.has(hold) and not @rungs[i].holds.has(hold) {
-          max(was.wait, was.left - before.time_until(now))
-        } else {
-          was.left - before.time_until(now)
-        }
+      and has_same_other_holds(@rungs[i], was, hold)
+      and @rungs[i].left == before.left_with_hold(was, @rungs[i], now, hold)
   }
+}
+
+spec fn has_same_other_holds<Name: Owned>(rung: Rung<Name>, was: Rung<Name>, hold: Str) -> Bool {
+  (every other: Text {
+    other == hold or rung.holds.has(other) == was.holds.has(other)
+  }) and (was.holds.has(hold) or rung.holds.has(hold) or identical(rung.holds, was.holds))
+}
+
+// What a stage's timer has left at `now`, once the hold has gone from `was` to `rung`.
+spec fn Ladder.left_with_hold(
+  self,
+  was: Rung<Name>,
+  rung: Rung<Name>,
+  now: Moment,
+  hold: Str,
+) -> Duration {
+  left = was.left - @time_until(now)
+  if rung.holds.has(hold) or not was.holds.has(hold) { return left }
+  max(left, if @keeps_its_time(was) { 0s } else { was.wait })
 }
 
 pub spec fn Ladder.counts_as(self, input: Input, now: Moment) -> Role {
@@ -128,13 +142,12 @@ spec fn wakes(role: Role, kind: Kind) -> Bool {
 }
 
 // The session is over if it had run out by `now`. Otherwise the stages that are due are all those
-// that had come due by then, less the ones that this call woke or blocked.
+// that had come due by then, less the ones that this call woke.
 spec fn Ladder.caught_up(
   self,
   before: Ladder<Name>,
   now: Moment,
   role: Role,
-  blocks: [Name],
   is_unconfirmed: Bool,
 ) -> Bool {
   @rungs.size == before.rungs.size
@@ -143,9 +156,37 @@ spec fn Ladder.caught_up(
       is_due(@rungs[i], @time_until(now))
         == (is_due(was, before.time_until(now))
           and not wakes(role, was.stage.kind)
-          and not (is_unconfirmed and before.covers_prompt(i, now))
-          and not blocks.has(was.stage.name))
+          and not (is_unconfirmed and before.covers_prompt(i, now)))
     })
+}
+
+// The same, for a call that sets what a hold blocks.
+spec fn Ladder.caught_up_with_hold(
+  self,
+  before: Ladder<Name>,
+  now: Moment,
+  hold: Str,
+  blocks: [Name],
+) -> Bool {
+  @rungs.size == before.rungs.size
+    and @is_over_at(now) == before.is_over_at(now)
+    and (@is_over_at(now) or every i, was in before.rungs {
+      is_due(@rungs[i], @time_until(now)) == before.is_due_with_hold(was, now, hold, blocks)
+    })
+}
+
+// Whether a stage would be due at `now`, if the hold then came to block just these stages.
+spec fn Ladder.is_due_with_hold(
+  self,
+  rung: Rung<Name>,
+  now: Moment,
+  hold: Str,
+  blocks: [Name],
+) -> Bool {
+  rung.left <= @time_until(now)
+    and not blocks.has(rung.stage.name)
+    and (rung.holds.is_empty()
+      or (rung.holds.has(hold) and rung.holds.size == 1 and @keeps_its_time(rung)))
 }
 
 // The stages that this input restarts have their whole wait ahead of them. For the rest, nothing
