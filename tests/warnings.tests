@@ -112,3 +112,31 @@ test "a wake is quick if it comes soon after a late warning was freed" {
   (wake, end) = each((275s, 10m), (275s + 1us, 5m))
   expect ladder.input(:scroll, at(wake)).status.end?.remaining == end
 }
+
+// A warning is freed at 1000s with a wait that has grown to 480s, while the ending is still held. A
+// slow wake then shortens both waits, but leaves the warning due at 1480s.
+fn ladder_with_a_long_countdown() -> Ladder<Screen> {
+  var plan = readme_plan()
+  plan.stages[2].up_to = 8m
+  plan.stages[3].up_to = 10m
+  var ladder = Ladder<Screen>.new(plan, at(0s))
+  for time in [61s, 122s] { _ = ladder.input(:scroll, at(time)) }
+  _ = ladder.add_hold("upload", [:signed_out], at(123s))
+  _ = ladder.add_hold("menu", [:warned], at(123s))
+  _ = ladder.remove_hold("menu", at(1000s))
+  _ = ladder.input(:scroll, at(1010s))
+  ladder
+}
+
+test "a freed ending doesn't overtake a warning that's counting down a longer wait" {
+  var ladder = ladder_with_a_long_countdown()
+  freed = each(1020s, 1180s)
+  _ = ladder.remove_hold("upload", at(freed))
+  expect_stages(edit ladder, [(:warned, freed + 240s), (:signed_out, freed + 300s)])
+}
+
+test "freeing the ending leaves alone a warning that will come in time" {
+  var ladder = ladder_with_a_long_countdown()
+  _ = ladder.remove_hold("upload", at(1181s))
+  expect_stages(edit ladder, [(:warned, 1480s), (:signed_out, 1481s)])
+}
