@@ -78,6 +78,9 @@ When a hold is removed or replaced, the stages that it lets go start their waits
 a prompt does so only if the ending was held just before that call, or the plan has no ending.
 Otherwise it comes when it would have without that hold, and at once if that time has passed.
 
+The waits can shrink while the ending is held. If freeing the ending would then bring it no later
+than the first warning or prompt, that stage is brought forward to one wait from the call.
+
 ## Inputs
 | Input | Counts as |
 |-|-|
@@ -108,6 +111,9 @@ several calls are in [laws/](laws).
   idle ending comes at least `after` from the start, from an input that counted as presence, and from
   a sibling's activity that counted. With no presence, reports or hold on the ending, it ends just when
   `end.remaining` said.
+- Before a session ends for idleness, the plan's first warning or prompt comes due, unless a hold is
+  on it to the end. A `tick` in the session's last microsecond returns it, or a later stage that
+  covers it.
 
 **Delivery**
 - A press is swallowed exactly when the screen is dark or ended, was so at the previous call, or is
@@ -142,7 +148,8 @@ several calls are in [laws/](laws).
 **Holds, waits and plans**
 - Until the session ends, a hold is on exactly the stages that it names, and none of them shows, until
   it's removed or replaced. Adding or removing it leaves other holds, and the timers of other stages,
-  alone.
+  alone, except to bring forward a first warning that would come too late. The stages that it lets go
+  wait as [Holds](#holds) says.
 - Enough quick wakes in a row at least double a stage's wait, one more at least triples it, and so on
   until `up_to`. No timer is ever set for longer than that, or than `after` if there's no `up_to`.
   A warning or a prompt always has a shorter wait than the stages after it.

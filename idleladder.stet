@@ -361,7 +361,18 @@ fn Ladder.set_hold(edit self, hold: Str, blocks: [Name], now: Moment) -> Status<
     }
   }
 
+  keep_warning_ahead(edit @rungs)
   @status()
+}
+
+// The waits can shrink while the ending is held. Once it's freed, it might then overtake a warning
+// that's still counting down a longer one.
+fn keep_warning_ahead<Name: Owned>(edit rungs: [Rung<Name>]) {
+  first = rungs.find_where(rung => rung.stage.kind is :warning | :prompt) else return
+  last = rungs[rungs.size - 1]
+  if last.stage.kind is :ending and not last.is_held() and last.left <= rungs[first].left {
+    rungs[first].shorten()
+  }
 }
 
 // Begins a new session with the same plan and no holds. Unlike a new Ladder, it still swallows the

@@ -47,6 +47,9 @@ pub fn Rung.restart(edit self, ago: Duration = 0s) {
   @left = max(@left, @wait - ago)
 }
 
+// Cuts short a countdown that's left from a longer wait.
+pub fn Rung.shorten(edit self) { @left = min(@left, @wait) }
+
 // Learns from an input that restarts this stage, which is a wake if the stage had been reached.
 pub fn Rung.note_input(edit self, patience: Patience) {
   if not @is_reached() { return }

@@ -70,14 +70,23 @@ spec fn Ladder.keeps_its_time(self, rung: Rung<Name>) -> Bool {
 }
 
 // The other holds are as they were. A stage that this one has let go begins its wait again, unless
-// it keeps its time, and each of the rest has run on to `now`.
+// it keeps its time, and each of the rest has run on to `now`, as far as `in_time` allows.
 spec fn Ladder.differs_only_by_hold(self, before: Ladder<Name>, hold: Str, now: Moment) -> Bool {
   @rungs.size == before.rungs.size and every i, was in before.rungs {
     @rungs[i].stage.name == was.stage.name
       and @rungs[i].wait == was.wait
       and @rungs[i].quick_wakes == was.quick_wakes
       and has_same_other_holds(@rungs[i], was, hold)
-      and @rungs[i].left == before.left_with_hold(was, @rungs[i], now, hold)
+      and @rungs[i].left == @in_time(i, before.left_with_hold(was, @rungs[i], now, hold))
+  }
+}
+
+// A countdown that would leave the first warning too late for the ending gives way to its wait.
+spec fn Ladder.in_time(self, at: Int, left: Duration) -> Duration {
+  if @plan.first_warns_at(at) and @idle_left() is some(end) and end <= left {
+    min(left, @rungs[at].wait)
+  } else {
+    left
   }
 }
 

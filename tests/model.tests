@@ -301,6 +301,8 @@ fn Model.hold(edit self, name: Either, blocks: Blocks) {
   }
 
   @holds[name] = blocks
+  first = @plan.stages.find_where(stage => stage.kind is :warning | :prompt) else return
+  if @is_idle_over(@due(first)) { @put_off[first] = [@now + @waits[first]] }
 }
 
 fn input_of(action: Action) -> Input? {
