@@ -1,5 +1,5 @@
 import idleladder { End, Ladder, Plan }
-import ./kiosk { Screen, at }
+import ./kiosk { Screen, at, readme_plan }
 
 test "a sibling's activity counts from when it happened" {
   var ladder = kiosk.ladder()
@@ -53,6 +53,49 @@ test "a report that's read again and again doesn't count twice when the clock is
   _ = ladder.sibling_activity([at(250s)], at(250s))
   for second in 0..300 { _ = ladder.sibling_activity([at(250s)], at(second * 1s)) }
   expect ladder.tick(at(300s)).has_ended()
+}
+
+// A sibling reports on time at 10:00:01, and the clock then goes back to 9:00:02.
+fn ladder_after_a_set_back() -> Ladder<Screen> {
+  var ladder = Ladder<Screen>.new(readme_plan(), at(10h))
+  _ = ladder.sibling_activity([at(10h + 1s)], at(10h + 1s))
+  _ = ladder.tick(at(9h + 2s))
+  ladder
+}
+
+test "after a set-back, a report that's just ahead counts as now, and only once" {
+  var ladder = ladder_after_a_set_back()
+  now = at(9h + 4m)
+  expect ladder.sibling_activity([now + 5ms], now).end?.remaining == 300s
+  expect ladder.sibling_activity([now + 5ms], now + 10s).end?.remaining == 290s
+}
+
+test "after a set-back, a report can be at most 1s ahead" {
+  var ladder = ladder_after_a_set_back()
+  now = at(9h + 4m)
+  expect ladder.sibling_activity([now + each(2s, 1s + 1us)], now).end?.remaining == 62s
+  expect ladder.sibling_activity([now + 1s], now).end?.remaining == 300s
+}
+
+test "after a set-back, a busy sibling whose clock is just ahead keeps the session open" {
+  var ladder = ladder_after_a_set_back()
+  for minute in 1..=90 {
+    now = at(9h + minute * 1m)
+    expect ladder.sibling_activity([now + 5ms], now).end?.remaining == 300s
+  }
+}
+
+test "a report that was too far ahead after a set-back doesn't count when it's nearer" {
+  var ladder = ladder_after_a_set_back()
+  now = at(9h + 4m)
+  _ = ladder.sibling_activity([now + 2s], now)
+  pause = each(1s, 2s, 3s)
+  expect ladder.sibling_activity([now + 2s], now + pause).end?.remaining == 62s - pause
+}
+
+test "after a set-back, a report that's later than all that came on time counts" {
+  var ladder = ladder_after_a_set_back()
+  expect ladder.sibling_activity([at(10h + 1s + 1us)], at(9h + 4m)).end?.remaining == 300s
 }
 
 test "a report that came after the end doesn't count in the next session" {
