@@ -6,7 +6,8 @@ spec fn passes(call: Call, report: Moment) -> Bool {
   call.event is :siblings(times) and times.has(report)
 }
 
-// Whatever was reported before it, and however far ahead the sibling's clock is.
+// Whatever was reported before it. The sibling's clock may be any way ahead, or up to 1s if this
+// one has been set back.
 pub fn a_new_report_keeps_the_session_open(
   plan: Plan<Int>,
   ending: Stage<Int>,
@@ -17,7 +18,7 @@ pub fn a_new_report_keeps_the_session_open(
   now: Moment,
 ) -> ProofOnly<Bool> {
   proved require is_ending_of(plan, ending) and not ending.is_local
-  proved require never_goes_back(opened, calls, now)
+  proved require never_goes_back(opened, calls, now) or report - now <= 1s
   proved require times.has(report) and every call in calls { not passes(call, report) }
 
   claim if succeeds { result }
@@ -25,7 +26,8 @@ pub fn a_new_report_keeps_the_session_open(
   var ladder = Ladder<Int>.new(plan, opened)
   for call in calls {
     invariant is_ending_of(ladder.given_plan(), ending)
-    invariant not ladder.was_early(report) and not ladder.has_heard_on_time_after(now)
+    invariant not ladder.was_early(report)
+    invariant report - now <= 1s or not ladder.has_heard_on_time_after(now)
 
     make(edit ladder, call)
   }

@@ -281,7 +281,7 @@ fn Model.count(edit self, input: Input) -> Role {
 fn Model.hear(edit self, report: Duration, was_over: Bool) {
   is_early = report > @clock
   predates_set_back = @reports.any(((earlier, was_early)) => not was_early and earlier >= report)
-  is_stale = @reports.has((report, true)) or (is_early and predates_set_back)
+  is_stale = @reports.has((report, true)) or (report > @clock + 1s and predates_set_back)
   @reports.push((report, is_early))
   time = @now - max(@clock - report, 0s)
   if was_over or is_stale or @is_idle_over(time) { return }
