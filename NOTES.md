@@ -40,7 +40,8 @@
    session open.
 7. Someone who keeps waking a stage at once gets a longer wait, but never longer than the developer
    allowed.
-8. A sibling's report counts once, however often it's passed, unless the clock is set back.
+8. A sibling's report counts once, however often it's passed between one set-back of the clock and
+   the next.
 9. Someone who's present can dismiss or answer any stage but the ending.
 10. Before a session ends for idleness, the plan's first warning or prompt comes due, unless a hold
     is on it to the end.
@@ -50,10 +51,9 @@
   jump forward counts in full.
 - A plan gets `:warning_not_local` only if nothing else is wrong with it.
 - A `started` time in the future counts as now.
-- A sibling's report from the future counts as now, and never again. Reports are told apart only by
-  their times, so another with exactly that time is taken for a repeat.
-- After the clock is set back, a report from the future is taken for an old one, and ignored, unless
-  it's later than every report that came on time.
+- Reports are told apart only by their times, so one with exactly the time of an earlier report from
+  the future is taken for a repeat.
+- A report that came on time can count once more after the clock is set back.
 - The first pointer position is never a move. Jitter is still delivered while the screen is lit.
 - Input is swallowed if the previous call returned a dark stage, even if a lit one has come due since.
 - The wake guard also follows `new_session` on an ended or dark screen.

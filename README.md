@@ -81,6 +81,11 @@ Otherwise it comes when it would have without that hold, and at once if that tim
 The waits can shrink while the ending is held. If freeing the ending would then bring it no later
 than the first warning or prompt, that stage is brought forward to one wait from the call.
 
+## Siblings
+A report from the future counts as now, and only once. After the clock is set back, one counts only
+if it's at most 1s ahead, or later than every report that came on time. Any other is taken for an
+old one, and doesn't count when its time comes either. So keep the windows' clocks within 1s.
+
 ## Inputs
 | Input | Counts as |
 |-|-|
@@ -129,12 +134,14 @@ several calls are in [laws/](laws).
   stage from `input`, `add_hold` and `remove_hold`.
 - If nothing happens, the stage stays the same until `next.remaining` is up, and is then `next.stage`.
 
-**Siblings**, unless the clock is set back
+**Siblings**
 - A new report counts for every stage that isn't local, from its time, or from now if that's in the
   future. It has to be from before the session ran out, and no call may have said that it ended.
-  Later activity doesn't save the session.
+  Later activity doesn't save the session. If the clock has been set back, this is proved for a
+  report that's at most 1s ahead.
 - After a report, each stage's timer has either run on, or counts from one of the reported times.
-- Passing a report from the future again never moves the end, even once its time has come.
+- Until the clock is next set back, passing a report from the future again never moves the end, even
+  once its time has come.
 
 **Presence**
 - Each input counts as the table above says, except that only `:confirm` is presence under a prompt,
@@ -161,7 +168,8 @@ several calls are in [laws/](laws).
 - When the pointer's resting place follows it, so that drift doesn't add up to a move.
 - That the wake guard starts, and lasts its full time.
 - That a chain of reports carries a window through a sleep that's longer than the ending's wait, that
-  a repeated report moves no other stage, and how reports count after the clock is set back.
+  a repeated report moves no other stage, and how reports more than 1s ahead count after the clock is
+  set back.
 - That reports from the future are forgotten once they're too old to matter.
 - That a wait grows no faster than described, that a slow wake shortens it again, and that later stages
   grow with it.

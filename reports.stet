@@ -13,6 +13,10 @@ pub type Reports {
 
 const least_room = 1024
 
+// After the clock is set back, a time alone can't tell a new report from an old one. One that's no
+// further ahead than this is taken to be new.
+const max_skew = 1s
+
 pub fn Reports.new() -> Reports { Reports {} }
 
 // Returns the times that should count, oldest first.
@@ -38,7 +42,7 @@ pub fn Reports.hear(edit self, times: [Moment], now: Moment) -> List<Moment> {
 }
 
 fn Reports.is_news(self, time: Moment, now: Moment) -> Bool {
-  predates_set_back = @latest is some(latest) and now < time <= latest
+  predates_set_back = @latest is some(latest) and now + max_skew < time <= latest
   not (@early.has(time) or predates_set_back)
 }
 

@@ -244,7 +244,7 @@ spec fn has_learned<Name: Owned>(
 }
 
 spec fn Ladder.is_news(self, report: Moment, now: Moment) -> Bool {
-  not @was_early(report) and (report <= now or not @has_heard_on_time_after(now))
+  not @was_early(report) and (report - now <= 1s or not @has_heard_on_time_after(now))
 }
 
 // Whether this report is remembered as having come before its time.
