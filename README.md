@@ -140,8 +140,8 @@ several calls are in [laws/](laws).
   Later activity doesn't save the session. If the clock has been set back, this is proved for a
   report that's at most 1s ahead.
 - After a report, each stage's timer has either run on, or counts from one of the reported times.
-- Until the clock is next set back, passing a report from the future again never moves the end, even
-  once its time has come.
+- Until the clock is next set back, passing a report again never moves the end. That includes one
+  from the future whose time has since come.
 
 **Presence**
 - Each input counts as the table above says, except that only `:confirm` is presence under a prompt,

@@ -270,7 +270,7 @@ spec fn Ladder.put_off_only_by(self, times: [Moment], before: Ladder<Name>, now:
 }
 
 // Whether every stage that listens to siblings is at least its wait away from `time`.
-spec fn Ladder.counts_from(self, time: Moment) -> Bool {
+pub spec fn Ladder.counts_from(self, time: Moment) -> Bool {
   every rung in @rungs {
     rung.stage.is_local or rung.left >= rung.wait - (@clock - time)
   }

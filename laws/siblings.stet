@@ -38,27 +38,35 @@ pub fn a_new_report_keeps_the_session_open(
   proof_only(if is_in_time { ladder.last_timer_at(now) >= ending.after - (now - seen) })
 }
 
-// An app that keeps reading the same report mustn't keep an unattended session open.
-pub fn a_report_from_the_future_counts_only_once(
+// An app that keeps reading the same report mustn't keep an unattended session open. The clock may
+// have been set back at any time up to the first of these calls.
+pub fn a_report_counts_only_once(
   edit ladder: Ladder<Int>,
   report: Moment,
   first: Moment,
   calls: [Call],
   now: Moment,
 ) -> Bool {
-  proved require first < report and never_goes_back(first, calls, now)
+  proved require never_goes_back(first, calls, now)
 
   claim result
 
   _ = ladder.sibling_activity([report], first)
   for at, call in calls {
-    invariant ladder.latest_time() <= (calls.get(at)?.now else now)
+    invariant first <= ladder.latest_time() <= (calls.get(at)?.now else now)
     invariant ladder.was_early(report)
       or ladder.latest_time() - report > ladder.given_plan().longest_wait()
+      or (report <= first and (ladder.status().has_ended() or ladder.counts_from(report)))
 
     make(edit ladder, call)
   }
 
   var untouched = copy ladder
-  ladder.sibling_activity([report], now).end?.remaining == untouched.tick(now).end?.remaining
+  spec had_ended = ladder.status().has_ended()
+  repeated = ladder.sibling_activity([report], now)
+  ticked = untouched.tick(now)
+  prove if had_ended { repeated.has_ended() and ticked.has_ended() }
+  prove ladder.is_last_stage_held() == untouched.is_last_stage_held()
+  prove had_ended or max(ladder.last_timer_at(now), 0s) == max(untouched.last_timer_at(now), 0s)
+  repeated.end?.remaining == ticked.end?.remaining
 }

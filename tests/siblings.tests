@@ -122,6 +122,26 @@ test "passing every report again changes nothing" (turns: List<Turn>) {
   }
 }
 
+type Halves = Int where 0 <= it <= 8
+
+// A report is up to 2s behind or ahead, and the clock goes back by up to 4s.
+data NearTurn { pause: Halves, report: Halves, set_back: Halves? }
+
+test "a report counts only once between one set-back and the next" (turns: List<NearTurn>) {
+  var ladder = kiosk.ladder(), passed = List<Moment>(), now = at(0s)
+  for turn in turns {
+    step = (turn.set_back.map(halves => -halves) else turn.pause) * 500ms
+    now += step
+    if step < 0s { passed.clear() }
+
+    var untouched = copy ladder
+    expect ladder.sibling_activity(passed, now) == untouched.tick(now)
+    report = now + (turn.report - 4) * 500ms
+    _ = ladder.sibling_activity([report], now)
+    passed.push(report)
+  }
+}
+
 test "a report counts only once, though there are so many that old ones are forgotten" {
   var ladder = kiosk.ladder()
   for second in 0..5000 {
