@@ -83,8 +83,20 @@ than the first warning or prompt, that stage is brought forward to one wait from
 
 ## Siblings
 A report from the future counts as now, and only once. After the clock is set back, one counts only
-if it's at most 1s ahead, or later than every report that came on time. Any other is taken for an
-old one, and doesn't count when its time comes either. So keep the windows' clocks within 1s.
+if it's at most 1s ahead, or later than every report that has been passed at or after its time. Any
+other is taken for an old one, and doesn't count when its time comes either.
+
+## When a warning can go unseen
+The plan's first warning or prompt comes due before the session ends for idleness, unless it's held.
+But someone may still not see a warning:
+- A hold stays on it until the end, or is removed only a moment before.
+- A later stage covers it. That stage may be due already, as when a hold kept back only the warning,
+  or a sibling put off the warning but not a later stage that's local.
+- No call is made while it's due, as when the machine sleeps through it.
+- The limit ends the session. No warning comes for that, since no answer would help, so show a notice
+  of your own when `end.cause` is `:limit`.
+- It isn't the first. Presence under a prompt, or a wait that had grown, can put a later one off past
+  the end.
 
 ## Inputs
 | Input | Counts as |
