@@ -186,6 +186,16 @@ fn Ladder.restart_stages(edit self, role: Role) {
         and if not wakes(role, @rungs[i].stage.kind) { @rungs[i].factor == (old @rungs)[i].factor }
     }
 
+    // The first warning and the ending restart together, so the warning stays ahead.
+    invariant every i in 0..at {
+      @rungs[i].left
+        == if wakes(role, @rungs[i].stage.kind) {
+          max((old @rungs)[i].left, @rungs[i].wait)
+        } else {
+          (old @rungs)[i].left
+        }
+    }
+
     invariant every later in 0..at {
       if wakes(role, @rungs[later].stage.kind) {
         every i in 0..later { @rungs[i].factor <= @rungs[later].factor }
