@@ -20,11 +20,17 @@ None.
 9. Someone who's present can dismiss or answer any stage but the ending.
 10. Before a session ends for idleness, the plan's first warning or prompt comes due, unless a hold
     is on it to the end.
+11. Once a notice is due, it shows on a screen that isn't dark until it's dismissed, a later one
+    comes due, or the session ends.
+12. A notice's coming or going never moves the session's end.
+13. If nothing happens, neither the stage nor the notice changes before the countdown runs out, and
+    both are then as it said.
 
 ## Other rules
 - If the clock is set back, no time passes on that call, and counting goes on from the new reading. A
   jump forward counts in full.
-- A plan gets `:warning_not_local` only if nothing else is wrong with it.
+- A plan's notices are checked last, and `:warning_not_local` just before them. A notice with a bad
+  time and a bad name is refused for its time.
 - A `started` time in the future counts as now.
 - Reports are told apart only by their times, so one with exactly the time of an earlier report from
   the future is taken for a repeat.
@@ -56,3 +62,9 @@ None.
   grow to match at the next presence, as far as their own `up_to`.
 - Only this window's own input earns a longer wait, and `new_session` forgets it.
 - If the limit and the idle ending fall together, the cause is the limit.
+- A notice that comes due just as the session ends never shows. A dark stage that comes due together
+  with a notice is kept back.
+- Dismissing a notice restarts a dark stage's wait even if a hold still blocks that stage.
+- A notice that stays still gives way to a later one, and doesn't come back if that one is dismissed.
+- Input under a notice neither earns nor loses a dark stage's longer wait, and so nor the longer waits
+  that later stages take from it.
