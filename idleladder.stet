@@ -18,6 +18,7 @@ part terms, lemmas
 
 pub type Plan<Name: Owned> = plan.Plan<Name>
 pub type Stage<Name: Owned> = plan.Stage<Name>
+pub type Notice<Name: Owned> = plan.Notice<Name>
 pub type Kind = plan.Kind
 pub type Patience = plan.Patience
 pub type PlanError = plan.PlanError

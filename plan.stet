@@ -37,6 +37,15 @@ pub data Stage<Name: Owned> {
 
 pub fn Stage.longest_wait(self) -> Duration { @up_to else @after }
 
+// Tells people that the limit is near. It shows beside whichever stage does.
+pub data Notice<Name: Owned> {
+  name: Name,
+  // How long before the limit it comes due.
+  before: Duration,
+  // Whether it can't be dismissed.
+  stays: Bool = false,
+}
+
 // After `wakes` quick wakes in a row, a stage waits twice its usual time, after one more three
 // times, and so on. A slow wake takes it back to the start.
 pub data Patience {
@@ -51,6 +60,8 @@ pub data Plan<Name: Owned> {
   stages: List<Stage<Name>>,
   // The longest that a session can last, whatever happens in it.
   limit: Duration? = none,
+  // In the order in which they come due.
+  notices: List<Notice<Name>> = [],
   roles: Roles = Roles {},
   jitter: Jitter = Jitter {},
   patience: Patience = Patience {},
@@ -62,7 +73,7 @@ pub data Plan<Name: Owned> {
 // Activity from longer ago than this can't put off any stage.
 internal fn Plan.longest_wait(self) -> Duration { @stages.last()?.longest_wait() else 0s }
 
-// A number is an index into the plan's stages.
+// A number is an index into the plan's stages, or into its notices for the last three.
 pub type PlanError =
   | repeated_name(Int)
   | wait_too_short(Int)
@@ -71,6 +82,9 @@ pub type PlanError =
   | limit_without_ending
   | out_of_range(Text)
   | warning_not_local(Int)
+  | notice_without_limit(Int)
+  | notice_time_out_of_range(Int)
+  | repeated_notice_name(Int)
 
 pub PlanError is Shown {
   fn text(self) -> Text {
@@ -83,6 +97,10 @@ pub PlanError is Shown {
       :out_of_range(setting) => "the plan's {setting} is out of range"
       :warning_not_local(at) =>
         "stages[{at}] warns of an ending that's local, so it has to be local too"
+      :notice_without_limit(at) => "notices[{at}] comes before the limit, so the plan needs one"
+      :notice_time_out_of_range(at) =>
+        "notices[{at}] needs a time above 0s, and shorter than the limit and the previous notice's"
+      :repeated_notice_name(at) => "notices[{at}] has a name that's already in use"
     }
   }
 }
@@ -123,10 +141,29 @@ pub fn Plan.check<Name: Owned + Equal>(self) fails PlanError {
       if stage.kind is :warning | :prompt and not stage.is_local { fail :warning_not_local(at) }
     }
   }
+
+  @check_notices()
+}
+
+fn Plan.check_notices<Name: Owned + Equal>(self) fails PlanError {
+  claim succeeds == @has_valid_notices(@notices.size)
+
+  for at, notice in @notices {
+    limit = @limit else fail :notice_without_limit(at)
+    if not (0s < notice.before < limit) or (at > 0 and notice.before >= @notices[at - 1].before) {
+      fail :notice_time_out_of_range(at)
+    }
+
+    is_taken = notice.name == @awake
+      or @stages.any(stage => stage.name == notice.name)
+      or @notices[..at].any(earlier => earlier.name == notice.name)
+    if is_taken { fail :repeated_notice_name(at) }
+  }
 }
 
 pub spec fn Plan.is_valid<Name: Owned + Equal>(self) -> Bool {
   @is_in_order(@stages.size)
+    and @has_valid_notices(@notices.size)
     and @wake_guard >= 0s
     and @jitter.settle > 0s
     and @patience.within >= 0s
@@ -162,4 +199,16 @@ spec fn Stage.can_precede<Name: Owned + Equal>(self, later: Stage<Name>) -> Bool
   @name != later.name
     and @after < later.after
     and (@up_to else @after) < (later.up_to else later.after)
+}
+
+// Whether each of the first `count` notices makes sense, by itself and after all those before it.
+spec fn Plan.has_valid_notices<Name: Owned + Equal>(self, count: Int) -> Bool {
+  count <= @notices.size and every i in 0..count {
+    (@limit is some(limit) and 0s < @notices[i].before < limit)
+      and @notices[i].name != @awake
+      and (every stage in @stages { stage.name != @notices[i].name })
+      and every earlier in 0..i {
+        @notices[earlier].name != @notices[i].name and @notices[earlier].before > @notices[i].before
+      }
+  }
 }

@@ -1,7 +1,7 @@
 // The plan that most tests start from.
-import idleladder { Ladder, Plan, Stage }
+import idleladder { Ladder, Notice, Plan, Stage }
 
-pub type Screen = active | bare | dimmed | warned | signed_out
+pub type Screen = active | bare | dimmed | warned | signed_out | closing_soon | closing
 
 pub fn plan() -> Plan<Screen> {
   Plan {
@@ -26,6 +26,18 @@ pub fn readme_plan() -> Plan<Screen> {
       Stage { name: :signed_out, kind: :ending, after: 5m },
     ],
     limit: 8h,
+  }
+}
+
+// The same stages, with a short limit and two notices of it.
+pub fn notice_plan() -> Plan<Screen> {
+  Plan {
+    ..readme_plan(),
+    limit: 20m,
+    notices: [
+      Notice { name: :closing_soon, before: 10m },
+      Notice { name: :closing, before: 1m, stays: true },
+    ],
   }
 }
 

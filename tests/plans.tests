@@ -97,3 +97,55 @@ test "any other fault is reported ahead of a warning that isn't local" {
   plan.stages[3].after = 240s
   expect plan.check() fails :wait_too_short(3)
 }
+
+test "notices need a limit" {
+  kiosk.notice_plan().check()
+  expect Plan { ..kiosk.notice_plan(), limit: none }.check() fails :notice_without_limit(0)
+}
+
+test "a notice comes after the session starts" {
+  var plan = kiosk.notice_plan()
+  plan.notices[0].before = each(20m, 21m)
+  expect plan.check() fails :notice_time_out_of_range(0)
+  plan.notices[0].before = 20m - 1us
+  plan.check()
+}
+
+test "a notice comes after the one before it, and before the limit" {
+  var plan = kiosk.notice_plan()
+  plan.notices[1].before = each(10m, 11m, 0s, -1s)
+  expect plan.check() fails :notice_time_out_of_range(1)
+  plan.notices[1].before = each(10m - 1us, 1us)
+  plan.check()
+}
+
+test "a notice has a name of its own" {
+  var plan = kiosk.notice_plan()
+  plan.notices[1].name = each(:active, :dimmed, :signed_out, :closing_soon)
+  expect plan.check() fails :repeated_notice_name(1)
+}
+
+test "the first bad notice is the one that's reported, and its time before its name" {
+  var plan = kiosk.notice_plan()
+  plan.notices[0].name = :dimmed
+  plan.notices[1].before = 0s
+  expect plan.check() fails :repeated_notice_name(0)
+  plan.notices[0].before = 0s
+  expect plan.check() fails :notice_time_out_of_range(0)
+}
+
+test "any other fault is reported ahead of a bad notice" {
+  var plan = kiosk.notice_plan()
+  plan.notices[0].name = :active
+  expect Plan { ..plan, limit: 0s }.check() fails :out_of_range("limit")
+  plan.stages[3].is_local = true
+  expect plan.check() fails :warning_not_local(2)
+}
+
+test "an error says what's wrong with a notice" {
+  expect "{PlanError.notice_without_limit(0)}"
+    == "notices[0] comes before the limit, so the plan needs one"
+  expect "{PlanError.notice_time_out_of_range(1)}"
+    == "notices[1] needs a time above 0s, and shorter than the limit and the previous notice's"
+  expect "{PlanError.repeated_notice_name(1)}" == "notices[1] has a name that's already in use"
+}
