@@ -35,7 +35,12 @@ pub data Status<Name: Owned> {
   next: Countdown<Name>?,
   // When the session ends if nothing happens, or none if it wouldn't.
   end: End?,
+  // The notice to show beside the stage.
+  notice: ShownNotice<Name>? = none,
 }
+
+// `remaining` is the time until the limit, though idleness may end the session sooner.
+pub data ShownNotice<Name: Owned> { name: Name, remaining: Duration }
 
 pub data Countdown<Name: Owned> { stage: Name, remaining: Duration }
 
@@ -423,7 +428,19 @@ pub fn Ladder.status(self) -> Status<Name> {
     next = sooner(next, Countdown { stage: @last_name(), remaining: coming.remaining })
   }
 
-  Status { stage, next, end }
+  Status { stage, next, end, notice: @shown_notice() }
+}
+
+fn Ladder.shown_notice(self) -> ShownNotice<Name>? {
+  due = @notices_due()
+  if due == 0 { return none }
+  ShownNotice { name: @plan.notices[due - 1].name, remaining: try @limit_left }
+}
+
+// Notices have no timers. They go by what's left of the limit, so that only time can move them.
+fn Ladder.notices_due(self) -> Size {
+  left = @limit_left else return 0
+  @plan.notices.find_where(notice => notice.before < left) else @plan.notices.size
 }
 
 // In a tie, the later stage is the one that will be shown.

@@ -2,8 +2,8 @@
 // things happened, where the package keeps countdowns. It finds its own countdowns by trying each
 // deadline in turn.
 import idleladder {
-  Cause, Countdown, End, Input, Jitter, Kind, Ladder, Patience, Plan, Point, Role, Roles, Stage,
-  Status,
+  Cause, Countdown, End, Input, Jitter, Kind, Ladder, Notice, Patience, Plan, Point, Role, Roles,
+  ShownNotice, Stage, Status,
 }
 import ./kiosk { at }
 
@@ -24,6 +24,7 @@ table Unit | size: Duration {
 }
 
 data Draft { look: Look, gap: Few, growth: Few, is_local: Bool }
+data NoticeDraft { gap: Few, nudge: Nudge, stays: Bool }
 
 data Setup {
   unit: Unit,
@@ -33,6 +34,9 @@ data Setup {
   has_ending: Bool,
   has_limit: Bool,
   limit: Few,
+  notices: [NoticeDraft; 3],
+  // How many of those are in the plan, if they fit within its limit.
+  notice_count: Few,
   // How long ago the session began, if this window joins one.
   age: (Age, Nudge)?,
   roles: Roles,
@@ -68,7 +72,8 @@ type Blocks = [Bool; most_stages]
 
 data Step { action: Action, pause: Few }
 
-// Stages are named from 0 up, and this is the name for being in none of them.
+// Stages are named from 0 up, and this is the name for being in none of them. Notices are named
+// from `most_stages` up.
 const awake = -1
 const most_stages = 6
 const no_blocks: Blocks = [false; most_stages]
@@ -91,15 +96,29 @@ fn plan_of(setup: Setup) -> Plan<Int> {
   }
 
   has_limit = count > 0 and setup.has_ending and setup.has_limit
+  limit: Duration? = if has_limit { (setup.limit + 1) * 7 * unit } else { none }
   Plan {
     awake,
     stages,
-    limit: if has_limit { (setup.limit + 1) * 7 * unit } else { none },
+    limit,
+    notices: if limit is some(time) { notices_of(setup, time) } else { [] },
     roles: setup.roles,
     jitter: Jitter { radius: u32(setup.radius), settle: (setup.settle + 1) * unit },
     patience: Patience { within: setup.within * unit, wakes: u32(setup.wakes + 1) },
     wake_guard: setup.wake_guard * unit,
   }
+}
+
+fn notices_of(setup: Setup, limit: Duration) -> List<Notice<Int>> {
+  var notices = List<Notice<Int>>(), before = limit
+  for i, draft in setup.notices[..setup.notice_count] {
+    before -= max((draft.gap * 2 + 1) * setup.unit.size + draft.nudge * 1us, 1us)
+    if before > 0s {
+      notices.push(Notice { name: most_stages + i, before, stays: draft.stays })
+    }
+  }
+
+  notices
 }
 
 // Expects a local ending to be refused until each warning and prompt is local, and makes them so.
@@ -164,6 +183,13 @@ fn Model.is_past_limit(self, time: Duration) -> Bool {
 
 fn Model.is_over(self, time: Duration) -> Bool { @is_idle_over(time) or @is_past_limit(time) }
 
+fn Model.limit_time(self) -> Duration { @started + (@plan.limit else panic("there's a limit")) }
+
+fn Model.notice(self, time: Duration) -> Int? {
+  if @is_over(time) { return none }
+  @plan.notices.last_where(notice => time >= @limit_time() - notice.before)?.name
+}
+
 fn Model.stage(self, time: Duration) -> Int {
   for stage in reverse 0..@plan.stages.size {
     if @is_past_limit(time) or @is_reached(stage, time) { return stage }
@@ -195,7 +221,10 @@ fn Model.end(self) -> End? {
   End { cause, remaining: max(time - @now, 0s) }
 }
 
-fn Model.status(self) -> Status<Int> { Status { stage: @stage(@now), next: @next(), end: @end() } }
+fn Model.status(self) -> Status<Int> {
+  notice = @notice(@now).map(name => ShownNotice { name, remaining: @limit_time() - @now })
+  Status { stage: @stage(@now), next: @next(), end: @end(), notice }
+}
 
 // Returns whether the screen was dark or ended at the last call, or is now.
 fn Model.read_clock(edit self, clock: Duration) -> Bool {
@@ -390,4 +419,11 @@ test "it agrees with the model" (setup: Setup, steps: List<Step>) { compare(setu
 // Generated lists are short, and earning a longer wait takes many steps.
 test "it agrees with the model over a long history" (setup: Setup, steps: [Step; 120]) {
   compare(setup, steps)
+}
+
+// Most setups have no limit, and so no notices.
+test "it agrees with the model on plans that have notices" (setup: Setup, steps: [Step; 60]) {
+  notice_count = max(setup.notice_count, 1)
+  unused = min(setup.unused, most_stages - 2)
+  compare(Setup { ..setup, has_ending: true, has_limit: true, notice_count, unused }, steps)
 }

@@ -1,0 +1,72 @@
+import idleladder { End, Ladder, ShownNotice, UnknownStage }
+import ./kiosk { Screen, at }
+
+// A session in which a film has been playing since 1s.
+fn watching() -> Ladder<Screen> {
+  var ladder = Ladder<Screen>.new(kiosk.notice_plan(), at(0s))
+  _ = ladder.add_hold("film", [:dimmed, :warned, :signed_out], at(1s))
+  _ = ladder.tick(at(10s))
+  ladder
+}
+
+fn joined(now: Duration) -> Ladder<Screen> {
+  Ladder<Screen>.new(kiosk.notice_plan(), at(now), started: at(0s))
+}
+
+fn shown(name: Screen, remaining: Duration) -> ShownNotice<Screen> {
+  ShownNotice { name, remaining }
+}
+
+test "someone who's watching a film gets each notice, and none after the end" {
+  var ladder = watching()
+  expect ladder.status().stage == :bare and ladder.status().notice is none
+  expect ladder.tick(at(600s - 1us)).notice is none
+  expect ladder.tick(at(600s)).notice == shown(:closing_soon, 600s)
+  expect ladder.tick(at(1140s)).notice == shown(:closing, 60s)
+  status = ladder.tick(at(1200s))
+  expect status.stage == :signed_out and status.end?.cause == :limit and status.notice is none
+}
+
+test "a notice shows even if idleness will end the session first" {
+  var ladder = joined(500s)
+  status = ladder.tick(at(600s))
+  expect status.notice == shown(:closing_soon, 600s)
+  expect status.end == End { cause: :idle, remaining: 200s }
+  ended = ladder.tick(at(800s))
+  expect ended.stage == :signed_out and ended.end?.cause == :idle and ended.notice is none
+}
+
+test "a long gap skips to the last notice that's due" {
+  var ladder = watching()
+  expect ladder.tick(at(1199s)).notice == shown(:closing, 1s)
+}
+
+test "setting the clock back neither puts a notice off nor hides it" {
+  var ladder = watching()
+  _ = ladder.tick(at(590s))
+  expect ladder.tick(at(100s)).notice is none
+  expect ladder.tick(at(110s)).notice == shown(:closing_soon, 600s)
+  expect ladder.tick(at(0s)).notice == shown(:closing_soon, 600s)
+}
+
+test "no input, report or hold moves a notice" {
+  var ladder = watching()
+  (now, notice) = each((700s, shown(:closing_soon, 500s)), (1140s, shown(:closing, 60s)))
+  status = match each(0..5) {
+    0 => ladder.input(:press("a"), at(now)).status
+    1 => ladder.input(:confirm, at(now)).status
+    2 => ladder.sibling_activity([at(now)], at(now))
+    3 => ladder.add_hold("all", [:bare, :dimmed, :warned, :signed_out], at(now))
+    else => ladder.remove_hold("film", at(now))
+  }
+
+  expect status.notice == notice
+}
+
+test "a window that joins late starts with the notice, and no hold can name it" {
+  var ladder = joined(1170s)
+  status = ladder.status()
+  expect status.stage == :active and status.notice == shown(:closing, 30s)
+  expect ladder.add_hold("film", [:closing], at(1175s)) fails UnknownStage { index: 0 }
+  expect ladder.status() == status
+}
