@@ -31,7 +31,8 @@ pub type Jitter = pointer.Jitter
 pub data Status<Name: Owned> {
   // The stage to show, which is the last one in the plan that has been reached.
   stage: Name,
-  // What comes next if nothing happens. There's no need to call `tick` before then.
+  // The next change of stage or notice if nothing happens. There's no need to call `tick` before
+  // then.
   next: Countdown<Name>?,
   // When the session ends if nothing happens, or none if it wouldn't.
   end: End?,
@@ -42,7 +43,8 @@ pub data Status<Name: Owned> {
 // `remaining` is the time until the limit, though idleness may end the session sooner.
 pub data ShownNotice<Name: Owned> { name: Name, remaining: Duration }
 
-pub data Countdown<Name: Owned> { stage: Name, remaining: Duration }
+// The stage and the notice that will show then. Either may be the present one.
+pub data Countdown<Name: Owned> { stage: Name, remaining: Duration, notice: Name? = none }
 
 // Once the session has ended, `remaining` stays at 0s.
 pub data End { cause: Cause, remaining: Duration }
@@ -412,6 +414,7 @@ pub fn Ladder.status(self) -> Status<Name> {
   end = @end()
   if @has_ended() { return Status { stage: @last_name(), next: none, end } }
 
+  notice = @shown_notice()
   var stage = @plan.awake, next: Countdown<Name>? = none
   for at, rung in @rungs {
     invariant is_next_due(@rungs[..at], @plan.awake, stage, next)
@@ -420,15 +423,20 @@ pub fn Ladder.status(self) -> Status<Name> {
       stage = rung.stage.name
       next = none
     } else if not rung.is_held() {
-      next = sooner(next, Countdown { stage: rung.stage.name, remaining: rung.left })
+      next = sooner(next, Countdown {
+        stage: rung.stage.name,
+        remaining: rung.left,
+        notice: notice?.name,
+      })
     }
   }
 
+  if @next_notice() is some(coming) { next = sooner(next, coming) }
   if end is some(coming) {
     next = sooner(next, Countdown { stage: @last_name(), remaining: coming.remaining })
   }
 
-  Status { stage, next, end, notice: @shown_notice() }
+  Status { stage, next, end, notice }
 }
 
 fn Ladder.shown_notice(self) -> ShownNotice<Name>? {
@@ -437,13 +445,21 @@ fn Ladder.shown_notice(self) -> ShownNotice<Name>? {
   ShownNotice { name: @plan.notices[due - 1].name, remaining: try @limit_left }
 }
 
+// What will show when the next notice comes due, if the session lasts that long.
+fn Ladder.next_notice(self) -> Countdown<Name>? {
+  notice = try @plan.notices.get(@notices_due())
+  remaining = (try @limit_left) - notice.before
+  last_due = @rungs.last_where(rung => not rung.is_held() and rung.left <= remaining)
+  Countdown { stage: last_due?.stage.name else @plan.awake, remaining, notice: notice.name }
+}
+
 // Notices have no timers. They go by what's left of the limit, so that only time can move them.
 fn Ladder.notices_due(self) -> Size {
   left = @limit_left else return 0
   @plan.notices.find_where(notice => notice.before < left) else @plan.notices.size
 }
 
-// In a tie, the later stage is the one that will be shown.
+// In a tie, the later one says what will be shown.
 fn sooner<Name: Owned + Copy>(
   earlier: Countdown<Name>?,
   later: Countdown<Name>,

@@ -207,12 +207,15 @@ fn Model.is_closed(self) -> Bool {
 fn Model.deadlines(self) -> List<Duration> {
   var times = @plan.stages.map(stage => @due(stage.name))
   if @plan.limit is some(limit) { times.push(@started + limit) }
+  for notice in @plan.notices { times.push(@limit_time() - notice.before) }
   times.sorted()
 }
 
 fn Model.next(self) -> Countdown<Int>? {
-  time = try @deadlines().first_where(time => time > @now and @stage(time) != @stage(@now))
-  Countdown { stage: @stage(time), remaining: time - @now }
+  shown = (@stage(@now), @notice(@now))
+  time =
+    try @deadlines().first_where(time => time > @now and (@stage(time), @notice(time)) != shown)
+  Countdown { stage: @stage(time), remaining: time - @now, notice: @notice(time) }
 }
 
 fn Model.end(self) -> End? {

@@ -1,4 +1,4 @@
-import idleladder { End, Ladder, ShownNotice, UnknownStage }
+import idleladder { Countdown, End, Ladder, ShownNotice, UnknownStage }
 import ./kiosk { Screen, at }
 
 // A session in which a film has been playing since 1s.
@@ -17,12 +17,19 @@ fn shown(name: Screen, remaining: Duration) -> ShownNotice<Screen> {
   ShownNotice { name, remaining }
 }
 
+fn coming(stage: Screen, notice: Screen?, remaining: Duration) -> Countdown<Screen> {
+  Countdown { stage, notice, remaining }
+}
+
 test "someone who's watching a film gets each notice, and none after the end" {
   var ladder = watching()
   expect ladder.status().stage == :bare and ladder.status().notice is none
+  expect ladder.status().next == coming(:bare, :closing_soon, 590s)
   expect ladder.tick(at(600s - 1us)).notice is none
   expect ladder.tick(at(600s)).notice == shown(:closing_soon, 600s)
+  expect ladder.status().next == coming(:bare, :closing, 540s)
   expect ladder.tick(at(1140s)).notice == shown(:closing, 60s)
+  expect ladder.status().next == coming(:signed_out, none, 60s)
   status = ladder.tick(at(1200s))
   expect status.stage == :signed_out and status.end?.cause == :limit and status.notice is none
 }
@@ -45,6 +52,7 @@ test "setting the clock back neither puts a notice off nor hides it" {
   var ladder = watching()
   _ = ladder.tick(at(590s))
   expect ladder.tick(at(100s)).notice is none
+  expect ladder.status().next == coming(:bare, :closing_soon, 10s)
   expect ladder.tick(at(110s)).notice == shown(:closing_soon, 600s)
   expect ladder.tick(at(0s)).notice == shown(:closing_soon, 600s)
 }
@@ -69,4 +77,18 @@ test "a window that joins late starts with the notice, and no hold can name it" 
   expect status.stage == :active and status.notice == shown(:closing, 30s)
   expect ladder.add_hold("film", [:closing], at(1175s)) fails UnknownStage { index: 0 }
   expect ladder.status() == status
+}
+
+test "the countdown to a stage keeps the notice that's showing" {
+  expect joined(700s).status().next == coming(:bare, :closing_soon, 3s)
+}
+
+test "a stage and a notice that come together share a countdown" {
+  expect joined(597s).status().next == coming(:bare, :closing_soon, 3s)
+}
+
+test "a notice that's due just as the session ends is never counted down to" {
+  var ladder = joined(300s)
+  expect ladder.tick(at(590s)).next == coming(:signed_out, none, 10s)
+  expect ladder.tick(at(600s)).notice is none
 }
