@@ -184,6 +184,8 @@ fn Ladder.restart_stages(edit self, role: Role) {
   claim @restarted_only_by(role, old self, @clock, is_unconfirmed: false)
   claim @learned_from(role, old self, @clock)
 
+  has_notice = @has_notice()
+
   // A stage stretches at least as much as those before it, even those that this input leaves alone,
   // so that they stay in order.
   var factor = 1
@@ -211,7 +213,7 @@ fn Ladder.restart_stages(edit self, role: Role) {
     }
 
     if restarts(role, rung.stage.kind) {
-      rung.note_input(@plan.patience)
+      rung.note_input(@plan.patience, has_notice)
       rung.stretch(max(factor, rung.earned_factor(@plan.patience)))
       rung.restart()
     }
@@ -229,7 +231,7 @@ fn Ladder.restart_stages(edit self, role: Role) {
 }
 
 fn Ladder.reached_prompt(self) -> Size? {
-  @rungs.find_where(rung => rung.stage.kind is :prompt and rung.is_reached())
+  @rungs.find_where(rung => rung.stage.kind is :prompt and rung.is_reached(@has_notice()))
 }
 
 // A later warning would hide a prompt's buttons, so someone who has yet to confirm still puts it
@@ -415,14 +417,15 @@ pub fn Ladder.status(self) -> Status<Name> {
   if @has_ended() { return Status { stage: @last_name(), next: none, end } }
 
   notice = @shown_notice()
+  has_notice = notice is not none
   var stage = @plan.awake, next: Countdown<Name>? = none
   for at, rung in @rungs {
     invariant is_next_due(@rungs[..at], @plan.awake, stage, next)
 
-    if rung.is_reached() {
+    if rung.is_reached(has_notice) {
       stage = rung.stage.name
       next = none
-    } else if not rung.is_held() {
+    } else if not rung.is_kept_back(has_notice) {
       next = sooner(next, Countdown {
         stage: rung.stage.name,
         remaining: rung.left,
@@ -440,16 +443,21 @@ pub fn Ladder.status(self) -> Status<Name> {
 }
 
 fn Ladder.shown_notice(self) -> ShownNotice<Name>? {
-  due = @notices_due()
-  if due == 0 { return none }
-  ShownNotice { name: @plan.notices[due - 1].name, remaining: try @limit_left }
+  if not @has_notice() { return none }
+  ShownNotice { name: @plan.notices[@notices_due() - 1].name, remaining: try @limit_left }
+}
+
+// Whether a notice is showing, unless the session has ended.
+fn Ladder.has_notice(self) -> Bool {
+  @plan.notices.first() is some(notice) and @limit_left is some(left) and left <= notice.before
 }
 
 // What will show when the next notice comes due, if the session lasts that long.
 fn Ladder.next_notice(self) -> Countdown<Name>? {
   notice = try @plan.notices.get(@notices_due())
   remaining = (try @limit_left) - notice.before
-  last_due = @rungs.last_where(rung => not rung.is_held() and rung.left <= remaining)
+  last_due =
+    @rungs.last_where(rung => rung.left <= remaining and not rung.is_kept_back(has_notice: true))
   Countdown { stage: last_due?.stage.name else @plan.awake, remaining, notice: notice.name }
 }
 
@@ -498,7 +506,8 @@ fn Ladder.has_ended(self) -> Bool {
 fn Ladder.is_closed(self) -> Bool {
   claim result == @is_closed_at(@clock)
 
-  @has_ended() or @rungs.last_where(rung => rung.is_reached())?.stage.kind == :dark
+  has_notice = @has_notice()
+  @has_ended() or @rungs.last_where(rung => rung.is_reached(has_notice))?.stage.kind == :dark
 }
 
 fn Ladder.advance(edit self, now: Moment) {

@@ -32,7 +32,14 @@ pub fn Rung.new(take stage: Stage<Name>) -> Rung<Name> {
 
 pub fn Rung.is_held(self) -> Bool { not @holds.is_empty() }
 
-pub fn Rung.is_reached(self) -> Bool { not @is_held() and @left <= 0s }
+// Nobody can read a notice in the dark, so one that's showing acts as a hold on a dark stage.
+pub fn Rung.is_kept_back(self, has_notice: Bool) -> Bool {
+  @is_held() or (has_notice and @stage.kind is :dark)
+}
+
+pub fn Rung.is_reached(self, has_notice: Bool) -> Bool {
+  @left <= 0s and not @is_kept_back(has_notice)
+}
 
 pub fn Rung.pass(edit self, time: Duration) {
   require time >= 0s
@@ -51,8 +58,8 @@ pub fn Rung.restart(edit self, ago: Duration = 0s) {
 pub fn Rung.shorten(edit self) { @left = min(@left, @wait) }
 
 // Learns from an input that restarts this stage, which is a wake if the stage had been reached.
-pub fn Rung.note_input(edit self, patience: Patience) {
-  if not @is_reached() { return }
+pub fn Rung.note_input(edit self, patience: Patience, has_notice: Bool) {
+  if not @is_reached(has_notice) { return }
   if -@left > patience.within {
     @quick_wakes = 0
   } else if @stage.after * @earned_factor(patience) < @stage.longest_wait() {

@@ -170,7 +170,8 @@ fn Model.due(self, stage: Int) -> Duration {
 fn Model.is_held(self, stage: Int) -> Bool { @holds.any((_, blocks) => blocks[stage]) }
 
 fn Model.is_reached(self, stage: Int, time: Duration) -> Bool {
-  not @is_held(stage) and time >= @due(stage)
+  is_kept_lit = @plan.stages[stage].kind is :dark and @notice(time) is not none
+  not @is_held(stage) and not is_kept_lit and time >= @due(stage)
 }
 
 fn Model.is_idle_over(self, time: Duration) -> Bool {

@@ -92,3 +92,59 @@ test "a notice that's due just as the session ends is never counted down to" {
   expect ladder.tick(at(590s)).next == coming(:signed_out, none, 10s)
   expect ladder.tick(at(600s)).notice is none
 }
+
+// A window whose screen was dimmed from 560s until the first notice came, at 600s.
+fn lit_by_a_notice() -> Ladder<Screen> {
+  var ladder = joined(500s)
+  _ = ladder.tick(at(560s))
+  _ = ladder.tick(at(600s))
+  ladder
+}
+
+test "a notice lights a dark screen, and the other stages come on time" {
+  var ladder = joined(500s)
+  dark = ladder.tick(at(560s))
+  expect dark.stage == :dimmed and dark.next == coming(:bare, :closing_soon, 40s)
+  lit = ladder.tick(at(600s))
+  expect lit.stage == :bare and lit.notice == shown(:closing_soon, 600s)
+  expect lit.end == End { cause: :idle, remaining: 200s }
+  expect lit.next == coming(:warned, :closing_soon, 140s)
+  ended = ladder.tick(at(800s))
+  expect ended.stage == :signed_out and ended.end?.cause == :idle and ended.notice is none
+}
+
+test "a dark stage that's due together with a notice doesn't come" {
+  var ladder = joined(540s)
+  expect ladder.tick(at(550s)).next == coming(:bare, :closing_soon, 50s)
+  expect ladder.tick(at(600s)).stage == :bare
+}
+
+test "a notice uncovers a warning that a later dark stage was hiding" {
+  var plan = kiosk.notice_plan()
+  plan.stages[1].kind = :warning
+  plan.stages[2].kind = :dark
+  var ladder = Ladder<Screen>.new(plan, at(350s), started: at(0s))
+  expect ladder.tick(at(590s)).stage == plan.stages[2].name
+  expect ladder.tick(at(600s)).stage == plan.stages[1].name
+}
+
+test "a press aimed at the dark screen is swallowed when a notice has only just lit it" {
+  var ladder = lit_by_a_notice()
+  expect not ladder.input(:press("a"), at(600.1s)).should_deliver
+  expect not ladder.input(:release("a"), at(600.5s)).should_deliver
+  outcome = ladder.input(:press("a"), at(601s))
+  expect outcome.should_deliver and outcome.status.stage == :active
+  expect outcome.status.notice == shown(:closing_soon, 599s)
+  expect outcome.status.end?.remaining == 300s
+}
+
+test "a press is swallowed if the app hasn't yet been told of the notice that lights the screen" {
+  var ladder = joined(500s)
+  _ = ladder.tick(at(560s))
+  expect not ladder.input(:press("a"), at(650s)).should_deliver
+}
+
+test "a notice that comes on a lit screen swallows nothing" {
+  var ladder = joined(550s)
+  expect ladder.input(:press("a"), at(each(600s, 610s, 700s))).should_deliver
+}
