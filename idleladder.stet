@@ -62,12 +62,21 @@ pub UnknownStage is Shown {
   fn text(self) -> Text { "blocks[{@index}] isn't one of the plan's stages" }
 }
 
+// The name isn't that of one of the plan's notices.
+pub data UnknownNotice {}
+
+pub UnknownNotice is Shown {
+  fn text(self) -> Text { "that isn't one of the plan's notices" }
+}
+
 pub type Ladder<Name: Owned + Copy + Equal> {
   plan: Plan<Name>,
   rungs: List<Rung<Name>>,
   // The time of the latest call, which every countdown here is measured from.
   clock: Moment,
   limit_left: Duration?,
+  // How many notices a dismissal has done away with: the dismissed one, and all before it.
+  notices_gone: Size = 0,
   wake_guard_left: Duration = 0s,
   gate: Gate = Gate.new(),
   pointer: Pointer = Pointer.new(),
@@ -395,8 +404,25 @@ fn keep_warning_ahead<Name: Owned>(edit rungs: [Rung<Name>]) {
   }
 }
 
-// Begins a new session with the same plan and no holds. Unlike a new Ladder, it still swallows the
-// release of a press that was swallowed, such as the one that asked for this session.
+// Takes a notice away for the rest of the session, and the dark stages begin their waits again.
+// Only time passes if that notice isn't showing, or is one that stays.
+pub fn Ladder.dismiss(edit self, notice: Name, now: Moment) -> Status<Name> fails UnknownNotice {
+  at = @plan.notices.find_where(known => known.name == notice) else fail UnknownNotice {}
+  @advance(now)
+  is_showing = not @has_ended() and @shown_notice()?.name == notice
+  if is_showing and not @plan.notices[at].stays {
+    @notices_gone = at + 1
+    for edit rung in @rungs {
+      if rung.stage.kind is :dark { rung.restart() }
+    }
+  }
+
+  @status()
+}
+
+// Begins a new session with the same plan, and no holds or dismissals. Unlike a new Ladder, it
+// still swallows the release of a press that was swallowed, such as the one that asked for this
+// session.
 pub fn Ladder.new_session(edit self, now: Moment) -> Status<Name> {
   claim @is_fresh(now, now) and @reports(result, now)
   claim result.stage == @plan.awake and not result.has_ended()
@@ -404,6 +430,7 @@ pub fn Ladder.new_session(edit self, now: Moment) -> Status<Name> {
   @advance(now)
   @rungs = @plan.stages.map(stage => Rung.new(stage))
   @limit_left = @plan.limit
+  @notices_gone = 0
   @status()
 }
 
@@ -449,7 +476,8 @@ fn Ladder.shown_notice(self) -> ShownNotice<Name>? {
 
 // Whether a notice is showing, unless the session has ended.
 fn Ladder.has_notice(self) -> Bool {
-  @plan.notices.first() is some(notice) and @limit_left is some(left) and left <= notice.before
+  notice = @plan.notices.get(@notices_gone) else return false
+  @limit_left is some(left) and left <= notice.before
 }
 
 // What will show when the next notice comes due, if the session lasts that long.

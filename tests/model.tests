@@ -3,7 +3,7 @@
 // deadline in turn.
 import idleladder {
   Cause, Countdown, End, Input, Jitter, Kind, Ladder, Notice, Patience, Plan, Point, Role, Roles,
-  ShownNotice, Stage, Status,
+  ShownNotice, Stage, Status, UnknownNotice,
 }
 import ./kiosk { at }
 
@@ -66,6 +66,7 @@ type Action =
   | siblings(Few, Few, Nudge)
   | add_hold(Either, Blocks)
   | remove_hold(Either)
+  | dismiss(Few)
   | new_session
 
 type Blocks = [Bool; most_stages]
@@ -146,6 +147,7 @@ type Model {
   factors: List<Int> = [],
   streaks: List<Int> = [],
   holds: Map<Either, Blocks> = Map(),
+  dismissed: Set<Int> = Set(),
   // The presses that haven't been released, and whether each was delivered.
   presses: List<(Text, Bool)> = [],
   closed_at: Duration? = none,
@@ -161,6 +163,7 @@ fn Model.begin(edit self, started: Duration? = none) {
   @factors = @waits.map(_ => 1)
   @streaks = @waits.map(_ => 0)
   @holds = Map()
+  @dismissed = Set()
 }
 
 fn Model.due(self, stage: Int) -> Duration {
@@ -188,7 +191,8 @@ fn Model.limit_time(self) -> Duration { @started + (@plan.limit else panic("ther
 
 fn Model.notice(self, time: Duration) -> Int? {
   if @is_over(time) { return none }
-  @plan.notices.last_where(notice => time >= @limit_time() - notice.before)?.name
+  last_due = try @plan.notices.last_where(notice => time >= @limit_time() - notice.before)
+  if @dismissed.has(last_due.name) { none } else { last_due.name }
 }
 
 fn Model.stage(self, time: Duration) -> Int {
@@ -338,6 +342,15 @@ fn Model.hold(edit self, name: Either, blocks: Blocks) {
   if @is_idle_over(@due(first)) { @put_off[first] = [@now + @waits[first]] }
 }
 
+fn Model.dismiss(edit self, name: Int) {
+  stays = @plan.notices.any(notice => notice.name == name and notice.stays)
+  if @notice(@now) != name or stays { return }
+  @dismissed.add(name)
+  for i in 0..@plan.stages.size {
+    if @plan.stages[i].kind is :dark { @put_off[i].push(@now + @waits[i]) }
+  }
+}
+
 fn input_of(action: Action) -> Input? {
   match action {
     :press(button) => :press(button.name)
@@ -382,9 +395,15 @@ fn compare_call(
   clock: Duration,
   unit: Duration,
 ) {
+  now = at(clock)
+  if action is :dismiss(index) and index >= model.plan.notices.size {
+    expect ladder.dismiss(most_stages + index, now) fails UnknownNotice {}
+    expect ladder.status() == model.status()
+    return
+  }
+
   was_over = model.is_over(model.now)
   is_closed = model.read_clock(clock)
-  now = at(clock)
   status = match action {
     :siblings(first, second, nudge) => {
       reports = [clock + (1 - first) * unit + nudge * 1us, clock + (3 - second * 3) * unit]
@@ -399,6 +418,10 @@ fn compare_call(
     :remove_hold(name) => {
       model.hold(name, no_blocks)
       ladder.remove_hold(name.name, now)
+    }
+    :dismiss(index) => {
+      model.dismiss(most_stages + index)
+      ladder.dismiss(most_stages + index, now)
     }
     :new_session => {
       model.begin()

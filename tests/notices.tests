@@ -1,4 +1,4 @@
-import idleladder { Countdown, End, Ladder, ShownNotice, UnknownStage }
+import idleladder { Countdown, End, Ladder, ShownNotice, UnknownNotice, UnknownStage }
 import ./kiosk { Screen, at }
 
 // A session in which a film has been playing since 1s.
@@ -147,4 +147,88 @@ test "a press is swallowed if the app hasn't yet been told of the notice that li
 test "a notice that comes on a lit screen swallows nothing" {
   var ladder = joined(550s)
   expect ladder.input(:press("a"), at(each(600s, 610s, 700s))).should_deliver
+}
+
+test "dismissing a notice restarts the dark stage, and no other" {
+  var ladder = lit_by_a_notice()
+  status = ladder.dismiss(:closing_soon, at(650s))
+  expect status.stage == :bare and status.notice is none
+  expect status.next == coming(:dimmed, none, 60s)
+  expect status.end == End { cause: :idle, remaining: 150s }
+}
+
+test "dismissing a notice again restarts nothing" {
+  var ladder = lit_by_a_notice()
+  _ = ladder.dismiss(:closing_soon, at(650s))
+  expect ladder.dismiss(:closing_soon, at(700s)).next == coming(:dimmed, none, 10s)
+}
+
+test "a dismissal that comes too early does nothing" {
+  var ladder = joined(500s)
+  expect ladder.dismiss(:closing_soon, at(599s)).stage == :dimmed
+  expect ladder.tick(at(600s)).notice == shown(:closing_soon, 600s)
+}
+
+test "a later notice still comes after a dismissal" {
+  var ladder = watching()
+  status = ladder.dismiss(:closing_soon, at(600s))
+  expect status.notice is none and status.next == coming(:bare, :closing, 540s)
+  expect ladder.tick(at(1140s)).notice == shown(:closing, 60s)
+}
+
+test "a notice that has been replaced, or that stays, can't be dismissed" {
+  var ladder = watching()
+  expect ladder.dismiss(:closing_soon, at(1150s)).notice == shown(:closing, 50s)
+  expect ladder.dismiss(:closing, at(1155s)).notice == shown(:closing, 45s)
+  status = ladder.new_session(at(1160s))
+  expect status.stage == :active and status.notice is none
+}
+
+test "no earlier notice comes back after a dismissal, even one that stays" {
+  var plan = kiosk.notice_plan()
+  plan.notices[0].stays = each(false, true)
+  plan.notices[1].stays = false
+  var ladder = Ladder<Screen>.new(plan, at(1150s), started: at(0s))
+  expect ladder.dismiss(:closing, at(1160s)).notice is none
+  expect ladder.tick(at(1199s)).notice is none
+}
+
+test "a new session forgets a dismissal" {
+  var ladder = watching()
+  _ = ladder.dismiss(:closing_soon, at(700s))
+  _ = ladder.new_session(at(1000s))
+  _ = ladder.add_hold("film", [:signed_out], at(1000s))
+  expect ladder.tick(at(1600s)).notice == shown(:closing_soon, 600s)
+}
+
+test "dismissing what isn't a notice is refused, and changes nothing" {
+  var ladder = joined(1170s)
+  status = ladder.status()
+  expect ladder.dismiss(each(:dimmed, :active), at(1175s)) fails UnknownNotice {}
+  expect ladder.status() == status
+}
+
+test "a hold and a notice each keep the screen lit without the other" {
+  var ladder = lit_by_a_notice()
+  _ = ladder.add_hold("slides", [:dimmed], at(610s))
+  _ = if each(true, false) {
+    ladder.remove_hold("slides", at(620s))
+  } else {
+    ladder.dismiss(:closing_soon, at(620s))
+  }
+
+  expect ladder.tick(at(700s)).stage == :bare
+}
+
+test "input under a notice isn't a quick wake of the dark stage" {
+  var ladder = joined(550s)
+  for now in [611s, 672s, 733s] { _ = ladder.input(:scroll, at(now)) }
+  expect ladder.dismiss(:closing_soon, at(740s)).next == coming(:dimmed, none, 60s)
+}
+
+test "input under a notice isn't a slow wake of the dark stage" {
+  var ladder = joined(400s)
+  for now in [461s, 522s] { _ = ladder.input(:scroll, at(now)) }
+  _ = ladder.input(:scroll, at(700s))
+  expect ladder.dismiss(:closing_soon, at(710s)).next == coming(:dimmed, none, 120s)
 }
