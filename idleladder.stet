@@ -90,6 +90,11 @@ pub type Ladder<Name: Owned + Copy + Equal> {
   claim @rungs.size == @plan.stages.size
     and every i, rung in @rungs { rung.stage == @plan.stages[i] }
 
+  // Only a notice that has come due, and doesn't stay, is ever dismissed.
+  claim if @notices_gone > 0 {
+    @is_notice_due(@notices_gone - 1, 0s) and not @plan.notices[@notices_gone - 1].stays
+  }
+
   // However the waits grow and shrink, no later stage overtakes a warning and hides it.
   claim every i, rung in @rungs {
     if rung.stage.kind is :warning | :prompt {
@@ -107,6 +112,9 @@ pub type Ladder<Name: Owned + Copy + Equal> {
     @limit_left == less((old self).limit_left, (old self).time_until(@clock))
       and if (old self).has_ended() { @has_ended() }
   }
+
+  // No input, report or hold hides a notice, or brings one back.
+  claim every pub method except [dismiss, new_session] { @notices_gone == (old self).notices_gone }
 
   // Only a closed screen starts the wake guard.
   claim every pub method { @guard_ran_down(old self) }
@@ -201,7 +209,7 @@ fn Ladder.restart_stages(edit self, role: Role) {
   for at, edit rung in @rungs {
     invariant every i in 0..at {
       @rungs[i].factor <= factor
-        and has_learned(@rungs[i], (old @rungs)[i], role, 0s, @plan.patience)
+        and has_learned(@rungs[i], (old @rungs)[i], role, 0s, has_notice, @plan.patience)
         and if not wakes(role, @rungs[i].stage.kind) { @rungs[i].factor == (old @rungs)[i].factor }
     }
 
@@ -365,7 +373,7 @@ fn Ladder.set_hold(edit self, hold: Str, blocks: [Name], now: Moment) -> Status<
   claim @caught_up_with_hold(old self, now, hold, blocks)
   claim @clock == now and @limit_left == less((old self).limit_left, (old self).time_until(now))
   claim @differs_only_by_hold(old self, hold, now) and @reports(result, now)
-  claim @guard_ran_down(old self)
+  claim @guard_ran_down(old self) and @notices_gone == old @notices_gone
 
   @advance(now)
   if @has_ended() { return @status() }
@@ -390,7 +398,19 @@ fn Ladder.set_hold(edit self, hold: Str, blocks: [Name], now: Moment) -> Status<
     }
   }
 
+  spec held = @rungs
   keep_warning_ahead(edit @rungs)
+  prove every i, rung in @rungs { is_due(rung, 0s) == is_due(held[i], 0s) }
+  prove every i, was in old @rungs {
+    aged.is_due_with_hold(aged.rungs[i], now, hold, blocks)
+      == (old self).is_due_with_hold(was, now, hold, blocks)
+  }
+
+  prove every i, was in old @rungs {
+    held[i].left == (old self).left_with_hold(was, @rungs[i], now, hold)
+  }
+
+  prove every i, rung in @rungs { rung.left == @in_time(i, held[i].left) }
   @status()
 }
 
@@ -407,6 +427,18 @@ fn keep_warning_ahead<Name: Owned>(edit rungs: [Rung<Name>]) {
 // Takes a notice away for the rest of the session, and the dark stages begin their waits again.
 // Only time passes if that notice isn't showing, or is one that stays.
 pub fn Ladder.dismiss(edit self, notice: Name, now: Moment) -> Status<Name> fails UnknownNotice {
+  spec is_dismissed = (old self).can_dismiss(notice, now)
+
+  claim fails == every known in old @plan.notices { known.name != notice }
+  claim if fails { identical(self, old self) } else { @reports(result, now) }
+  claim if succeeds and not is_dismissed { @has_only_aged(old self) }
+  claim if succeeds and is_dismissed {
+    result.notice is none
+      and @notices_gone > old @notices_gone
+      and @plan.notices[@notices_gone - 1].name == notice
+      and @restarted_only_the_dark(old self, now)
+  }
+
   at = @plan.notices.find_where(known => known.name == notice) else fail UnknownNotice {}
   @advance(now)
   is_showing = not @has_ended() and @shown_notice()?.name == notice
@@ -439,6 +471,8 @@ pub fn Ladder.status(self) -> Status<Name> {
   claim result.end == @end() and result.has_ended() == @has_ended()
   claim if @has_ended() { result.stage == @last_name() } else { @will_show(result.stage, 0s) }
   claim if @has_ended() { result.next is none } else { @foretells(result) }
+  claim result.notice?.name == @notice_after(0s) and @foretells_notice(result)
+  claim if result.notice is some(notice) { notice.remaining == @limit_left }
 
   end = @end()
   if @has_ended() { return Status { stage: @last_name(), next: none, end } }
@@ -447,7 +481,8 @@ pub fn Ladder.status(self) -> Status<Name> {
   has_notice = notice is not none
   var stage = @plan.awake, next: Countdown<Name>? = none
   for at, rung in @rungs {
-    invariant is_next_due(@rungs[..at], @plan.awake, stage, next)
+    invariant is_next_due(@rungs[..at], @plan.awake, stage, next, has_notice)
+    invariant if next is some(first) { first.notice == notice?.name }
 
     if rung.is_reached(has_notice) {
       stage = rung.stage.name

@@ -5,6 +5,7 @@ part of idleladder
 internal spec fn Ladder.has_same_stages_due(self, other: Ladder<Name>, now: Moment) -> Bool {
   identical(@plan, other.plan)
     and @is_over_at(now) == other.is_over_at(now)
+    and @is_kept_lit(@time_until(now)) == other.is_kept_lit(other.time_until(now))
     and (@is_over_at(now) or every i, rung in @rungs {
       is_due(rung, @time_until(now)) == is_due(other.rungs[i], other.time_until(now))
     })
@@ -23,8 +24,8 @@ internal proof fn Ladder.the_stages_due_decide_the_stage(self, other: Ladder<Nam
     @status().stage == other.status().stage
   }
 
-  if @rungs.find_last_where(rung => is_due(rung, 0s)) is some(at) {
-    prove is_latest_due(@rungs, at, 0s)
+  if @rungs.find_last_where(rung => can_show(rung, 0s, @is_kept_lit(0s))) is some(at) {
+    prove is_latest_due(@rungs, at, 0s, @is_kept_lit(0s))
   }
 }
 
@@ -39,19 +40,19 @@ internal proof fn Ladder.shows_no_held_stage(self, hold: Str, blocks: [Name]) {
     status.stage == @plan.awake or not blocks.has(status.stage)
   }
 
-  if @rungs.find_last_where(rung => is_due(rung, 0s)) is some(at) {
-    prove is_latest_due(@rungs, at, 0s)
+  if @rungs.find_last_where(rung => can_show(rung, 0s, @is_kept_lit(0s))) is some(at) {
+    prove is_latest_due(@rungs, at, 0s, @is_kept_lit(0s))
   }
 }
 
 internal proof fn Ladder.shows_a_due_stage_or_a_later_one(self, due: Int) {
-  require 0 <= due < @rungs.size and is_due(@rungs[due], 0s)
+  require 0 <= due < @rungs.size and can_show(@rungs[due], 0s, @is_kept_lit(0s))
   require @plan.has_ending() and not @has_ended()
 
   claim any at in due..@plan.stages.size - 1 { @plan.stages[at].name == @status().stage }
 
-  if @rungs.find_last_where(rung => is_due(rung, 0s)) is some(at) {
-    prove is_latest_due(@rungs, at, 0s)
+  if @rungs.find_last_where(rung => can_show(rung, 0s, @is_kept_lit(0s))) is some(at) {
+    prove is_latest_due(@rungs, at, 0s, @is_kept_lit(0s))
     prove @plan.stages[at] == @rungs[at].stage
   }
 }
@@ -64,8 +65,8 @@ internal proof fn Ladder.dark_means_a_dark_stage_shows(self) {
   }
 
   // The stage that shows is the last one due, and no other has its name.
-  if @rungs.find_last_where(rung => is_due(rung, 0s)) is some(at) {
-    prove is_latest_due(@rungs, at, 0s)
+  if @rungs.find_last_where(rung => can_show(rung, 0s, @is_kept_lit(0s))) is some(at) {
+    prove is_latest_due(@rungs, at, 0s, @is_kept_lit(0s))
     prove @plan.stages[at] == @rungs[at].stage
   }
 }
@@ -73,7 +74,7 @@ internal proof fn Ladder.dark_means_a_dark_stage_shows(self) {
 // Whether the last stage that's due, if there is one, is a prompt.
 internal spec fn Ladder.is_awake_or_prompting(self) -> Bool {
   every at, rung in @rungs {
-    if is_latest_due(@rungs, at, 0s) { rung.stage.kind is :prompt }
+    if is_latest_due(@rungs, at, 0s, @is_kept_lit(0s)) { rung.stage.kind is :prompt }
   }
 }
 
@@ -84,8 +85,8 @@ internal proof fn Ladder.shows_no_stage_but_a_prompt(self) {
       or any stage in @plan.stages { stage.name == status.stage and stage.kind is :prompt }
   }
 
-  if @rungs.find_last_where(rung => is_due(rung, 0s)) is some(at) {
-    prove is_latest_due(@rungs, at, 0s)
+  if @rungs.find_last_where(rung => can_show(rung, 0s, @is_kept_lit(0s))) is some(at) {
+    prove is_latest_due(@rungs, at, 0s, @is_kept_lit(0s))
     prove @plan.stages[at] == @rungs[at].stage
   }
 }

@@ -5,13 +5,14 @@ import ./pointer { is_within }
 
 part laws/delivery, laws/ending, laws/gaps, laws/holds, laws/presence, laws/siblings, laws/warnings
 
-// Anything that can happen to a ladder, with stages named by numbers.
+// Anything that can happen to a ladder, with stages and notices named by numbers.
 pub type Event =
   | tick
   | input(Input)
   | siblings(List<Moment>)
   | add_hold(Text, List<Int>)
   | remove_hold(Text)
+  | dismiss(Int)
   | new_session
 
 // The times needn't be in order, since a clock can be set back.
@@ -31,6 +32,7 @@ fn make(edit ladder: Ladder<Int>, call: Call) -> ignorable Status<Int>? {
     :siblings(times) => ladder.sibling_activity(times, call.now)
     :add_hold(hold, blocks) => ladder.add_hold(hold, blocks, call.now) catch _ { return none }
     :remove_hold(hold) => ladder.remove_hold(hold, call.now)
+    :dismiss(notice) => ladder.dismiss(notice, call.now) catch _ { return none }
     :new_session => ladder.new_session(call.now)
   }
 }

@@ -8,11 +8,12 @@ pub spec fn Ladder.given_plan(self) -> Plan<Name> { @plan }
 
 pub spec fn Ladder.resting_place(self) -> Point? { @pointer.resting_at }
 
-// Whether each stage has its usual wait ahead of it, with no holds, and the limit counts from
-// `started`.
+// Whether each stage has its usual wait ahead of it, with no holds or dismissals, and the limit
+// counts from `started`.
 spec fn Ladder.is_fresh(self, started: Moment, now: Moment) -> Bool {
   @clock == now
     and @limit_left == less(@plan.limit, max(now - started, 0s))
+    and @notices_gone == 0
     and every rung in @rungs {
       rung.left == rung.stage.after
         and rung.wait == rung.stage.after
@@ -218,8 +219,9 @@ spec fn Ladder.restarted_only_by(
 }
 
 spec fn Ladder.learned_from(self, role: Role, before: Ladder<Name>, now: Moment) -> Bool {
+  passed = before.time_until(now)
   @rungs.size == before.rungs.size and every i, was in before.rungs {
-    has_learned(@rungs[i], was, role, before.time_until(now), @plan.patience)
+    has_learned(@rungs[i], was, role, passed, before.is_kept_lit(passed), @plan.patience)
   }
 }
 
@@ -230,9 +232,10 @@ spec fn has_learned<Name: Owned>(
   was: Rung<Name>,
   role: Role,
   passed: Duration,
+  is_kept_lit: Bool,
   patience: Patience,
 ) -> Bool {
-  if not (wakes(role, was.stage.kind) and is_due(was, passed)) {
+  if not (wakes(role, was.stage.kind) and can_show(was, passed, is_kept_lit)) {
     rung.quick_wakes == was.quick_wakes
   } else if passed - was.left > patience.within {
     rung.quick_wakes == 0
@@ -286,6 +289,7 @@ pub spec fn Ladder.has_only_aged(self, before: Ladder<Name>) -> Bool {
   passed = before.time_until(@clock)
   identical(@plan, before.plan)
     and @limit_left == less(before.limit_left, passed)
+    and @notices_gone == before.notices_gone
     and identical(@heard, before.heard)
     and @pointer.has_only_aged(before.pointer, passed)
     and @rungs.size == before.rungs.size
@@ -310,21 +314,61 @@ spec fn Ladder.guard_ran_down(self, before: Ladder<Name>) -> Bool {
 pub spec fn Ladder.is_closed_at(self, now: Moment) -> Bool { @is_over_at(now) or @is_dark_at(now) }
 
 // Whether the limit or the ending is due by `now`.
-pub spec fn Ladder.is_over_at(self, now: Moment) -> Bool {
-  (@limit_left is some(left) and left <= @time_until(now))
-    or (@plan.has_ending() and is_due(@rungs[@rungs.size - 1], @time_until(now)))
+pub spec fn Ladder.is_over_at(self, now: Moment) -> Bool { @is_over_after(@time_until(now)) }
+
+spec fn Ladder.is_over_after(self, passed: Duration) -> Bool {
+  (@limit_left is some(left) and left <= passed)
+    or (@plan.has_ending() and is_due(@rungs[@rungs.size - 1], passed))
 }
 
-// Whether the last stage that's due by `now` is a dark one.
+// Whether the last stage that can show at `now` is a dark one.
 pub spec fn Ladder.is_dark_at(self, now: Moment) -> Bool {
+  passed = @time_until(now)
   any i, rung in @rungs {
-    rung.stage.kind is :dark and is_latest_due(@rungs, i, @time_until(now))
+    rung.stage.kind is :dark and is_latest_due(@rungs, i, passed, @is_kept_lit(passed))
   }
 }
 
-// Whether `name` is the last stage that's due once some more time has passed.
+spec fn Ladder.is_notice_due(self, at: Int, passed: Duration) -> Bool {
+  0 <= at < @plan.notices.size
+    and @limit_left is some(left)
+    and left - passed <= @plan.notices[at].before
+}
+
+// Whether a notice is due that comes after all that have been dismissed.
+spec fn Ladder.is_kept_lit(self, passed: Duration) -> Bool { @is_notice_due(@notices_gone, passed) }
+
+// The last notice that's due once some more time has passed, unless it has been dismissed or the
+// session is over.
+spec fn Ladder.notice_after(self, passed: Duration) -> Name? {
+  left = try @limit_left
+  at = try @plan.notices.find_last_where(notice => left - passed <= notice.before)
+  if at < @notices_gone or @is_over_after(passed) { none } else { @plan.notices[at].name }
+}
+
+// Whether this notice would be showing at `now`, and isn't one that stays.
+spec fn Ladder.can_dismiss(self, name: Name, now: Moment) -> Bool {
+  @notice_after(@time_until(now)) == name
+    and every notice in @plan.notices { notice.name != name or not notice.stays }
+}
+
+// The dark stages have their whole wait ahead of them, and the rest have run on to `now`.
+spec fn Ladder.restarted_only_the_dark(self, before: Ladder<Name>, now: Moment) -> Bool {
+  @rungs.size == before.rungs.size and every i, was in before.rungs {
+    if was.stage.kind is :dark {
+      @rungs[i].left == max(was.wait, was.left - before.time_until(now))
+        and @rungs[i].wait == was.wait
+        and @rungs[i].quick_wakes == was.quick_wakes
+        and identical(@rungs[i].holds, was.holds)
+    } else {
+      @rungs[i].has_only_aged(was, before.time_until(now))
+    }
+  }
+}
+
+// Whether `name` is the last stage that can show once some more time has passed.
 spec fn Ladder.will_show(self, name: Name, passed: Duration) -> Bool {
-  is_last_due(@rungs, @plan.awake, name, passed)
+  is_last_due(@rungs, @plan.awake, name, passed, @is_kept_lit(passed))
 }
 
 // If nothing happens, the status's stage shows until its countdown runs out, and then the next
@@ -338,6 +382,13 @@ spec fn Ladder.foretells(self, status: Status<Name>) -> Bool {
     }
 }
 
+// The same, for its notice.
+spec fn Ladder.foretells_notice(self, status: Status<Name>) -> Bool {
+  (every passed: Duration {
+    if is_before(passed, status.next) { @notice_after(passed) == status.notice?.name }
+  }) and if status.next is some(next) { @notice_after(next.remaining) == next.notice }
+}
+
 spec fn Ladder.shows_after(self, name: Name, passed: Duration) -> Bool {
   if @limit_left is some(left) and left <= passed {
     @plan.stages.last()?.name == name
@@ -346,18 +397,19 @@ spec fn Ladder.shows_after(self, name: Name, passed: Duration) -> Bool {
   }
 }
 
-// The same as `foretells`, for some of the stages and with no limit.
+// The same as `foretells`, for some of the stages, with no limit and no change of notice.
 spec fn is_next_due<Name: Owned + Equal>(
   rungs: [Rung<Name>],
   awake: Name,
   name: Name,
   next: Countdown<Name>?,
+  is_kept_lit: Bool,
 ) -> Bool {
   (every passed: Duration {
-    if is_before(passed, next) { is_last_due(rungs, awake, name, passed) }
+    if is_before(passed, next) { is_last_due(rungs, awake, name, passed, is_kept_lit) }
   })
     and if next is some(first) {
-      first.remaining > 0s and is_last_due(rungs, awake, first.stage, first.remaining)
+      first.remaining > 0s and is_last_due(rungs, awake, first.stage, first.remaining, is_kept_lit)
     }
 }
 
@@ -370,17 +422,27 @@ spec fn is_last_due<Name: Owned + Equal>(
   awake: Name,
   name: Name,
   passed: Duration,
+  is_kept_lit: Bool,
 ) -> Bool {
-  (if (every rung in rungs { not is_due(rung, passed) }) { name == awake })
+  (if (every rung in rungs { not can_show(rung, passed, is_kept_lit) }) { name == awake })
     and every i, rung in rungs {
-      if is_latest_due(rungs, i, passed) { name == rung.stage.name }
+      if is_latest_due(rungs, i, passed, is_kept_lit) { name == rung.stage.name }
     }
 }
 
-spec fn is_latest_due<Name: Owned>(rungs: [Rung<Name>], at: Int, passed: Duration) -> Bool {
+spec fn is_latest_due<Name: Owned>(
+  rungs: [Rung<Name>],
+  at: Int,
+  passed: Duration,
+  is_kept_lit: Bool,
+) -> Bool {
   0 <= at < rungs.size
-    and is_due(rungs[at], passed)
-    and every later in at + 1..rungs.size { not is_due(rungs[later], passed) }
+    and can_show(rungs[at], passed, is_kept_lit)
+    and every later in at + 1..rungs.size { not can_show(rungs[later], passed, is_kept_lit) }
+}
+
+spec fn can_show<Name: Owned>(rung: Rung<Name>, passed: Duration, is_kept_lit: Bool) -> Bool {
+  is_due(rung, passed) and not (is_kept_lit and rung.stage.kind is :dark)
 }
 
 spec fn is_due<Name: Owned>(rung: Rung<Name>, passed: Duration) -> Bool {

@@ -58,7 +58,9 @@ pub fn a_report_counts_only_once(
       or ladder.latest_time() - report > ladder.given_plan().longest_wait()
       or (report <= first and (ladder.status().has_ended() or ladder.counts_from(report)))
 
+    spec had_counted = report <= first and ladder.counts_from(report)
     make(edit ladder, call)
+    prove if had_counted { ladder.counts_from(report) } by { cases call.event }
   }
 
   var untouched = copy ladder
