@@ -1,9 +1,16 @@
 // Rules that span several calls. Each function makes the real calls, and is only here to be proved.
 
-import ./idleladder { Input, Ladder, Plan, Point, Stage, Status }
+import ./idleladder { Input, Ladder, Notice, Plan, Point, Stage, Status }
 import ./pointer { is_within }
 
-part laws/delivery, laws/ending, laws/gaps, laws/holds, laws/presence, laws/siblings, laws/warnings
+part laws/delivery
+part laws/ending
+part laws/gaps
+part laws/holds
+part laws/notices
+part laws/presence
+part laws/siblings
+part laws/warnings
 
 // Anything that can happen to a ladder, with stages and notices named by numbers.
 pub type Event =

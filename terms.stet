@@ -329,11 +329,17 @@ pub spec fn Ladder.is_dark_at(self, now: Moment) -> Bool {
   }
 }
 
-spec fn Ladder.is_notice_due(self, at: Int, passed: Duration) -> Bool {
+pub spec fn Ladder.is_notice_due(self, at: Int, passed: Duration) -> Bool {
   0 <= at < @plan.notices.size
     and @limit_left is some(left)
     and left - passed <= @plan.notices[at].before
 }
+
+// Whether this is the last notice to have been dismissed.
+pub spec fn Ladder.last_dismissed(self, at: Int) -> Bool { @notices_gone == at + 1 }
+
+// Whether this notice or a later one has been dismissed.
+pub spec fn Ladder.is_notice_gone(self, at: Int) -> Bool { at < @notices_gone }
 
 // Whether a notice is due that comes after all that have been dismissed.
 spec fn Ladder.is_kept_lit(self, passed: Duration) -> Bool { @is_notice_due(@notices_gone, passed) }
