@@ -1,8 +1,11 @@
 // A visit to a museum kiosk, on a scripted clock. A real app has the same loop: it waits for an
 // event or for the countdown to run out, tells the ladder, and shows what comes back.
-import idleladder { Input, Ladder, Plan, Point, Stage, Status }
+//
+// A notice goes unseen if the loop doesn't run while it's due, as when the machine sleeps, or if
+// the session ends for idleness first. README.md lists all the ways.
+import idleladder { Input, Ladder, Notice, Plan, Point, Stage, Status }
 
-type Screen = active | controls_hidden | dimmed | still_there | signed_out
+type Screen = active | controls_hidden | dimmed | still_there | signed_out | closing_soon | closing
 
 const plan = Plan<Screen> {
   awake: :active,
@@ -13,9 +16,13 @@ const plan = Plan<Screen> {
     Stage { name: :signed_out, kind: :ending, after: 150s },
   ],
   limit: 15m,
+  notices: [
+    Notice { name: :closing_soon, before: 8m },
+    Notice { name: :closing, before: 75s, stays: true },
+  ],
 }
 
-type Event = input(Input) | film_starts | film_ends | sibling_used
+type Event = input(Input) | film_starts | film_ends | sibling_used | dismiss(Screen)
 
 const visit: List<(Duration, Text, Event)> = [
   (1s, "the pointer appears", :input(:move(Point { x: 400, y: 300 }))),
@@ -24,10 +31,12 @@ const visit: List<(Duration, Text, Event)> = [
   (33s, "the finger lifts", :input(:release("finger"))),
   (64s, "a quick scroll", :input(:scroll)),
   (130s, "a film starts", :film_starts),
+  (430s, "the notice is dismissed", :dismiss(:closing_soon)),
   (10m, "the film ends", :film_ends),
   (11m, "someone walks past", :input(:hint)),
   (725s, "\"I'm still here\"", :input(:confirm)),
   (14m, "another window is used", :sibling_used),
+  (850s, "this one can't be dismissed", :dismiss(:closing)),
   (15m, "a finger presses", :input(:press("finger"))),
 ]
 
@@ -52,14 +61,21 @@ fn main() {
         show(now, what, ladder.add_hold("film", [:dimmed, :still_there, :signed_out], now))
       :film_ends => show(now, what, ladder.remove_hold("film", now))
       :sibling_used => show(now, what, ladder.sibling_activity([now], now))
+      :dismiss(notice) => show(now, what, ladder.dismiss(notice, now))
     }
   }
 }
 
 fn show(now: Moment, what: Str, status: Status<Screen>) {
   end = if status.end is some(end) { "{minutes(end.remaining)} left ({end.cause})" } else { "" }
+  notice = if status.notice is some(shown) {
+    "  {shown.name} in {minutes(shown.remaining)}"
+  } else {
+    ""
+  }
+
   time = minutes(now - Moment.epoch())
-  Console.print("{time}  {what.pad_end(32)}{status.stage.name.pad_end(17)}{end}")
+  Console.print("{time}  {what.pad_end(32)}{status.stage.name.pad_end(17)}{end}{notice}")
 }
 
 fn minutes(time: Duration) -> Text {

@@ -17,6 +17,8 @@ test "the visit goes as scripted" {
     01:14                                  controls_hidden  02:20 left (idle)
     02:04                                  dimmed           01:30 left (idle)
     02:10  a film starts                   controls_hidden  12:50 left (limit)
+    07:00                                  controls_hidden  08:00 left (limit)  closing_soon in 08:00
+    07:10  the notice is dismissed         controls_hidden  07:50 left (limit)
     10:00  the film ends                   controls_hidden  02:30 left (idle)
     11:00                                  dimmed           01:30 left (idle)
     11:00  someone walks past (swallowed)  active           01:30 left (idle)
@@ -25,7 +27,9 @@ test "the visit goes as scripted" {
     12:05  "I'm still here" (delivered)    active           02:30 left (idle)
     12:15                                  controls_hidden  02:20 left (idle)
     13:35                                  dimmed           01:00 left (idle)
-    14:00  another window is used          controls_hidden  01:00 left (limit)
+    13:45                                  controls_hidden  00:50 left (idle)  closing in 01:15
+    14:00  another window is used          controls_hidden  01:00 left (limit)  closing in 01:00
+    14:10  this one can't be dismissed     controls_hidden  00:50 left (limit)  closing in 00:50
     15:00                                  signed_out       00:00 left (limit)
     15:00  a finger presses (swallowed)    signed_out       00:00 left (limit)
 
