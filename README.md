@@ -1,15 +1,16 @@
 # idleladder
 A Stet package that takes an interface through hiding its controls, dimming, warning and ending the
 session while nobody seems to be there. You define the stages, and pass in input, the time, activity
-from sibling windows and holds such as a playing video. It returns the stage, a countdown and whether
-to deliver each input. It reads no clock, starts no timer and needs no grants.
+from sibling windows and holds such as a playing video. It returns the stage, any notice that the
+session's limit is near, a countdown and whether to deliver each input. It reads no clock, starts no
+timer and needs no grants.
 
 Add it with `stet add PATH_TO_THIS_FOLDER local/idleladder`, and then:
 
 ```stet
-import local/idleladder { Ladder, Plan, Stage }
+import local/idleladder { Ladder, Notice, Plan, Stage }
 
-type Screen = active | controls_hidden | dimmed | warning | signed_out
+type Screen = active | controls_hidden | dimmed | warning | signed_out | closing_soon | closing
 
 fn main() {
   plan = Plan<Screen> {
@@ -21,6 +22,10 @@ fn main() {
       Stage { name: :signed_out, kind: :ending, after: 5m },
     ],
     limit: 8h,
+    notices: [
+      Notice { name: :closing_soon, before: 10m },
+      Notice { name: :closing, before: 1m, stays: true },
+    ],
   }
 
   start = Clock.now()
@@ -32,13 +37,20 @@ fn main() {
 
   _ = ladder.add_hold("video", [:dimmed, :warning, :signed_out], start + 2m)
   Console.print("{ladder.tick(start + 2h).stage}")  // controls_hidden
+
+  if ladder.tick(start + 7h + 55m).notice is some(notice) {
+    Console.print("{notice.name} {notice.remaining.seconds()}")  // closing_soon 300
+    _ = ladder.dismiss(notice.name, start + 7h + 56m)
+  }
+
   Console.print("{ladder.tick(start + 8h).stage}")  // signed_out
 }
 ```
 
-After every call, show `status.stage`, and set one timer to call `tick` in `status.next.remaining`.
-Pass the wall clock's current reading as `now`, and not an event's own timestamp. Call `tick` when the
-machine wakes from sleep too. [demo/main.stet](demo/main.stet) has the whole loop.
+After every call, show `status.stage` and any `status.notice`, and set one timer to call `tick` in
+`status.next.remaining`. Pass the wall clock's current reading as `now`, and not an event's own
+timestamp. Call `tick` when the machine wakes from sleep too. [demo/main.stet](demo/main.stet) has the
+whole loop.
 
 ## Calls
 | Call | What it does |
@@ -49,11 +61,16 @@ machine wakes from sleep too. [demo/main.stet](demo/main.stet) has the whole loo
 | `sibling_activity(times, now)` | Takes the times that siblings sent. A window that slept should pass all that are waiting at once, before any other call. |
 | `add_hold(name, stages, now)` | Blocks those stages, while the others come on time. It fails on a stage that isn't in the plan. |
 | `remove_hold(name, now)` | Frees the blocked stages, as [Holds](#holds) says. |
-| `new_session(now)` | Starts over, with a full limit and no holds. |
+| `dismiss(name, now)` | Takes away the notice of that name, as [Notices](#notices) says. It fails with `UnknownNotice` on a name that isn't a notice's. |
+| `new_session(now)` | Starts over, with a full limit and no holds or dismissals. |
 | `status()` | Repeats the latest status. |
 
-A status has the `stage`, the `next` stage with its `remaining` time, the session's `end` with its
-`remaining` time and `cause` (`:idle` or `:limit`), and `has_ended()`.
+A status has:
+- The `stage`, and `has_ended()`.
+- The `notice` that's showing, if any, with its `name` and the time `remaining` to the limit.
+- The `next` change of either, with its `remaining` time and the `stage` and `notice` that will show
+  then. One of those may be the present one.
+- The session's `end`, with its `remaining` time and `cause` (`:idle` or `:limit`).
 
 ## Stages
 Each `after` counts from the last activity, and has to be longer than the one before. Of the stages
@@ -81,6 +98,35 @@ Otherwise it comes when it would have without that hold, and at once if that tim
 The waits can shrink while the ending is held. If freeing the ending would then bring it no later
 than the first warning or prompt, that stage is brought forward to one wait from the call.
 
+## Notices
+A notice says "save now" some time `before` the limit. It isn't a stage, and shows beside whichever
+stage does. The last one that has come due shows until it's dismissed or the session ends, even if
+idleness will end the session before the limit. Notices count time just as the limit does, and no
+input, report or hold moves or hides one.
+
+While a notice shows, it keeps back every dark stage as a hold would, so input isn't a wake of one.
+The other stages come on time. If it lights a dark screen, input is swallowed until the wake guard
+is over.
+
+`dismiss` lets time pass first. If that notice is then showing, and isn't one that `stays`, it goes
+for the rest of the session and the dark stages start their waits again. No earlier notice comes
+back, and later ones still come. Otherwise only time passes. Dismissing isn't presence, and is for one
+window only.
+
+| A plan fails with the index of its first bad notice | If |
+|-|-|
+| `:notice_without_limit` | The plan has no limit. |
+| `:notice_time_out_of_range` | `before` isn't above 0s, and shorter than both the limit and the previous notice's. |
+| `:repeated_notice_name` | The name is the awake name, a stage's or an earlier notice's. |
+
+### When a notice can go unseen
+- The session ends for idleness before the notice is due, or just as it is.
+- No call is made from when it's due until a later notice is, or the session ends. The machine may
+  have slept through it, or the clock jumped forward.
+- The window joins the session after a later notice is due, or only a moment before the limit.
+- The app dismisses it without having shown it. `dismiss` can be the first call to find it due.
+- Something other than the plan's dark stages hides the screen, such as the system's screen saver.
+
 ## Siblings
 A report from the future counts as now, and only once. After the clock is set back, one counts only
 if it's at most 1s ahead, or later than every report that has been passed at or after its time. Any
@@ -93,8 +139,8 @@ But someone may still not see a warning:
 - A later stage covers it. That stage may be due already, as when a hold kept back only the warning,
   or a sibling put off the warning but not a later stage that's local.
 - No call is made while it's due, as when the machine sleeps through it.
-- The limit ends the session. No warning comes for that, since no answer would help, so show a notice
-  of your own when `end.cause` is `:limit`.
+- The limit ends the session. No warning comes for that, since no answer would help, so give the plan
+  [notices](#notices).
 - It isn't the first. Presence under a prompt, or a wait that had grown, can put a later one off past
   the end.
 
@@ -113,7 +159,7 @@ is still swallowed for 200ms after a dark screen lights up, since one touch can 
 then a press (`plan.wake_guard`).
 
 ## What's proved
-The proofs are checked for stages named by Ints, with any plan and any times. The rules that span
+The proofs are checked for stages and notices named by Ints, with any plan and any times. The rules that span
 several calls are in [laws/](laws).
 
 **The end of a session**
@@ -140,11 +186,24 @@ several calls are in [laws/](laws).
   its last release, whatever came between, including more presses and `new_session`.
 
 **Time**
-- Until the session ends, every call returns the last stage that's due and not held, given all the
-  time since the previous call.
+- Until the session ends, every call returns the last stage that's due and not kept back by a hold or
+  a notice, given all the time since the previous call.
 - One long gap gives the same status from `tick` as any number of ticks along the way, and the same
-  stage from `input`, `add_hold` and `remove_hold`.
-- If nothing happens, the stage stays the same until `next.remaining` is up, and is then `next.stage`.
+  stage from `input`, `add_hold`, `remove_hold` and `dismiss`.
+- If nothing happens, the stage and the notice stay the same until `next.remaining` is up, and are
+  then `next.stage` and `next.notice`.
+
+**Notices**
+- A notice that hasn't been dismissed shows exactly when it's the last that has come due and the
+  session hasn't ended, whatever inputs, holds or reports came before. It gives the time left to the
+  limit. Like the limit, this goes by the readings that you pass, and setting the clock back doesn't
+  take away a notice that's showing.
+- A status that has a notice never has a dark stage. Input under a notice neither adds to a dark
+  stage's run of quick wakes nor ends it.
+- `dismiss` takes away a notice that's showing and doesn't stay, and restarts the dark stages and no
+  others. Neither that notice nor an earlier one shows again in that session. For any other notice it
+  only lets time pass. It fails exactly when the name isn't a notice's, and then changes nothing.
+- Neither a notice's coming due nor its dismissal moves the end.
 
 **Siblings**
 - A new report counts for every stage that isn't local, from its time, or from now if that's in the
@@ -173,12 +232,13 @@ several calls are in [laws/](laws).
   until `up_to`. No timer is ever set for longer than that, or than `after` if there's no `up_to`.
   A warning or a prompt always has a shorter wait than the stages after it.
 - A plan is refused only for one of the reasons in `PlanError`, and always for those. Each session
-  starts with the plan's usual waits and no holds.
+  starts with the plan's usual waits, and no holds or dismissals.
 - No index or sum goes out of range, apart from the count of quick wakes, which is checked at run time.
 
 ## What's only tested
 - When the pointer's resting place follows it, so that drift doesn't add up to a move.
-- That the wake guard starts, and lasts its full time.
+- That the wake guard starts, as when a notice lights the screen, and lasts its full time.
+- That something does change when the countdown runs out.
 - That a chain of reports carries a window through a sleep that's longer than the ending's wait, that
   a repeated report moves no other stage, and how reports more than 1s ahead count after the clock is
   set back.
