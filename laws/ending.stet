@@ -188,7 +188,6 @@ pub fn the_limit_never_comes_early(
   var ladder = Ladder<Int>.new(plan, opened, started)
   spec var start = min(started, opened)
   for at, call in calls {
-    invariant identical(ladder.given_plan(), plan)
     invariant start <= ladder.latest_time() <= (calls.get(at)?.now else now)
     invariant if plan.limit is some(limit) { ladder.lasts_for(start, limit) }
 

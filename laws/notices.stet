@@ -35,7 +35,6 @@ pub fn a_notice_shows_just_when_it_is_due(
 
   var ladder = Ladder<Int>.new(plan, opened, started)
   for i, call in calls {
-    invariant identical(ladder.given_plan(), plan)
     invariant started <= ladder.latest_time() <= (calls.get(i)?.now else now)
     invariant plan.limit is some(limit)
       and ladder.ends_by(started, limit)
@@ -65,7 +64,6 @@ pub fn a_notice_shows_until_it_is_dismissed_or_replaced(
     or ladder.status().has_ended()
 
   for call in calls {
-    invariant identical(ladder.given_plan(), plan)
     invariant ladder.is_notice_due(at, 0s) and not ladder.last_dismissed(at)
 
     make(edit ladder, call)
