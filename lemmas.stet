@@ -17,6 +17,7 @@ internal proof fn Ladder.aging_changes_no_forecast(self, aged: Ladder<Name>, now
   claim @has_same_stages_due(aged, now)
   claim every input: Input { @counts_as(input, now) == aged.counts_as(input, now) }
   claim every at in 0..@rungs.size { @covers_prompt(at, now) == aged.covers_prompt(at, now) }
+  claim every name: Name { @can_dismiss(name, now) == aged.can_dismiss(name, now) }
 }
 
 internal proof fn Ladder.the_stages_due_decide_the_stage(self, other: Ladder<Name>) {

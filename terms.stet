@@ -353,7 +353,7 @@ spec fn Ladder.notice_after(self, passed: Duration) -> Name? {
 }
 
 // Whether this notice would be showing at `now`, and isn't one that stays.
-spec fn Ladder.can_dismiss(self, name: Name, now: Moment) -> Bool {
+internal spec fn Ladder.can_dismiss(self, name: Name, now: Moment) -> Bool {
   @notice_after(@time_until(now)) == name
     and every notice in @plan.notices { notice.name != name or not notice.stays }
 }
