@@ -159,8 +159,8 @@ is still swallowed for 200ms after a dark screen lights up, since one touch can 
 then a press (`plan.wake_guard`).
 
 ## What's proved
-The proofs are checked for stages and notices named by Ints, with any plan and any times. The rules that span
-several calls are in [laws/](laws).
+The proofs are checked for stages and notices named by Ints, with any plan and any times. The rules
+that span several calls are in [laws/](laws).
 
 **The end of a session**
 - Once the clock reads the limit's time, the session has ended, whatever inputs, holds or sibling

@@ -431,6 +431,7 @@ pub fn Ladder.dismiss(edit self, notice: Name, now: Moment) -> Status<Name> fail
 
   claim fails == every known in old @plan.notices { known.name != notice }
   claim if fails { identical(self, old self) } else { @reports(result, now) }
+  claim if succeeds { @caught_up_with_dismissal(old self, now, is_dismissed) }
   claim if succeeds and not is_dismissed { @has_only_aged(old self) }
   claim if succeeds and is_dismissed {
     result.notice is none

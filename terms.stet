@@ -185,6 +185,23 @@ spec fn Ladder.caught_up_with_hold(
     })
 }
 
+// The same, for a call that may dismiss a notice.
+spec fn Ladder.caught_up_with_dismissal(
+  self,
+  before: Ladder<Name>,
+  now: Moment,
+  is_dismissed: Bool,
+) -> Bool {
+  @rungs.size == before.rungs.size
+    and @is_over_at(now) == before.is_over_at(now)
+    and @is_kept_lit(@time_until(now))
+      == (before.is_kept_lit(before.time_until(now)) and not is_dismissed)
+    and every i, was in before.rungs {
+      is_due(@rungs[i], @time_until(now))
+        == (is_due(was, before.time_until(now)) and not (is_dismissed and was.stage.kind is :dark))
+    }
+}
+
 // Whether a stage would be due at `now`, if the hold then came to block just these stages.
 spec fn Ladder.is_due_with_hold(
   self,
@@ -353,7 +370,7 @@ spec fn Ladder.notice_after(self, passed: Duration) -> Name? {
 }
 
 // Whether this notice would be showing at `now`, and isn't one that stays.
-internal spec fn Ladder.can_dismiss(self, name: Name, now: Moment) -> Bool {
+spec fn Ladder.can_dismiss(self, name: Name, now: Moment) -> Bool {
   @notice_after(@time_until(now)) == name
     and every notice in @plan.notices { notice.name != name or not notice.stays }
 }
