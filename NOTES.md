@@ -1,7 +1,11 @@
 # Notes
 
 ## Open questions
-None.
+- Should a sibling's late report wake a stage that was asked for after that activity? It would wake
+  one that had come by itself, but nobody has come back, and a repeated report would light the screen
+  again, against rule 8. So only activity later than the asking wakes it.
+- Should a "screen off" button work while a hold or a notice keeps that stage back? Rules 5 and 11 say
+  no, so a player has to take the stage out of its hold before it asks.
 
 ## Rules that must always hold
 1. The press that wakes a dark screen never reaches the app, and nor does its release, unless a
@@ -25,6 +29,8 @@ None.
 12. A notice's coming or going never moves the session's end.
 13. If nothing happens, neither the stage nor the notice changes before the countdown runs out, and
     both are then as it said.
+14. Asking for a stage never moves the session's end, or the time when any other stage is due.
+15. Waking a stage that asking brought neither adds to its run of quick wakes nor ends it.
 
 ## Other rules
 - If the clock is set back, no time passes on that call, and counting goes on from the new reading. A
@@ -68,3 +74,8 @@ None.
 - A notice that stays still gives way to a later one, and doesn't come back if that one is dismissed.
 - Input under a notice neither earns nor loses a dark stage's longer wait, and so nor the longer waits
   that later stages take from it.
+- A report from the very time of the asking doesn't wake that stage. Nor does one in the call that
+  finds the clock set back, if no time had passed since the asking.
+- Asking isn't remembered past a hold's removal or a notice's dismissal, which start the wait again.
+- Input that wakes an asked-for stage is still a quick or slow wake of each other stage that had come
+  by itself, even one that it covered.
