@@ -69,6 +69,13 @@ pub UnknownNotice is Shown {
   fn text(self) -> Text { "that isn't one of the plan's notices" }
 }
 
+// The name isn't that of one of the plan's quiet or dark stages.
+pub data NotQuietOrDark {}
+
+pub NotQuietOrDark is Shown {
+  fn text(self) -> Text { "that isn't one of the plan's quiet or dark stages" }
+}
+
 pub type Ladder<Name: Owned + Copy + Equal> {
   plan: Plan<Name>,
   rungs: List<Rung<Name>>,
@@ -450,6 +457,17 @@ pub fn Ladder.dismiss(edit self, notice: Name, now: Moment) -> Status<Name> fail
     }
   }
 
+  @status()
+}
+
+// Makes a quiet or dark stage due at once, as for a "screen off" button. The other stages keep
+// their times, and a hold or a notice still keeps this one back. Only time passes if it's due
+// already, or the session has ended.
+pub fn Ladder.ask_for(edit self, stage: Name, now: Moment) -> Status<Name> fails NotQuietOrDark {
+  at = @rungs.find_where(rung => rung.stage.name == stage and rung.stage.kind is :quiet | :dark)
+    else fail NotQuietOrDark {}
+  @advance(now)
+  if not @has_ended() { @rungs[at].ask_for() }
   @status()
 }
 

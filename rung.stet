@@ -54,6 +54,11 @@ pub fn Rung.restart(edit self, ago: Duration = 0s) {
   @left = max(@left, @wait - ago)
 }
 
+// Makes the stage due now, unless it is already.
+pub fn Rung.ask_for(edit self) {
+  if @left > 0s { @left = 0s }
+}
+
 // Cuts short a countdown that's left from a longer wait.
 pub fn Rung.shorten(edit self) { @left = min(@left, @wait) }
 

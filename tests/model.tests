@@ -2,8 +2,8 @@
 // things happened, where the package keeps countdowns. It finds its own countdowns by trying each
 // deadline in turn.
 import idleladder {
-  Cause, Countdown, End, Input, Jitter, Kind, Ladder, Notice, Patience, Plan, Point, Role, Roles,
-  ShownNotice, Stage, Status, UnknownNotice,
+  Cause, Countdown, End, Input, Jitter, Kind, Ladder, NotQuietOrDark, Notice, Patience, Plan, Point,
+  Role, Roles, ShownNotice, Stage, Status, UnknownNotice,
 }
 import ./kiosk { at }
 
@@ -67,6 +67,7 @@ type Action =
   | add_hold(Either, Blocks)
   | remove_hold(Either)
   | dismiss(Few)
+  | ask_for(StageCount)
   | new_session
 
 type Blocks = [Bool; most_stages]
@@ -351,6 +352,11 @@ fn Model.dismiss(edit self, name: Int) {
   }
 }
 
+fn Model.ask_for(edit self, stage: Int) {
+  if @is_over(@now) or @due(stage) <= @now { return }
+  @put_off[stage] = [@now]
+}
+
 fn input_of(action: Action) -> Input? {
   match action {
     :press(button) => :press(button.name)
@@ -402,6 +408,12 @@ fn compare_call(
     return
   }
 
+  if action is :ask_for(name) and model.plan.stages.get(name)?.kind is not some(:quiet | :dark) {
+    expect ladder.ask_for(name, now) fails NotQuietOrDark {}
+    expect ladder.status() == model.status()
+    return
+  }
+
   was_over = model.is_over(model.now)
   is_closed = model.read_clock(clock)
   status = match action {
@@ -422,6 +434,10 @@ fn compare_call(
     :dismiss(index) => {
       model.dismiss(most_stages + index)
       ladder.dismiss(most_stages + index, now)
+    }
+    :ask_for(name) => {
+      model.ask_for(name)
+      ladder.ask_for(name, now)
     }
     :new_session => {
       model.begin()

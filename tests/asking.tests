@@ -1,0 +1,109 @@
+import idleladder { Countdown, End, Ladder, NotQuietOrDark, Plan, Point, Stage }
+import ./kiosk { Screen, at }
+
+// README.md's plan, with its notices.
+fn player() -> Ladder<Screen> {
+  Ladder<Screen>.new(Plan { ..kiosk.notice_plan(), limit: 8h }, at(0s))
+}
+
+fn coming(stage: Screen, remaining: Duration) -> Countdown<Screen> {
+  Countdown { stage, remaining }
+}
+
+test "the stage comes at once, and the others come when they would have" {
+  var ladder = player()
+  status = ladder.ask_for(:dimmed, at(1s))
+  expect status.stage == :dimmed and status.next == coming(:warned, 239s)
+  expect status.end?.remaining == 299s
+  expect ladder.tick(at(3s)).stage == :dimmed
+  expect ladder.tick(at(240s)).stage == :warned
+  ended = ladder.tick(at(300s))
+  expect ended.stage == :signed_out and ended.end == End { cause: :idle, remaining: 0s }
+}
+
+test "a press on a quiet stage that was asked for is delivered" {
+  var ladder = player()
+  status = ladder.ask_for(:bare, at(1s))
+  expect status.stage == :bare and status.next == coming(:dimmed, 59s)
+  press = ladder.input(:press("a"), at(2s))
+  expect press.should_deliver
+  expect press.status.stage == :active and press.status.next == coming(:bare, 3s)
+}
+
+test "a press on a dark one is swallowed with its release, and a new session forgets the asking" {
+  var ladder = player()
+  _ = ladder.ask_for(:dimmed, at(10s))
+  expect not ladder.input(:press("a"), at(20s)).should_deliver
+  expect not ladder.input(:release("a"), at(20.1s)).should_deliver
+  status = ladder.tick(at(23s))
+  expect status.stage == :bare and status.next == coming(:dimmed, 57s)
+  expect ladder.ask_for(:dimmed, at(30s)).stage == :dimmed
+  expect ladder.new_session(at(32s)).stage == :active
+}
+
+test "the press that turned the screen off gets its release, which doesn't wake it" {
+  var ladder = player()
+  expect ladder.input(:press("off"), at(10s)).should_deliver
+  _ = ladder.ask_for(:dimmed, at(10s))
+  release = ladder.input(:release("off"), at(10.1s))
+  expect release.should_deliver and release.status.stage == :dimmed
+}
+
+test "input wakes it however soon that comes, and starts the wake guard" {
+  var ladder = player()
+  _ = ladder.ask_for(:dimmed, at(10s))
+  scroll = ladder.input(:scroll, at(10s))
+  expect not scroll.should_deliver and scroll.status.stage == :active
+  expect not ladder.input(:press("a"), at(10.2s - 1us)).should_deliver
+  expect ladder.input(:press("b"), at(10.2s)).should_deliver
+}
+
+test "someone who comes back in a sibling window wakes it" {
+  var ladder = player()
+  _ = ladder.ask_for(:dimmed, at(10s))
+  status = ladder.sibling_activity([at(30s)], at(30s))
+  expect status.stage == :bare and status.next == coming(:dimmed, 60s)
+  expect status.end?.remaining == 300s
+}
+
+test "only time passes if the stage is due already, or the session has ended" {
+  var ladder = player()
+  status = ladder.ask_for(:dimmed, at(250s))
+  expect status.stage == :warned and status.next == coming(:signed_out, 50s)
+  expect ladder.ask_for(:dimmed, at(300s)).stage == :signed_out
+}
+
+test "any name but a quiet or dark stage's is refused, and no time passes" {
+  var ladder = player()
+  _ = ladder.tick(at(10s))
+  name: Screen = each(:warned, :signed_out, :active, :closing)
+  expect ladder.ask_for(name, at(20s)) fails NotQuietOrDark {}
+  expect ladder.status().stage == :bare and ladder.status().next == coming(:dimmed, 50s)
+}
+
+test "a hold still blocks the stage, and its removal starts the wait again" {
+  var ladder = player()
+  _ = ladder.add_hold("film", [:dimmed], at(1s))
+  expect ladder.ask_for(:dimmed, at(10s)).stage == :bare
+  expect ladder.input(:move(Point { x: 0, y: 0 }), at(11s)).should_deliver
+  status = ladder.remove_hold("film", at(20s))
+  expect status.stage == :bare and status.next == coming(:dimmed, 60s)
+  expect ladder.ask_for(:dimmed, at(20s)).stage == :dimmed
+}
+
+test "a notice keeps the stage back, and its dismissal starts the wait again" {
+  var ladder = Ladder<Screen>.new(kiosk.notice_plan(), at(590s), started: at(0s))
+  _ = ladder.ask_for(:dimmed, at(each(595s, 605s)))
+  status = ladder.tick(at(610s))
+  expect status.stage == :bare and status.notice?.name == :closing_soon
+  expect ladder.dismiss(:closing_soon, at(620s)).next == coming(:dimmed, 60s)
+}
+
+test "a stage that comes after a prompt covers it, until someone wakes the screen" {
+  var plan = kiosk.plan()
+  plan.stages[1] = Stage { name: :warned, kind: :prompt, after: 240s }
+  plan.stages[2] = Stage { name: :dimmed, kind: :dark, after: 270s }
+  var ladder = Ladder<Screen>.new(plan, at(0s))
+  expect ladder.ask_for(:dimmed, at(1s)).next == coming(:signed_out, 299s)
+  expect ladder.input(:press("a"), at(250s)).status.stage == :warned
+}
