@@ -12,6 +12,8 @@ pub type Rung<Name: Owned> {
   pub readonly quick_wakes: Size = 0,
   // The time until the stage is due. Once it's due, this goes negative and says how long ago.
   pub readonly left: Duration,
+  // Whether it's due because it was asked for, and not because its wait ran out.
+  pub readonly was_asked_for: Bool = false,
   // The names of the holds that block this stage. `left` runs on behind them.
   pub readonly holds: Set<Text> = Set(),
 }
@@ -52,19 +54,23 @@ pub fn Rung.restart(edit self, ago: Duration = 0s) {
   require ago >= 0s
 
   @left = max(@left, @wait - ago)
+  @was_asked_for = false
 }
 
 // Makes the stage due now, unless it is already.
 pub fn Rung.ask_for(edit self) {
-  if @left > 0s { @left = 0s }
+  if @left <= 0s { return }
+  @left = 0s
+  @was_asked_for = true
 }
 
 // Cuts short a countdown that's left from a longer wait.
 pub fn Rung.shorten(edit self) { @left = min(@left, @wait) }
 
 // Learns from an input that restarts this stage, which is a wake if the stage had been reached.
+// Waking one that was asked for says nothing about whether it comes too soon.
 pub fn Rung.note_input(edit self, patience: Patience, has_notice: Bool) {
-  if not @is_reached(has_notice) { return }
+  if @was_asked_for or not @is_reached(has_notice) { return }
   if -@left > patience.within {
     @quick_wakes = 0
   } else if @stage.after * @earned_factor(patience) < @stage.longest_wait() {

@@ -107,3 +107,64 @@ test "a stage that comes after a prompt covers it, until someone wakes the scree
   expect ladder.ask_for(:dimmed, at(1s)).next == coming(:signed_out, 299s)
   expect ladder.input(:press("a"), at(250s)).status.stage == :warned
 }
+
+test "turning the screen off and on again earns no longer wait" {
+  var ladder = player()
+  for time in [10s, 20s, 30s] {
+    _ = ladder.ask_for(:dimmed, at(time))
+    _ = ladder.input(:scroll, at(time + 1s))
+  }
+
+  status = ladder.tick(at(40s))
+  expect status.stage == :bare and status.next == coming(:dimmed, 51s)
+}
+
+// Two quick wakes have earned dimmed a wait of 2m, which began at 122s.
+fn patient_player() -> Ladder<Screen> {
+  var ladder = player()
+  for time in [61s, 122s] { _ = ladder.input(:scroll, at(time)) }
+  ladder
+}
+
+test "nor does it lose one, even after the stage would have come by itself" {
+  var ladder = patient_player()
+  _ = ladder.ask_for(:dimmed, at(130s))
+  woken = each(150s, 243s, 300s)
+  _ = ladder.input(:scroll, at(woken))
+  status = ladder.tick(at(woken + 10s))
+  expect status.stage == :bare and status.next == coming(:dimmed, 110s)
+}
+
+test "a run of quick wakes carries on past it" {
+  var ladder = player()
+  _ = ladder.input(:scroll, at(61s))
+  _ = ladder.ask_for(:dimmed, at(70s))
+  _ = ladder.input(:scroll, at(100s))
+  _ = ladder.input(:scroll, at(161s))
+  expect ladder.tick(at(171s)).next == coming(:dimmed, 110s)
+}
+
+test "wakes count as usual once anything has started the wait again" {
+  var ladder = patient_player()
+  _ = ladder.ask_for(:dimmed, at(130s))
+  match each(0..3) {
+    0 => _ = ladder.input(:hint, at(140s))
+    1 => _ = ladder.sibling_activity([at(140s)], at(140s))
+    else => {
+      _ = ladder.add_hold("film", [:dimmed], at(135s))
+      _ = ladder.remove_hold("film", at(140s))
+    }
+  }
+
+  (delay, wait) = each((5s, 3m), (6s, 1m))
+  _ = ladder.input(:scroll, at(260s + delay))
+  expect ladder.tick(at(270s + delay)).next == coming(:dimmed, wait - 10s)
+}
+
+test "asking for a stage that came by itself leaves its wake quick or slow" {
+  var ladder = patient_player()
+  _ = ladder.ask_for(:dimmed, at(each(242s, 246s)))
+  (woken, wait) = each((247s, 3m), (248s, 1m))
+  _ = ladder.input(:scroll, at(woken))
+  expect ladder.tick(at(woken + 10s)).next == coming(:dimmed, wait - 10s)
+}

@@ -143,6 +143,8 @@ type Model {
   started: Duration = 0s,
   // For each stage, every time that it has been put off until. The latest is the one that counts.
   put_off: List<List<Duration>> = [],
+  // When each stage was last brought by asking.
+  asked_at: Map<Int, Duration> = Map(),
   waits: List<Duration> = [],
   // How many times its usual wait each stage was last given, before `up_to` applied.
   factors: List<Int> = [],
@@ -161,6 +163,7 @@ fn Model.begin(edit self, started: Duration? = none) {
   @started = min(started else @now, @now)
   @waits = @plan.stages.map(stage => stage.after)
   @put_off = @waits.map(wait => [@now + wait])
+  @asked_at = Map()
   @factors = @waits.map(_ => 1)
   @streaks = @waits.map(_ => 0)
   @holds = Map()
@@ -170,6 +173,9 @@ fn Model.begin(edit self, started: Duration? = none) {
 fn Model.due(self, stage: Int) -> Duration {
   @put_off[stage].max() else panic("each stage has a time")
 }
+
+// Whether asking brought the stage, and its wait hasn't started again since.
+fn Model.was_asked_for(self, stage: Int) -> Bool { @asked_at.get(stage) == @due(stage) }
 
 fn Model.is_held(self, stage: Int) -> Bool { @holds.any((_, blocks) => blocks[stage]) }
 
@@ -297,7 +303,7 @@ fn Model.count(edit self, input: Input) -> Role {
 
   for i, stage in copy @plan.stages {
     if role is :wake_only and stage.kind is not :quiet | :dark { continue }
-    if @is_reached(i, @now) {
+    if @is_reached(i, @now) and not @was_asked_for(i) {
       @streaks[i] = if @now - @due(i) <= @plan.patience.within { @streaks[i] + 1 } else { 0 }
     }
 
@@ -355,6 +361,7 @@ fn Model.dismiss(edit self, name: Int) {
 fn Model.ask_for(edit self, stage: Int) {
   if @is_over(@now) or @due(stage) <= @now { return }
   @put_off[stage] = [@now]
+  @asked_at[stage] = @now
 }
 
 fn input_of(action: Action) -> Input? {
