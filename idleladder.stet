@@ -333,9 +333,7 @@ fn Ladder.count_sibling(edit self, ago: Duration) {
 
   came_too_late = @idle_left() is some(left) and left + ago <= 0s
   if came_too_late { return }
-  for edit rung in @rungs {
-    if not rung.stage.is_local { rung.restart(ago) }
-  }
+  for edit rung in @rungs { rung.note_sibling(ago) }
 }
 
 // Blocks some stages until the hold is removed, and lets the others come on time. It replaces any

@@ -57,6 +57,15 @@ pub fn Rung.restart(edit self, ago: Duration = 0s) {
   @was_asked_for = false
 }
 
+// Counts a sibling's activity. Activity from before the stage was asked for isn't someone coming
+// back, and may have counted once already.
+pub fn Rung.note_sibling(edit self, ago: Duration) {
+  require ago >= 0s
+
+  if @stage.is_local or (@was_asked_for and ago >= -@left) { return }
+  @restart(ago)
+}
+
 // Makes the stage due now, unless it is already.
 pub fn Rung.ask_for(edit self) {
   if @left <= 0s { return }

@@ -168,3 +168,45 @@ test "asking for a stage that came by itself leaves its wake quick or slow" {
   _ = ladder.input(:scroll, at(woken))
   expect ladder.tick(at(woken + 10s)).next == coming(:dimmed, wait - 10s)
 }
+
+test "a report that's passed again doesn't wake it" {
+  var ladder = player()
+  report = at(each(5s, 10s, 12s))
+  _ = ladder.sibling_activity([report], at(10s))
+  _ = ladder.ask_for(:dimmed, at(10s))
+  now = at(each(10s, 11s, 20s))
+  var untouched = copy ladder
+  status = ladder.sibling_activity([report], now)
+  expect status.stage == :dimmed and status == untouched.tick(now)
+}
+
+test "a late report of earlier activity puts off only the other stages" {
+  var ladder = player()
+  _ = ladder.ask_for(:dimmed, at(10s))
+  status = ladder.sibling_activity([at(10s)], at(11s))
+  expect status.stage == :dimmed and status.end?.remaining == 299s
+
+  // It's still the stage that asking brought, so this wake doesn't begin a run of quick ones.
+  for time in [12s, 73s] { _ = ladder.input(:scroll, at(time)) }
+  expect ladder.tick(at(83s)).next == coming(:dimmed, 50s)
+}
+
+test "a late report of later activity wakes it, from when that happened" {
+  var ladder = player()
+  _ = ladder.ask_for(:dimmed, at(10s))
+  status = ladder.sibling_activity([at(10s + 1us), at(5s)], at(30s))
+  expect status.stage == :bare and status.next == coming(:dimmed, 40s + 1us)
+}
+
+test "no sibling wakes a local stage" {
+  var ladder = player()
+  _ = ladder.ask_for(:bare, at(1s))
+  expect ladder.sibling_activity([at(2s)], at(2s)).stage == :bare
+}
+
+test "a sibling can still wake it after the clock is set back" {
+  var ladder = player()
+  _ = ladder.ask_for(:dimmed, at(50s))
+  expect ladder.tick(at(10s)).stage == :dimmed
+  expect ladder.sibling_activity([at(11s)], at(12s)).next == coming(:dimmed, 59s)
+}

@@ -330,7 +330,8 @@ fn Model.hear(edit self, report: Duration, was_over: Bool) {
   time = @now - max(@clock - report, 0s)
   if was_over or is_stale or @is_idle_over(time) { return }
   for i in 0..@plan.stages.size {
-    if not @plan.stages[i].is_local { @put_off[i].push(time + @waits[i]) }
+    has_come_back = not @was_asked_for(i) or time > @asked_at[i]
+    if has_come_back and not @plan.stages[i].is_local { @put_off[i].push(time + @waits[i]) }
   }
 }
 
