@@ -123,6 +123,9 @@ pub type Ladder<Name: Owned + Copy + Equal> {
   // No input, report or hold hides a notice, or brings one back.
   claim every pub method except [dismiss, new_session] { @notices_gone == (old self).notices_gone }
 
+  // A stage counts as asked for just until its wait starts again.
+  claim every pub method except [ask_for] { @remembers_asking(old self) }
+
   // Only a closed screen starts the wake guard.
   claim every pub method { @guard_ran_down(old self) }
 
@@ -304,6 +307,7 @@ pub fn Ladder.sibling_activity(edit self, times: [Moment], now: Moment) -> Statu
   if had_ended { return @status() }
   for at, time in news {
     invariant @put_off_only_by(times, old self, now)
+    invariant @remembers_asking(old self)
     invariant if is_too_late {
       (@limit_left is some(left) and left <= 0s)
         or @last_timer_at(now) == (old self).last_timer_at(now)
@@ -324,8 +328,9 @@ fn Ladder.count_sibling(edit self, ago: Duration) {
 
   spec is_late = (old self).idle_left() is some(left) and left + ago <= 0s
   claim @rungs.size == (old @rungs).size and every i, was in old @rungs {
-    @rungs[i].left
-        == if is_late or was.stage.is_local { was.left } else { max(was.left, was.wait - ago) }
+    is_ignored = is_late or was.stage.is_local or was_asked_for_within(was, ago)
+    @rungs[i].left == if is_ignored { was.left } else { max(was.left, was.wait - ago) }
+      and @rungs[i].was_asked_for == (was.was_asked_for and is_ignored)
       and @rungs[i].wait == was.wait
       and @rungs[i].quick_wakes == was.quick_wakes
       and identical(@rungs[i].holds, was.holds)
@@ -379,6 +384,7 @@ fn Ladder.set_hold(edit self, hold: Str, blocks: [Name], now: Moment) -> Status<
   claim @clock == now and @limit_left == less((old self).limit_left, (old self).time_until(now))
   claim @differs_only_by_hold(old self, hold, now) and @reports(result, now)
   claim @guard_ran_down(old self) and @notices_gone == old @notices_gone
+  claim @remembers_asking(old self)
 
   @advance(now)
   if @has_ended() { return @status() }
@@ -393,6 +399,7 @@ fn Ladder.set_hold(edit self, hold: Str, blocks: [Name], now: Moment) -> Status<
       @rungs[i].left == aged.left_with_hold(aged.rungs[i], @rungs[i], now, hold)
     }
 
+    invariant every i in 0..at { is_still_asked_for(@rungs[i], aged.rungs[i], 0s) }
     invariant every i in 0..at { has_same_other_holds(@rungs[i], aged.rungs[i], hold) }
     invariant every done in @rungs[..at] { done.holds.has(hold) == blocks.has(done.stage.name) }
 
@@ -462,6 +469,16 @@ pub fn Ladder.dismiss(edit self, notice: Name, now: Moment) -> Status<Name> fail
 // their times, and a hold or a notice still keeps this one back. Only time passes if it's due
 // already, or the session has ended.
 pub fn Ladder.ask_for(edit self, stage: Name, now: Moment) -> Status<Name> fails NotQuietOrDark {
+  claim succeeds
+    == any known in old @plan.stages { known.name == stage and known.kind is :quiet | :dark }
+
+  claim if fails { identical(self, old self) } else { @reports(result, now) }
+  claim if succeeds { @brought_only(stage, old self, now) }
+  claim if succeeds { @caught_up_with_asking(old self, now, stage) }
+  claim if succeeds and not (any was in old @rungs { (old self).brings(stage, was, now) }) {
+    @has_only_aged(old self)
+  }
+
   at = @rungs.find_where(rung => rung.stage.name == stage and rung.stage.kind is :quiet | :dark)
     else fail NotQuietOrDark {}
   @advance(now)

@@ -20,6 +20,7 @@ pub type Event =
   | add_hold(Text, List<Int>)
   | remove_hold(Text)
   | dismiss(Int)
+  | ask_for(Int)
   | new_session
 
 // The times needn't be in order, since a clock can be set back.
@@ -40,6 +41,7 @@ fn make(edit ladder: Ladder<Int>, call: Call) -> ignorable Status<Int>? {
     :add_hold(hold, blocks) => ladder.add_hold(hold, blocks, call.now) catch _ { return none }
     :remove_hold(hold) => ladder.remove_hold(hold, call.now)
     :dismiss(notice) => ladder.dismiss(notice, call.now) catch _ { return none }
+    :ask_for(stage) => ladder.ask_for(stage, call.now) catch _ { return none }
     :new_session => ladder.new_session(call.now)
   }
 }

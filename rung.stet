@@ -28,6 +28,8 @@ pub type Rung<Name: Owned> {
       @wait == min(@stage.after * @factor, @stage.longest_wait())
     }
 
+  claim if @was_asked_for { @left <= 0s and @stage.kind is :quiet | :dark }
+
 pub fn Rung.new(take stage: Stage<Name>) -> Rung<Name> {
   Rung { wait: stage.after, left: stage.after, stage }
 }
@@ -68,6 +70,8 @@ pub fn Rung.note_sibling(edit self, ago: Duration) {
 
 // Makes the stage due now, unless it is already.
 pub fn Rung.ask_for(edit self) {
+  proved require @stage.kind is :quiet | :dark
+
   if @left <= 0s { return }
   @left = 0s
   @was_asked_for = true
@@ -121,5 +125,6 @@ pub spec fn Rung.has_only_aged(self, was: Rung<Name>, time: Duration) -> Bool {
     and @wait == was.wait
     and @factor == was.factor
     and @quick_wakes == was.quick_wakes
+    and @was_asked_for == was.was_asked_for
     and identical(@holds, was.holds)
 }

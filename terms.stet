@@ -8,8 +8,8 @@ pub spec fn Ladder.given_plan(self) -> Plan<Name> { @plan }
 
 pub spec fn Ladder.resting_place(self) -> Point? { @pointer.resting_at }
 
-// Whether each stage has its usual wait ahead of it, with no holds or dismissals, and the limit
-// counts from `started`.
+// Whether each stage has its usual wait ahead of it, with no holds, dismissals or asking, and the
+// limit counts from `started`.
 spec fn Ladder.is_fresh(self, started: Moment, now: Moment) -> Bool {
   @clock == now
     and @limit_left == less(@plan.limit, max(now - started, 0s))
@@ -18,6 +18,7 @@ spec fn Ladder.is_fresh(self, started: Moment, now: Moment) -> Bool {
       rung.left == rung.stage.after
         and rung.wait == rung.stage.after
         and rung.quick_wakes == 0
+        and not rung.was_asked_for
         and rung.holds.is_empty()
     }
 }
@@ -202,6 +203,58 @@ spec fn Ladder.caught_up_with_dismissal(
     }
 }
 
+// The same, for a call that asks for a stage.
+spec fn Ladder.caught_up_with_asking(self, before: Ladder<Name>, now: Moment, name: Name) -> Bool {
+  @rungs.size == before.rungs.size
+    and @is_over_at(now) == before.is_over_at(now)
+    and (@is_over_at(now) or every i, was in before.rungs {
+      is_due(@rungs[i], @time_until(now))
+        == (is_due(was, before.time_until(now))
+          or (was.stage.name == name and was.holds.is_empty()))
+    })
+}
+
+// Whether asking for this name at `now` would bring this stage.
+spec fn Ladder.brings(self, name: Name, rung: Rung<Name>, now: Moment) -> Bool {
+  rung.stage.name == name and rung.left > @time_until(now) and not @is_over_at(now)
+}
+
+// A stage that asking brought has just come due, and the rest have run on to `now`.
+spec fn Ladder.brought_only(self, name: Name, before: Ladder<Name>, now: Moment) -> Bool {
+  @rungs.size == before.rungs.size and every i, was in before.rungs {
+    if before.brings(name, was, now) {
+      @rungs[i].left == 0s
+        and @rungs[i].was_asked_for
+        and @rungs[i].wait == was.wait
+        and @rungs[i].factor == was.factor
+        and @rungs[i].quick_wakes == was.quick_wakes
+        and identical(@rungs[i].holds, was.holds)
+    } else {
+      @rungs[i].has_only_aged(was, before.time_until(now))
+    }
+  }
+}
+
+// The stages that count as asked for are those that did before, and whose timers have only run on.
+spec fn Ladder.remembers_asking(self, before: Ladder<Name>) -> Bool {
+  @rungs.size == before.rungs.size and every i, was in before.rungs {
+    is_still_asked_for(@rungs[i], was, before.time_until(@clock))
+  }
+}
+
+spec fn is_still_asked_for<Name: Owned>(
+  rung: Rung<Name>,
+  was: Rung<Name>,
+  passed: Duration,
+) -> Bool {
+  rung.was_asked_for == (was.was_asked_for and rung.left == was.left - passed)
+}
+
+// Whether asking brought this stage no longer ago than this.
+spec fn was_asked_for_within<Name: Owned>(rung: Rung<Name>, ago: Duration) -> Bool {
+  rung.was_asked_for and rung.left + ago >= 0s
+}
+
 // Whether a stage would be due at `now`, if the hold then came to block just these stages.
 spec fn Ladder.is_due_with_hold(
   self,
@@ -228,6 +281,7 @@ spec fn Ladder.restarted_only_by(
   @rungs.size == before.rungs.size and every i, was in before.rungs {
     if wakes(role, was.stage.kind) or (is_unconfirmed and before.covers_prompt(i, now)) {
       @rungs[i].left == max(@rungs[i].wait, was.left - before.time_until(now))
+        and not @rungs[i].was_asked_for
         and identical(@rungs[i].holds, was.holds)
     } else {
       @rungs[i].has_only_aged(was, before.time_until(now))
@@ -243,7 +297,8 @@ spec fn Ladder.learned_from(self, role: Role, before: Ladder<Name>, now: Moment)
 }
 
 // A quick wake adds to a stage's streak, and a slow one ends it. Once the streak is long enough,
-// the stage waits at least twice its usual time, and then three times, as far as it's allowed.
+// the stage waits at least twice its usual time, and then three times, as far as it's allowed. A
+// wake of a stage that was asked for is neither.
 spec fn has_learned<Name: Owned>(
   rung: Rung<Name>,
   was: Rung<Name>,
@@ -252,7 +307,7 @@ spec fn has_learned<Name: Owned>(
   is_kept_lit: Bool,
   patience: Patience,
 ) -> Bool {
-  if not (wakes(role, was.stage.kind) and can_show(was, passed, is_kept_lit)) {
+  if was.was_asked_for or not (wakes(role, was.stage.kind) and can_show(was, passed, is_kept_lit)) {
     rung.quick_wakes == was.quick_wakes
   } else if passed - was.left > patience.within {
     rung.quick_wakes == 0
@@ -274,7 +329,8 @@ pub spec fn Ladder.has_heard_on_time_after(self, time: Moment) -> Bool {
   @heard.latest is some(latest) and latest > time
 }
 
-// Each timer has run on to `now`, or else counts from a report that hadn't come early before.
+// Each timer has run on to `now`, or else counts from a report that hadn't come early before, and
+// that's later than any asking that brought the stage.
 spec fn Ladder.put_off_only_by(self, times: [Moment], before: Ladder<Name>, now: Moment) -> Bool {
   @rungs.size == before.rungs.size and every i, was in before.rungs {
     @rungs[i].wait == was.wait
@@ -283,16 +339,21 @@ spec fn Ladder.put_off_only_by(self, times: [Moment], before: Ladder<Name>, now:
       and @rungs[i].left >= was.left - before.time_until(now)
       and if @rungs[i].left > was.left - before.time_until(now) {
         not was.stage.is_local and any time in times {
-          not before.was_early(time) and @rungs[i].left == was.wait - max(now - time, 0s)
+          not before.was_early(time)
+            and @rungs[i].left == was.wait - max(now - time, 0s)
+            and not was_asked_for_within(was, max(now - time, 0s) - before.time_until(now))
         }
       }
   }
 }
 
-// Whether every stage that listens to siblings is at least its wait away from `time`.
+// Whether every stage that listens to siblings is at least its wait away from `time`, unless it has
+// been asked for since.
 pub spec fn Ladder.counts_from(self, time: Moment) -> Bool {
   every rung in @rungs {
-    rung.stage.is_local or rung.left >= rung.wait - (@clock - time)
+    rung.stage.is_local
+      or rung.left >= rung.wait - (@clock - time)
+      or was_asked_for_within(rung, @clock - time)
   }
 }
 

@@ -65,7 +65,7 @@ spec fn never_goes_back(first: Moment, calls: [Call], last: Moment) -> Bool {
 // Whether a call neither shows that anyone was there after `since`, nor blocks the ending.
 spec fn is_idle(ladder: Ladder<Int>, call: Call, since: Moment, ending: Stage<Int>) -> Bool {
   match call.event {
-    :tick | :remove_hold(_) | :dismiss(_) => true
+    :tick | :remove_hold(_) | :dismiss(_) | :ask_for(_) => true
     :input(input) => ladder.counts_as(input, call.now) is not :presence
     :siblings(times) => every time in times { time <= since }
     :add_hold(_, blocks) => not blocks.has(ending.name)
@@ -106,7 +106,7 @@ pub fn an_idle_session_ends(
 // Whether a call shows that someone was there at `seen`.
 spec fn shows_presence(ladder: Ladder<Int>, call: Call, seen: Moment, ending: Stage<Int>) -> Bool {
   match call.event {
-    :tick | :add_hold(_, _) | :remove_hold(_) | :dismiss(_) => false
+    :tick | :add_hold(_, _) | :remove_hold(_) | :dismiss(_) | :ask_for(_) => false
     :input(input) => seen == call.now and ladder.counts_as(input, seen) is :presence
     :siblings(times) => times.has(seen)
       and seen <= call.now

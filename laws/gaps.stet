@@ -63,6 +63,7 @@ pub fn a_call_after_a_gap_returns_the_same_stage(
     prove if call.event is :add_hold(_, _) { agree }
     prove if call.event is :remove_hold(_) { agree }
     prove if call.event is :dismiss(_) { agree }
+    prove if call.event is :ask_for(_) { agree }
     prove if call.event is :new_session { agree }
   }
 

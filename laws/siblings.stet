@@ -70,6 +70,7 @@ pub fn a_report_counts_only_once(
       prove if call.event is :add_hold(_, _) { still_counts }
       prove if call.event is :remove_hold(_) { still_counts }
       prove if call.event is :dismiss(_) { still_counts }
+      prove if call.event is :ask_for(_) { still_counts }
     }
   }
 
