@@ -30,6 +30,27 @@ internal proof fn Ladder.the_stages_due_decide_the_stage(self, other: Ladder<Nam
   }
 }
 
+// Whether the same stages are due in both, except that this one may have one more.
+internal spec fn Ladder.adds_only(self, name: Name, other: Ladder<Name>) -> Bool {
+  identical(@plan, other.plan)
+    and @has_ended() == other.has_ended()
+    and @is_kept_lit(0s) == other.is_kept_lit(0s)
+    and every i, rung in @rungs {
+      is_due(rung, 0s) == is_due(other.rungs[i], 0s)
+        or (is_due(rung, 0s) and rung.stage.name == name)
+    }
+}
+
+internal proof fn Ladder.one_more_stage_shows_or_is_covered(self, name: Name, other: Ladder<Name>) {
+  claim if @adds_only(name, other) {
+    @status().stage == name or @status().stage == other.status().stage
+  }
+
+  if @rungs.find_last_where(rung => can_show(rung, 0s, @is_kept_lit(0s))) is some(at) {
+    prove is_latest_due(@rungs, at, 0s, @is_kept_lit(0s))
+  }
+}
+
 internal proof fn Ladder.only_one_stage_will_show(self, now: Moment, one: Name, other: Name) {
   spec passed = @time_until(now)
   claim if @shows_after(one, passed) and @shows_after(other, passed) { one == other }

@@ -3,6 +3,7 @@
 import ./idleladder { Input, Ladder, Notice, Plan, Point, Stage, Status }
 import ./pointer { is_within }
 
+part laws/asking
 part laws/delivery
 part laws/ending
 part laws/gaps

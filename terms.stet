@@ -38,6 +38,18 @@ pub spec fn Ladder.last_timer_at(self, now: Moment) -> Duration {
   (@rungs.last()?.left else 0s) - @time_until(now)
 }
 
+// The same, for any stage.
+pub spec fn Ladder.timer_at(self, at: Int, now: Moment) -> Duration {
+  (@rungs.get(at)?.left else 0s) - @time_until(now)
+}
+
+pub spec fn Ladder.quick_wakes(self, at: Int) -> Int? { @rungs.get(at)?.quick_wakes }
+
+// Whether asking brought this stage at `time`, and its wait hasn't started again since.
+pub spec fn Ladder.was_asked_for_at(self, at: Int, time: Moment) -> Bool {
+  @rungs.get(at) is some(rung) and rung.was_asked_for and rung.left == time - @clock
+}
+
 pub spec fn Ladder.is_held(self, at: Int) -> Bool {
   @rungs.get(at) is some(rung) and not rung.holds.is_empty()
 }
