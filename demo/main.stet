@@ -22,7 +22,14 @@ const plan = Plan<Screen> {
   ],
 }
 
-type Event = input(Input) | film_starts | film_ends | sibling_used | dismiss(Screen)
+type Event =
+  | input(Input)
+  | film_starts
+  | film_ends
+  | sibling_used
+  | dismiss(Screen)
+  | hide_controls
+  | screen_off
 
 const visit: List<(Duration, Text, Event)> = [
   (1s, "the pointer appears", :input(:move(Point { x: 400, y: 300 }))),
@@ -32,6 +39,13 @@ const visit: List<(Duration, Text, Event)> = [
   (64s, "a quick scroll", :input(:scroll)),
   (130s, "a film starts", :film_starts),
   (430s, "the notice is dismissed", :dismiss(:closing_soon)),
+  (8m, "a finger presses", :input(:press("finger"))),
+  (481s, "the finger lifts", :input(:release("finger"))),
+  (481s, "that tap hides the controls", :hide_controls),
+  (500s, "\"Screen off\"", :screen_off),
+  (9m, "a finger presses", :input(:press("finger"))),
+  (541s, "the finger lifts", :input(:release("finger"))),
+  (541s, "the film is watched again", :film_starts),
   (10m, "the film ends", :film_ends),
   (11m, "someone walks past", :input(:hint)),
   (725s, "\"I'm still here\"", :input(:confirm)),
@@ -62,6 +76,12 @@ fn main() {
       :film_ends => show(now, what, ladder.remove_hold("film", now))
       :sibling_used => show(now, what, ladder.sibling_activity([now], now))
       :dismiss(notice) => show(now, what, ladder.dismiss(notice, now))
+      :hide_controls => show(now, what, ladder.ask_for(:controls_hidden, now))
+      :screen_off => {
+        // A hold blocks even a stage that's asked for, so the film has to let this one go first.
+        _ = ladder.add_hold("film", [:still_there, :signed_out], now)
+        show(now, what, ladder.ask_for(:dimmed, now))
+      }
     }
   }
 }

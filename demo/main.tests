@@ -19,6 +19,14 @@ test "the visit goes as scripted" {
     02:10  a film starts                   controls_hidden  12:50 left (limit)
     07:00                                  controls_hidden  08:00 left (limit)  closing_soon in 08:00
     07:10  the notice is dismissed         controls_hidden  07:50 left (limit)
+    08:00  a finger presses (delivered)    active           07:00 left (limit)
+    08:01  the finger lifts (delivered)    active           06:59 left (limit)
+    08:01  that tap hides the controls     controls_hidden  06:59 left (limit)
+    08:20  "Screen off"                    dimmed           06:40 left (limit)
+    09:00  a finger presses (swallowed)    active           06:00 left (limit)
+    09:01  the finger lifts (swallowed)    active           05:59 left (limit)
+    09:01  the film is watched again       active           05:59 left (limit)
+    09:10                                  controls_hidden  05:50 left (limit)
     10:00  the film ends                   controls_hidden  02:30 left (idle)
     11:00                                  dimmed           01:30 left (idle)
     11:00  someone walks past (swallowed)  active           01:30 left (idle)
