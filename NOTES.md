@@ -74,8 +74,7 @@
 - A notice that stays still gives way to a later one, and doesn't come back if that one is dismissed.
 - Input under a notice neither earns nor loses a dark stage's longer wait, and so nor the longer waits
   that later stages take from it.
-- A report from the very time of the asking doesn't wake that stage. Nor does one in the call that
-  finds the clock set back, if no time had passed since the asking.
-- Asking isn't remembered past a hold's removal or a notice's dismissal, which start the wait again.
-- Input that wakes an asked-for stage is still a quick or slow wake of each other stage that had come
-  by itself, even one that it covered.
+- No report wakes a stage that was asked for until some time has passed since, even one from the
+  future, or in a call that finds the clock set back.
+- Input that wakes a stage that was asked for is still a quick or slow wake of each other stage that
+  had come by itself, even one that it covered.

@@ -62,7 +62,8 @@ whole loop.
 | `add_hold(name, stages, now)` | Blocks those stages, while the others come on time. It fails on a stage that isn't in the plan. |
 | `remove_hold(name, now)` | Frees the blocked stages, as [Holds](#holds) says. |
 | `dismiss(name, now)` | Takes away the notice of that name, as [Notices](#notices) says. It fails with `UnknownNotice` on a name that isn't a notice's. |
-| `new_session(now)` | Starts over, with a full limit and no holds or dismissals. |
+| `ask_for(stage, now)` | Makes a quiet or dark stage due at once, as [Asking for a stage](#asking-for-a-stage) says. It fails with `NotQuietOrDark` on any other name. |
+| `new_session(now)` | Starts over, with a full limit and no holds, dismissals or stages asked for. |
 | `status()` | Repeats the latest status. |
 
 A status has:
@@ -89,6 +90,26 @@ and the index of the first that isn't.
 A stage with `up_to` waits longer for someone who keeps waking it. Two wakes in a row, each within 5s
 of the stage beginning, double its wait, a third triples it, and so on until `up_to`. Later stages
 grow with it, as far as their own `up_to`. A slow wake resets it. `plan.patience` sets those numbers.
+
+## Asking for a stage
+For a "screen off" button, or a tap that hides the controls, call `ladder.ask_for(:dimmed, now)` with
+the name of a quiet or dark stage. Pass the button's own press to `input` first, or it will wake the
+stage again. Its release won't, but a key's auto-repeat will, so for a key, ask on the release.
+
+`ask_for` lets time pass first. The stage is then due, as though its wait had just run out. The other
+stages and the end come when they would have, and the last stage that's due shows. If the stage is due
+already, or the session has ended, only time passes. A name that's refused changes nothing. Asking
+isn't presence, and is for one window only.
+
+The stage then swallows or delivers input as usual. Someone who comes back wakes it, here or in a
+sibling window if it isn't local, and its whole wait starts again.
+- That wake is neither quick nor slow for this stage, however long it has been showing. Its later
+  wakes count as usual.
+- A sibling's report wakes it only if the activity was later than the asking, so a late or repeated
+  report doesn't light the screen, unless the clock has been set back.
+- A hold or a notice keeps it back as usual, and its wait starts again when the hold is removed or the
+  notice dismissed. To turn the screen off during a film, first replace the film's hold with one that
+  doesn't name that stage.
 
 ## Holds
 When a hold is removed or replaced, the stages that it lets go start their waits again. A warning or
@@ -137,7 +158,7 @@ The plan's first warning or prompt comes due before the session ends for idlenes
 But someone may still not see a warning:
 - A hold stays on it until the end, or is removed only a moment before.
 - A later stage covers it. That stage may be due already, as when a hold kept back only the warning,
-  or a sibling put off the warning but not a later stage that's local.
+  a sibling put off the warning but not a later stage that's local, or a later stage was asked for.
 - No call is made while it's due, as when the machine sleeps through it.
 - The limit ends the session. No warning comes for that, since no answer would help, so give the plan
   [notices](#notices).
@@ -189,7 +210,7 @@ that span several calls are in [laws/](laws).
 - Until the session ends, every call returns the last stage that's due and not kept back by a hold or
   a notice, given all the time since the previous call.
 - One long gap gives the same status from `tick` as any number of ticks along the way, and the same
-  stage from `input`, `add_hold`, `remove_hold` and `dismiss`.
+  stage from `input`, `add_hold`, `remove_hold`, `dismiss` and `ask_for`.
 - If nothing happens, the stage and the notice stay the same until `next.remaining` is up, and are
   then `next.stage` and `next.notice`.
 
@@ -205,11 +226,21 @@ that span several calls are in [laws/](laws).
   only lets time pass. It fails exactly when the name isn't a notice's, and then changes nothing.
 - Neither a notice's coming due nor its dismissal moves the end.
 
+**Asking for a stage**
+- `ask_for` makes that stage due, unless the session has ended. It moves neither the end nor any other
+  stage's timer, so until something else happens, the screen shows either that stage or what it would
+  have anyway. If the stage was due already, or the session has ended, it only lets time pass. It
+  fails exactly when the name isn't a quiet or dark stage's, and then changes nothing.
+- A stage that asking brought stays due through ticks, input that counts as nothing, and reports from
+  no later than the asking, unless the clock is set back.
+- Waking it neither adds to its run of quick wakes nor ends it. That lasts just until its wait starts
+  again, or a new session does.
+
 **Siblings**
-- A new report counts for every stage that isn't local, from its time, or from now if that's in the
-  future. It has to be from before the session ran out, and no call may have said that it ended.
-  Later activity doesn't save the session. If the clock has been set back, this is proved for a
-  report that's at most 1s ahead.
+- A new report counts for every stage that isn't local, and that asking hasn't brought since. It counts
+  from its time, or from now if that's in the future. It has to be from before the session ran out,
+  and no call may have said that it ended. Later activity doesn't save the session. If the clock has
+  been set back, this is proved for a report that's at most 1s ahead.
 - After a report, each stage's timer has either run on, or counts from one of the reported times.
 - Until the clock is next set back, passing a report again never moves the end. That includes one
   from the future whose time has since come.
