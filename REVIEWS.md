@@ -1,0 +1,76 @@
+# Reviews
+
+## 2027-01-08, of d7682e8
+One bug. Examples use README.md's plan unless they say otherwise, and times count from the session's
+start.
+
+### Bug: a 1-unit nudge of a resting pointer counts as presence
+Move the pointer to (0, 0) at 0s, to (100, 0) at 1s and to (104, 0) at 1.1s, as a hand does when it
+slows to a stop. Tick every second. At 290s, under the warning, move it to (105, 0).
+
+- **Right answer:** `counted_as` is `:ignored`, the warning stays, and the session ends at 301s. The
+  pointer has rested at (104, 0) for almost five minutes, and has moved 1 unit. SPEC.md says that
+  jitter is ignored, and so does rule 6 of NOTES.md. README.md says that a move is jitter unless it
+  gets more than 4 units from where the pointer was resting, and that this place follows the pointer
+  once a second.
+- **What it did:** `counted_as` is `:presence`, the stage is active, and the end is 300s away again.
+  So a bump of the desk keeps an unattended session open for another whole wait, and the app is told
+  to report presence to its siblings.
+
+With the same first three moves:
+- Ask for dimmed at 3s, and move to (105, 0) at 20s. The screen should stay off, but it lights up.
+- Move to (96, 0) at 290s. That's 8 units, so it should be presence, but it's ignored and the warning
+  stays.
+
+It isn't rare. Of 100,000 made-up strokes that ended in 0 to 9 steps of 1 unit, a fifth were followed
+by a 1-unit nudge that counted as presence. The plain model doesn't catch it.
+
+### Gaps for the owner to decide
+I saw each of these. README.md or NOTES.md allows them, but they could hurt someone.
+
+**An unattended session stays open**
+- A pointer that trembles 3 units to either side of one spot counts as presence. So does a drift of 3
+  units every 0.9s, or of 1 every 0.24s. Each kept a session open for the whole hour that I ran it.
+- After the clock is set back, a newly opened window gets a later limit. Set it back 6h at 7h: the old
+  window has 1h left, and one that joins with the same `started` has 7h.
+- After a set-back, an old report counts again. Report 10s at 10s, tick at 290s, set the clock to 20s
+  and repeat the report. The end goes from 20s away to 290s.
+
+**Someone is signed out while they're there, or without warning**
+- The warning can show for only a moment, though no hold has been on it for minutes. Give the warning
+  `up_to: 12m` and the ending `up_to: 15m`. Scroll at 61s, 122s and 243s. Hold the warning and the
+  ending at 250s, and only the ending at 1000s. Scroll at 1001s, and remove the hold at 1421s. The
+  warning comes at 1720s and the end at 1721s, where the plan gives 60s. README.md's list of ways in
+  which a warning can go unseen doesn't have this one.
+- No warning shows if a hold names it but not the ending, if the machine sleeps through it, or if a
+  dark stage that comes after it in the plan was asked for.
+- A clock that's set back 2h and corrected a second later ends the session at once.
+- After a set-back of 1h, a busy sibling whose clock is 2s ahead is ignored, and this window ends.
+- A window that slept for 10m ends if it's given only its busy sibling's latest report. A window also
+  ends during a sibling's film, unless the app added the hold to both.
+- `dismiss` can take away a notice that was never shown, and with it an earlier one that `stays`.
+
+**The screen doesn't do what was meant**
+- If a delivered press's release is lost, the release of the next waking press is delivered. An app
+  that acts on releases then acts on a screen that was dark.
+- "Screen off" does nothing under a hold that names the stage. A key's auto-repeat undoes it, and a
+  notice lights the screen again. A sibling's late report of earlier activity doesn't wake it.
+- A quick wake can shorten a wait. Give controls_hidden `up_to: 30s`, and scroll at 4s, 8s and 15s, so
+  that dimming waits 3m. Wake it after 1s, at 196s, and it next waits 1m.
+
+### What else I tried, and found nothing in
+- README.md's example from a separate project, the demo, and a minute of the model's tests.
+- 20,000 random plans and histories, checking that repeating every report changes no status, that
+  something changes when each countdown runs out, and that a press on a dark screen is swallowed with
+  its release.
+- Chains of reports out of order and with a gap, times 30,000 years apart, the longest Durations, and
+  empty or odd Text as names.
+- 1.7 million reports from the future, a million in one call, 100,000 holds and 50,000 stages. Each
+  took under a second.
+
+### What's called proved
+In a scratch copy, I dropped an earned longer wait at any input that isn't a counted wake. All 193
+claims were still proved, and only tests failed. The claims of `sibling_activity` also held when one
+report that's in time let every later one count, across any gap. Only its private helper's claim rules
+that out. The law about jitter says nothing once the pointer has really moved, which is where the bug
+is, and the law about warnings allows one that lasts a microsecond.
