@@ -183,21 +183,23 @@ then a press (`plan.wake_guard`).
 The proofs are checked for stages and notices named by Ints, with any plan and any times. The rules
 that span several calls are in [laws/](laws).
 
+Every rule goes by the clock readings that you pass. So setting the clock back can make a session last
+longer in real time, and putting it right again counts as time passing.
+
 **The end of a session**
 - Once the clock reads the limit's time, the session has ended, whatever inputs, holds or sibling
   reports came before. That includes a joined session, and one begun by `new_session`. An ended
-  session stays ended until `new_session`. This goes by the readings that you pass, so setting the
-  clock back can make a session last longer in real time.
+  session stays ended until `new_session`.
 - If nobody is present and the ending isn't held, the session has ended once the ending's `up_to` has
-  passed, or its `after` if it has none. Waking the screen or repeating reports of earlier times
-  doesn't put that off.
-- Unless the clock is set back, it never ends early. The limit doesn't come before its time, and an
-  idle ending comes at least `after` from the start, from an input that counted as presence, and from
-  a sibling's activity that counted. With no presence, reports or hold on the ending, it ends just when
+  passed, or its `after` if it has none. Input that only wakes the screen doesn't put that off, and
+  nor do repeated reports of earlier times.
+- Unless the clock is set back, a session never ends early. The limit doesn't come before its time.
+  An idle ending waits at least its `after` from the start, and from the last presence that counted,
+  here or in a sibling. With no presence, reports or hold on the ending, the session ends just when
   `end.remaining` said.
 - Before a session ends for idleness, the plan's first warning or prompt comes due, unless a hold is
-  on it to the end. A `tick` in the session's last microsecond returns it, or a later stage that
-  covers it.
+  on it to the end. This doesn't promise time to read it: it may come only a moment before the end,
+  or be covered by a later stage.
 
 **Delivery**
 - A press is swallowed exactly when the screen is dark or ended, was so at the previous call, or is
@@ -217,8 +219,7 @@ that span several calls are in [laws/](laws).
 **Notices**
 - A notice that hasn't been dismissed shows exactly when it's the last that has come due and the
   session hasn't ended, whatever inputs, holds or reports came before. It gives the time left to the
-  limit. Like the limit, this goes by the readings that you pass, and setting the clock back doesn't
-  take away a notice that's showing.
+  limit. Setting the clock back doesn't take away a notice that's showing.
 - A status that has a notice never has a dark stage. Input under a notice neither adds to a dark
   stage's run of quick wakes nor ends it.
 - `dismiss` takes away a notice that's showing and doesn't stay, and restarts the dark stages and no
@@ -227,20 +228,22 @@ that span several calls are in [laws/](laws).
 - Neither a notice's coming due nor its dismissal moves the end.
 
 **Asking for a stage**
-- `ask_for` makes that stage due, unless the session has ended. It moves neither the end nor any other
-  stage's timer, so until something else happens, the screen shows either that stage or what it would
-  have anyway. If the stage was due already, or the session has ended, it only lets time pass. It
-  fails exactly when the name isn't a quiet or dark stage's, and then changes nothing.
-- A stage that asking brought stays due through ticks, input that counts as nothing, and reports from
-  no later than the asking, unless the clock is set back.
-- Waking it neither adds to its run of quick wakes nor ends it. That lasts just until its wait starts
-  again, or a new session does.
+- `ask_for` makes that stage due, though a hold or a notice still keeps it back. If it was due
+  already, or the session has ended, only time passes. The call fails exactly when the name isn't a
+  quiet or dark stage's, and then changes nothing.
+- Asking moves neither the end nor any other stage. Until something else happens, the screen shows
+  either that stage or what it would have anyway.
+- Unless the clock is set back, the stage isn't woken by ticks, by input that counts as nothing, or by
+  reports of activity from no later than the asking.
+- Waking it neither adds to its run of quick wakes nor ends that run. Once its wait has started again,
+  its wakes count as usual.
 
 **Siblings**
-- A new report counts for every stage that isn't local, and that asking hasn't brought since. It counts
-  from its time, or from now if that's in the future. It has to be from before the session ran out,
-  and no call may have said that it ended. Later activity doesn't save the session. If the clock has
-  been set back, this is proved for a report that's at most 1s ahead.
+- A new report counts from its time, or from now if that's in the future. It counts for every stage
+  but a local one, or one that was asked for after that activity. The activity has to be from before
+  the session ran out, and no call may have said that the session ended. After the clock is set back,
+  this is proved only for a report that's at most 1s ahead.
+- If all the reports in a call are from after the session ran out, they don't save it.
 - After a report, each stage's timer has either run on, or counts from one of the reported times.
 - Until the clock is next set back, passing a report again never moves the end. That includes one
   from the future whose time has since come.
@@ -251,29 +254,36 @@ that span several calls are in [laws/](laws).
 - Input that only wakes doesn't move the end. It restarts the quiet and dark stages and no others,
   except that presence under a prompt also restarts the warnings after it.
 - After a press, no stage shows but a prompt or the ending.
-- Jitter counts as nothing, and leaves every stage's timer alone. A move is always jitter if it's
-  within the radius of every earlier position.
+- A move that's taken for jitter counts as nothing, and leaves every stage's timer alone. A move is
+  always taken for jitter if it's within the radius of every position that this Ladder has been given.
+  That doesn't cover a pointer that has really moved and then come to rest. There, a known bug can
+  count a 1-unit nudge as presence, which puts off the end ([REVIEWS.md](REVIEWS.md)).
 
 **Holds, waits and plans**
 - Until the session ends, a hold is on exactly the stages that it names, and none of them shows, until
   it's removed or replaced. Adding or removing it leaves other holds, and the timers of other stages,
   alone, except to bring forward a first warning that would come too late. The stages that it lets go
   wait as [Holds](#holds) says.
-- Enough quick wakes in a row at least double a stage's wait, one more at least triples it, and so on
-  until `up_to`. No timer is ever set for longer than that, or than `after` if there's no `up_to`.
-  A warning or a prompt always has a shorter wait than the stages after it.
+- Enough quick wakes in a row at least double a stage's next wait, one more at least triples it, and
+  so on until `up_to`. That the wait stays that long after more input is only tested.
+- No timer is ever set for longer than its stage's `up_to`, or its `after` if it has none. A warning or
+  a prompt always has a shorter wait than the stages after it.
 - A plan is refused only for one of the reasons in `PlanError`, and always for those. Each session
   starts with the plan's usual waits, and no holds or dismissals.
 - No index or sum goes out of range, apart from the count of quick wakes, which is checked at run time.
 
 ## What's only tested
-- When the pointer's resting place follows it, so that drift doesn't add up to a move.
+- When the pointer's resting place follows it, so that drift doesn't add up to a move. The tests miss
+  the bug above.
 - That the wake guard starts, as when a notice lights the screen, and lasts its full time.
 - That something does change when the countdown runs out.
-- That a chain of reports carries a window through a sleep that's longer than the ending's wait, that
-  a repeated report moves no other stage, and how reports more than 1s ahead count after the clock is
-  set back.
+- That a chain of reports carries a window through a sleep that's longer than the ending's wait, and
+  that a chain with too long a gap in it doesn't.
+- That a repeated report moves no stage before the ending, and how reports more than 1s ahead count
+  after the clock is set back.
 - That reports from the future are forgotten once they're too old to matter.
+- That a longer wait outlasts other input, including input under a notice and the wake of a stage that
+  was asked for.
 - That a wait grows no faster than described, that a slow wake shortens it again, and that later stages
   grow with it.
 - Which `cause` is given when both are possible, and which `PlanError` a bad plan gets.
