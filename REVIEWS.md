@@ -74,3 +74,74 @@ claims were still proved, and only tests failed. The claims of `sibling_activity
 report that's in time let every later one count, across any gap. Only its private helper's claim rules
 that out. The law about jitter says nothing once the pointer has really moved, which is where the bug
 is, and the law about warnings allows one that lasts a microsecond.
+
+## 2027-01-08, a second review, of 854e8a7
+One more bug, smaller than the one above, which isn't fixed yet. Plans and times are as above.
+
+### Bug: a warning that comes after a prompt never waits longer for someone who keeps waking it
+Use three stages: a prompt at 4m, a warning `last_call` at 270s with `up_to: 14m`, and the ending at 5m
+with `up_to: 15m`. Press at 271s, which takes the warning off the prompt, and confirm at 272s. The
+warning is back at 542s. Press at 543s, and confirm at 544s.
+
+- **Right answer:** the warning next waits 540s, and the end is 600s away. Those were two wakes in a
+  row, each 1s after the warning began. SPEC.md and rule 7 of NOTES.md promise a longer wait for that,
+  and README.md says that it doubles, and that later stages grow with it. It lists the doubling as
+  proved, with no exception for prompts.
+- **What it did:** the warning comes after 270s again, at 814s, and the session ends at 844s. Five
+  rounds earned nothing. The right answer comes if the prompt is made a warning, or if the presses are
+  left out, but nobody can click "I'm still here" without pressing.
+
+A slow wake is missed too. Confirm at 271s and 542s with no presses, which doubles the waits. The
+warning comes at 1082s. Press at 1112s, and confirm at 1113s. The end should be 300s away, as it is
+without that press, but it's 600s away.
+
+In 20,000 random plans, I woke each stage that has an `up_to` five times, 1s after it showed. All 3,916
+warnings that came after a prompt got the wrong wait, and the other 47,165 stages got the right one.
+The plain model doesn't catch it.
+
+### More gaps for the owner to decide
+I saw each of these. The documents allow them or don't say, but they could hurt someone.
+
+**An unattended session stays open**
+- Opening a window gets around the idle ending. The session ends for idleness at 300s, but a window
+  that joins at 2h with its `started` is active, with 300s left. Passing it the last real activity
+  doesn't end it. So a reloaded page or a restored tab is signed in, unless the app records the ending.
+- The demo's "Screen off" adds the film's hold even if no film is playing, and README.md points to the
+  demo for the whole loop. With that button at 5s as the only event, no prompt comes, and the session
+  lasts to the 15m limit instead of 150s. The demo's own visit doesn't show this.
+- A hold outlasts sleep. Sleep for 7h during a film and then remove its hold, and there are 300s left.
+- Windows can disagree about the limit. Set the clock back 1h at 4h: a busy window ends after 8 real
+  hours, while one with a film and no notices has another hour. And `new_session` takes no `started`,
+  so a window that's told of a new session late gets a full limit from then.
+
+**Someone is signed out while they're there, or without warning**
+- Windows can disagree about the idle ending. Give the warning `up_to: 12m` and the ending
+  `up_to: 15m`, scroll at 61s and 122s, and report both. The sibling ends at 422s, when the window in
+  use is still 180s from its warning. If either window's ending signs the person out, they see none.
+- With times in whole seconds, a sibling whose clock has been corrected is ignored. It reports every
+  second, 10m ahead until 600s and on time after that. This window takes the new reports for repeats,
+  and ends at 900s.
+- Add a local dark stage at 270s. One report at 100s then hides the warning for good: the screen is
+  dark from 160s until the end at 400s.
+- With a prompt at 240s and a warning at 270s, one press at 245s means that the warning never shows.
+
+**The screen doesn't do what was meant**
+- Turning the screen off and on can still put off dimming. Give controls_hidden `up_to: 30s`, ask for
+  dimmed at 1s and 6s, and scroll 4s after each. Dimming then waits 2m.
+- A late report can make a slow wake quick. Scroll at 61s, pass a report of 110s at 171s, and scroll at
+  172s. The screen had been dark for 51s, but dimming then waits 2m.
+- A release whose press was never seen is delivered on a dark or ended screen. If two fingers with one
+  name wake the screen, the second release is delivered. So is the rest of a waking swipe, after 200ms.
+
+**Memory**
+- Reports from a sibling whose clock is far ahead pile up, even across `new_session`. With 60 a second
+  for 56h, the program peaked at 314 MB if that clock was a year ahead, and at 13 MB if it was 5ms.
+
+### What else I tried, and found nothing in
+All from a separate project that imports the package.
+- Names that are records, or optionals with `none` as the awake name, a stage's or a notice's, since
+  the proofs are only for Ints. Each matched Int names on 10,000 random histories of 60 steps, with
+  every kind of call and with set-backs. The records ran on a clock that crosses the start of 1970.
+- 50,000 random histories in which a window that slept gets its reports at once, shuffled and each
+  twice. It always had the same status as a window that got each on time.
+- A slow wake after the five quick ones above. Each stage then had its usual wait.
