@@ -1,11 +1,7 @@
 # Notes
 
 ## Open questions
-- Should a sibling's late report wake a stage that was asked for after that activity? It would wake
-  one that had come by itself, but nobody has come back, and a repeated report would light the screen
-  again, against rule 8. So only activity later than the asking wakes it.
-- Should a "screen off" button work while a hold or a notice keeps that stage back? Rules 5 and 11 say
-  no, so a player has to take the stage out of its hold before it asks.
+None.
 
 ## Rules that must always hold
 1. The press that wakes a dark screen never reaches the app, and nor does its release, unless a
