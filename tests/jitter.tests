@@ -1,4 +1,4 @@
-import idleladder { Input, Ladder, Plan, Point, Roles }
+import idleladder { Input, Ladder, Plan, Point, Role, Roles }
 import ./kiosk { Screen, at }
 
 fn to(x: Int, y: Int) -> Input { :move(Point { x, y }) }
@@ -40,6 +40,50 @@ test "small steps add up to a move when they come quickly" {
   }
 
   expect ladder.input(to(5, 0), at(30s + 80ms)).counted_as == :presence
+}
+
+// A hand slows to a stop, 4 units past its last real move.
+fn ladder_with_a_stopped_pointer() -> Ladder<Screen> {
+  var ladder = Ladder<Screen>.new(kiosk.readme_plan(), at(0s))
+  for (x, time) in [(0, 0s), (100, 1s), (104, 1.1s)] { _ = ladder.input(to(x, 0), at(time)) }
+  ladder
+}
+
+test "a bump of the desk doesn't dismiss the warning" {
+  var ladder = ladder_with_a_stopped_pointer()
+  bump = ladder.input(to(105, 0), at(290s))
+  expect bump.counted_as == :ignored
+  expect bump.status.stage == :warned and bump.status.end?.remaining == 11s
+}
+
+test "a move away from where the pointer stopped does" {
+  var ladder = ladder_with_a_stopped_pointer()
+  move = ladder.input(to(96, 0), at(290s))
+  expect move.counted_as == :presence
+  expect move.status.stage == :active and move.status.end?.remaining == 300s
+}
+
+test "moves are measured from the resting place until the settling time has passed" {
+  var ladder = ladder_with_a_stopped_pointer()
+  (time, role) = each((1.9s, Role.presence), (2s - 1us, Role.presence), (2s, Role.ignored))
+  expect ladder.input(to(105, 0), at(time)).counted_as == role
+}
+
+test "a bump of the desk doesn't light a screen that was turned off" {
+  var ladder = ladder_with_a_stopped_pointer()
+  _ = ladder.ask_for(:dimmed, at(3s))
+  status = ladder.input(to(105, 0), at(20s)).status
+  expect status.stage == :dimmed and status.end?.remaining == 281s
+}
+
+test "a drift of 3 units every 0.9s doesn't keep the session open" {
+  var ladder = Ladder<Screen>.new(kiosk.readme_plan(), at(0s))
+  for step in 0..=333 {
+    expect ladder.input(to(3 * step, 0), at(step * 0.9s)).counted_as == :ignored
+  }
+
+  expect not ladder.tick(at(300s - 1us)).has_ended()
+  expect ladder.tick(at(300s)).has_ended()
 }
 
 test "a tiny move is still delivered on a lit screen, for precise work" {
