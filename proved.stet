@@ -1,6 +1,6 @@
 // Rules that span several calls. Each function makes the real calls, and is only here to be proved.
 
-import ./idleladder { Input, Ladder, Notice, Plan, Point, Stage, Status }
+import ./idleladder { Input, Ladder, Notice, Outcome, Plan, Point, Stage, Status }
 import ./pointer { is_within }
 
 part laws/asking

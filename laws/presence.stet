@@ -53,6 +53,31 @@ pub fn jitter_does_no_more_than_a_tick(
   outcome.counted_as is :ignored and outcome.status == untouched.tick(now)
 }
 
+// Whatever it did before, and however often it has reported that same position since.
+pub fn a_still_pointer_is_judged_from_where_it_stopped(
+  edit ladder: Ladder<Int>,
+  stop: Point,
+  stopped: Moment,
+  calls: [Call],
+  next: Point,
+  now: Moment,
+) -> Outcome<Int> {
+  proved require now - stopped >= ladder.given_plan().jitter.settle
+  proved require every call in calls {
+    if call.event is :input(:move(point)) { point == stop }
+  }
+
+  spec plan = (old ladder).given_plan()
+  claim (result.counted_as is :ignored)
+    == (is_within(stop, next, plan.jitter.radius)
+      or plan.roles.move is :ignored
+      or result.status.has_ended())
+
+  _ = ladder.input(:move(stop), stopped)
+  for call in calls { make(edit ladder, call) }
+  ladder.input(:move(next), now)
+}
+
 // Nobody is left facing a stage that they can neither dismiss nor answer.
 pub fn a_press_clears_every_stage_but_a_prompt(
   edit ladder: Ladder<Int>,
