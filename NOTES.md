@@ -27,6 +27,8 @@ None.
     both are then as it said.
 14. Asking for a stage never moves the session's end, or the time when any other stage is due.
 15. Waking a stage that asking brought neither adds to its run of quick wakes nor ends it.
+16. A pointer that has been still for the settling time is judged from where it stopped, whatever it
+    did before.
 
 ## Other rules
 - If the clock is set back, no time passes on that call, and counting goes on from the new reading. A

@@ -175,9 +175,10 @@ But someone may still not see a warning:
 | `:release(button)` | nothing. It's delivered unless its press was swallowed, and always if the app still has the button down |
 
 A move is jitter, and counts as nothing, unless it gets more than 4 units from where the pointer was
-resting. That place follows the pointer once a second, so drift doesn't add up (`plan.jitter`). Input
-is still swallowed for 200ms after a dark screen lights up, since one touch can arrive as a move and
-then a press (`plan.wake_guard`).
+resting. Once a second has passed since that place was set, the next move is measured from the
+pointer's latest position, and becomes the resting place, so drift doesn't add up (`plan.jitter`).
+Input is still swallowed for 200ms after a dark screen lights up, since one touch can arrive as a move
+and then a press (`plan.wake_guard`).
 
 ## What's proved
 The proofs are checked for stages and notices named by Ints, with any plan and any times. The rules
@@ -256,8 +257,8 @@ longer in real time, and putting it right again counts as time passing.
 - After a press, no stage shows but a prompt or the ending.
 - A move that's taken for jitter counts as nothing, and leaves every stage's timer alone. A move is
   always taken for jitter if it's within the radius of every position that this Ladder has been given.
-  That doesn't cover a pointer that has really moved and then come to rest. There, a known bug can
-  count a 1-unit nudge as presence, which puts off the end ([REVIEWS.md](REVIEWS.md)).
+- Once the pointer has been still for the settling time, a move is jitter exactly when it's within the
+  radius of where the pointer stopped, whatever it did before.
 
 **Holds, waits and plans**
 - Until the session ends, a hold is on exactly the stages that it names, and none of them shows, until
@@ -273,8 +274,7 @@ longer in real time, and putting it right again counts as time passing.
 - No index or sum goes out of range, apart from the count of quick wakes, which is checked at run time.
 
 ## What's only tested
-- When the pointer's resting place follows it, so that drift doesn't add up to a move. The tests miss
-  the bug above.
+- That quick small steps add up to a move, and that a drift which never stops doesn't.
 - That the wake guard starts, as when a notice lights the screen, and lasts its full time.
 - That something does change when the countdown runs out.
 - That a chain of reports carries a window through a sleep that's longer than the ending's wait, and

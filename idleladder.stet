@@ -92,6 +92,7 @@ pub type Ladder<Name: Owned + Copy + Equal> {
   claim @plan.is_valid()
   claim (@limit_left is none) == (@plan.limit is none)
   claim @wake_guard_left <= @plan.wake_guard
+  claim @pointer.settle_left <= @plan.jitter.settle
 
   // The timers are for the stages that the developer gave.
   claim @rungs.size == @plan.stages.size
@@ -125,6 +126,11 @@ pub type Ladder<Name: Owned + Copy + Equal> {
 
   // A stage counts as asked for just until its wait starts again.
   claim every pub method except [ask_for] { @remembers_asking(old self) }
+
+  // Only input moves the pointer.
+  claim every pub method except [input] {
+    @pointer.has_only_aged((old self).pointer, (old self).time_until(@clock))
+  }
 
   // Only a closed screen starts the wake guard.
   claim every pub method { @guard_ran_down(old self) }
@@ -182,6 +188,7 @@ pub fn Ladder.input(edit self, input: Input, now: Moment) -> Outcome<Name> {
         and @owes_release(button) == (old self).owes_release(button))
   }
 
+  claim @followed_pointer(input, old self, now)
   claim result.counted_as == (old self).counts_as(input, now)
   claim @restarted_only_by(result.counted_as, old self, now, is_unconfirmed)
   claim @learned_from(result.counted_as, old self, now)
@@ -385,6 +392,7 @@ fn Ladder.set_hold(edit self, hold: Str, blocks: [Name], now: Moment) -> Status<
   claim @differs_only_by_hold(old self, hold, now) and @reports(result, now)
   claim @guard_ran_down(old self) and @notices_gone == old @notices_gone
   claim @remembers_asking(old self)
+  claim @pointer.has_only_aged((old self).pointer, (old self).time_until(now))
 
   @advance(now)
   if @has_ended() { return @status() }

@@ -9,7 +9,12 @@ pub data Jitter {
   settle: Duration = 1s,
 }
 
-pub type Pointer { pub readonly resting_at: Point? = none, settle_left: Duration = 0s }
+pub type Pointer {
+  pub readonly resting_at: Point? = none,
+  // Its latest position, which may be as far as the radius from the resting place.
+  pub readonly latest: Point? = none,
+  pub readonly settle_left: Duration = 0s,
+}
 
 pub fn Pointer.new() -> Pointer { Pointer {} }
 
@@ -18,11 +23,15 @@ pub fn Pointer.pass(edit self, time: Duration) { @settle_left -= time }
 // Returns whether this was a real move. The first position never is, since windows report one when
 // they open under a pointer that's still.
 pub fn Pointer.move_to(edit self, point: Point, jitter: Jitter) -> Bool {
-  claim result == not (old self).is_jitter(point, jitter)
+  claim result == not (old self).is_jitter(point, jitter, 0s)
   claim @resting_at == if result or old @settle_left <= 0s { point } else { old @resting_at }
+  claim @latest == point
 
+  has_settled = @settle_left <= 0s
+  if has_settled { @resting_at = @latest }
   has_moved = @resting_at is some(rest) and is_beyond(rest, point, jitter.radius)
-  if has_moved or @settle_left <= 0s {
+  @latest = point
+  if has_moved or has_settled {
     @resting_at = point
     @settle_left = jitter.settle
   }
@@ -42,8 +51,13 @@ fn is_beyond(from: Point, to: Point, radius: u32) -> Bool {
   dx * dx + dy * dy > reach * reach
 }
 
-pub spec fn Pointer.is_jitter(self, point: Point, jitter: Jitter) -> Bool {
-  if @resting_at is some(rest) { is_within(rest, point, jitter.radius) } else { true }
+pub spec fn Pointer.is_jitter(self, point: Point, jitter: Jitter, passed: Duration) -> Bool {
+  if @origin_after(passed) is some(from) { is_within(from, point, jitter.radius) } else { true }
+}
+
+// Where a move is measured from, once some more time has passed.
+pub spec fn Pointer.origin_after(self, passed: Duration) -> Point? {
+  if @settle_left <= passed { @latest } else { @resting_at }
 }
 
 pub spec fn is_within(from: Point, to: Point, radius: Int) -> Bool {
@@ -53,5 +67,5 @@ pub spec fn is_within(from: Point, to: Point, radius: Int) -> Bool {
 }
 
 pub spec fn Pointer.has_only_aged(self, was: Pointer, time: Duration) -> Bool {
-  @resting_at == was.resting_at and @settle_left == was.settle_left - time
+  @resting_at == was.resting_at and @latest == was.latest and @settle_left == was.settle_left - time
 }

@@ -8,6 +8,13 @@ pub spec fn Ladder.given_plan(self) -> Plan<Name> { @plan }
 
 pub spec fn Ladder.resting_place(self) -> Point? { @pointer.resting_at }
 
+pub spec fn Ladder.latest_position(self) -> Point? { @pointer.latest }
+
+// Where a move at `now` would be measured from.
+pub spec fn Ladder.origin_at(self, now: Moment) -> Point? {
+  @pointer.origin_after(@time_until(now))
+}
+
 // Whether each stage has its usual wait ahead of it, with no holds, dismissals or asking, and the
 // limit counts from `started`.
 spec fn Ladder.is_fresh(self, started: Moment, now: Moment) -> Bool {
@@ -123,6 +130,18 @@ spec fn Ladder.left_with_hold(
   max(left, if @keeps_its_time(was) { 0s } else { was.wait })
 }
 
+// A move gives the pointer its latest position, and either becomes the resting place or leaves that
+// to settle on time.
+spec fn Ladder.followed_pointer(self, input: Input, before: Ladder<Name>, now: Moment) -> Bool {
+  passed = before.time_until(now)
+  :move(point) = input else return @pointer.has_only_aged(before.pointer, passed)
+  @pointer.latest == point
+    and (@pointer.resting_at == point
+      or (@pointer.resting_at == before.pointer.resting_at
+        and @pointer.settle_left == before.pointer.settle_left - passed
+        and @pointer.settle_left > 0s))
+}
+
 pub spec fn Ladder.counts_as(self, input: Input, now: Moment) -> Role {
   if @is_over_at(now) { return :ignored }
   role: Role = match input {
@@ -130,7 +149,7 @@ pub spec fn Ladder.counts_as(self, input: Input, now: Moment) -> Role {
     :press(_) => :presence
     :repeat(_) => :wake_only
     :release(_) => :ignored
-    :move(point) => if @pointer.is_jitter(point, @plan.jitter) {
+    :move(point) => if @pointer.is_jitter(point, @plan.jitter, @time_until(now)) {
       :ignored
     } else {
       @plan.roles.move

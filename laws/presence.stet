@@ -44,6 +44,9 @@ pub fn jitter_does_no_more_than_a_tick(
   var ladder = Ladder<Int>.new(plan, opened)
   for call in calls {
     invariant if ladder.resting_place() is some(rest) { is_within(rest, here, plan.jitter.radius) }
+    invariant if ladder.latest_position() is some(last) {
+      is_within(last, here, plan.jitter.radius)
+    }
 
     make(edit ladder, call)
   }
@@ -74,7 +77,12 @@ pub fn a_still_pointer_is_judged_from_where_it_stopped(
       or result.status.has_ended())
 
   _ = ladder.input(:move(stop), stopped)
-  for call in calls { make(edit ladder, call) }
+  for call in calls {
+    invariant ladder.latest_position() == stop and ladder.origin_at(now) == stop
+
+    make(edit ladder, call)
+  }
+
   ladder.input(:move(next), now)
 }
 

@@ -155,6 +155,7 @@ type Model {
   presses: List<(Text, Bool)> = [],
   closed_at: Duration? = none,
   rest: (Point, Duration)? = none,
+  positions: List<Point> = [],
   // Every report so far, and whether it was from the future.
   reports: List<(Duration, Bool)> = [],
 }
@@ -270,13 +271,16 @@ fn Model.delivers(edit self, input: Input, is_closed: Bool) -> Bool {
 }
 
 fn Model.has_moved(edit self, to: Point) -> Bool {
-  (from, since) = @rest else {
+  @positions.push(to)
+  (place, since) = @rest else {
     @rest = (to, @now)
     return false
   }
 
+  has_settled = @now - since >= @plan.jitter.settle
+  from = if has_settled { @positions[@positions.size - 2] } else { place }
   is_far = (to.x - from.x).pow(2) + (to.y - from.y).pow(2) > Int(@plan.jitter.radius).pow(2)
-  if is_far or @now - since >= @plan.jitter.settle { @rest = (to, @now) }
+  if is_far or has_settled { @rest = (to, @now) }
   is_far
 }
 
