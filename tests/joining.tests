@@ -1,0 +1,61 @@
+// A window that opens in a session that has already begun, such as a restored tab.
+import idleladder { End, Ladder, Plan }
+import ./kiosk { Screen, at, readme_plan }
+
+fn join(
+  now: Duration,
+  started: Duration?,
+  last_active: Duration?,
+  plan: Plan<Screen> = readme_plan(),
+) -> Ladder<Screen> {
+  var ladder = Ladder<Screen>.new(plan, at(now), started.map(time => at(time)))
+  if last_active is some(time) { _ = ladder.sibling_activity([at(time)], at(now)) }
+  ladder
+}
+
+test "a tab that's restored after the idle ending finds the session ended" {
+  var ladder = join(2h, started: 0s, last_active: 0s)
+  expect ladder.status().stage == :signed_out
+  expect ladder.status().end == End { cause: :idle, remaining: 0s }
+  expect not ladder.input(:press("a"), at(2h + 1s)).should_deliver
+  expect ladder.sibling_activity([at(2h + 2s)], at(2h + 2s)).has_ended()
+}
+
+test "a window can begin with the warning, and a press answers it" {
+  var ladder = join(290s, started: 0s, last_active: 40s)
+  expect ladder.status().stage == :warned and ladder.status().end?.remaining == 50s
+  press = ladder.input(:press("a"), at(291s))
+  expect press.should_deliver and press.status.end?.remaining == 300s
+}
+
+test "a window that begins dark swallows the press that wakes it, with its release" {
+  var ladder = join(100s, started: 0s, last_active: 0s)
+  expect not ladder.input(:press("a"), at(100s)).should_deliver
+  expect not ladder.input(:release("a"), at(101s)).should_deliver
+}
+
+test "a local stage counts from the last activity too" {
+  expect join(13s, started: 0s, last_active: 10s).status().stage == :bare
+}
+
+test "activity in the future counts as now" {
+  status = join(100s, started: 0s, last_active: 200s).status()
+  expect status.stage == :active and status.end?.remaining == 300s
+}
+
+test "activity from before the start counts as the start" {
+  status = join(200s, started: 100s, last_active: 0s).status()
+  expect status.stage == :dimmed and status.end?.remaining == 200s
+}
+
+test "with no start, the session started at the last activity" {
+  var ladder = join(200s, started: none, last_active: 0s)
+  expect ladder.status().stage == :dimmed and ladder.status().end?.remaining == 100s
+  end = ladder.add_hold("video", [:signed_out], at(200s)).end
+  expect end == End { cause: :limit, remaining: 8h - 200s }
+}
+
+test "with no last activity, a window joins with someone present" {
+  status = join(2h, started: 0s, last_active: none).status()
+  expect status.stage == :active and status.end?.remaining == 300s
+}
