@@ -1,6 +1,6 @@
 // A window that opens in a session that has already begun, such as a restored tab.
 import idleladder { End, Ladder, Plan }
-import ./kiosk { Screen, at, readme_plan }
+import ./kiosk { Screen, at, notice_plan, readme_plan }
 
 fn join(
   now: Duration,
@@ -58,4 +58,20 @@ test "with no start, the session started at the last activity" {
 test "with no last activity, a window joins with someone present" {
   status = join(2h, started: 0s, last_active: none).status()
   expect status.stage == :active and status.end?.remaining == 300s
+}
+
+// These count in tens of seconds, so that they often land on a stage, a notice or the limit.
+type Gap = Int where 0 <= it <= 130
+type Nudge = Int where -1 <= it <= 1
+
+test "a window that joins is like one that was left open" (busy: Gap, idle: Gap, nudge: Nudge) {
+  last_active = busy * 10s
+  var now = last_active + max(idle * 10s + nudge * 1us, 0s)
+  var joined = join(now, started: 0s, last_active, notice_plan())
+  var open = Ladder<Screen>.new(notice_plan(), at(last_active), started: at(0s))
+  expect joined.status() == open.tick(at(now))
+  while open.status().next is some(next) {
+    now += next.remaining
+    expect joined.tick(at(now)) == open.tick(at(now))
+  }
 }
