@@ -29,13 +29,18 @@ None.
 15. Waking a stage that asking brought neither adds to its run of quick wakes nor ends it.
 16. A pointer that has been still for the settling time is judged from where it stopped, whatever it
     did before.
+17. A window that joins with the last activity shows the stage that all the time since then has
+    brought.
 
 ## Other rules
 - If the clock is set back, no time passes on that call, and counting goes on from the new reading. A
   jump forward counts in full.
 - A plan's notices are checked last, and `:warning_not_local` just before them. A notice with a bad
   time and a bad name is refused for its time.
-- A `started` time in the future counts as now.
+- A joining window's `last_active` isn't a report. If it's in the future, a report of the same time
+  still counts once.
+- A stage that a joining window finds due began when its wait ran out, and its wake is quick or slow
+  by that time.
 - Reports are told apart only by their times, so one with exactly the time of an earlier report from
   the future is taken for a repeat.
 - A report that came on time can count once more after the clock is set back.

@@ -55,7 +55,7 @@ whole loop.
 ## Calls
 | Call | What it does |
 |-|-|
-| `Ladder<Name>.new(plan, now)` | Starts a session, or fails with a `PlanError`. A window that joins a session adds `started:`, so that it shares the limit. |
+| `Ladder<Name>.new(plan, now)` | Starts a session, or fails with a `PlanError`. A window that joins a session adds `started:` and `last_active:`, as [Joining a session](#joining-a-session) says. |
 | `tick(now)` | Lets time pass. |
 | `input(input, now)` | Returns `should_deliver`, `counted_as` and `status`. If it counted as `:presence`, send `now` to the sibling windows. |
 | `sibling_activity(times, now)` | Takes the times that siblings sent. A window that slept should pass all that are waiting at once, before any other call. |
@@ -90,6 +90,24 @@ and the index of the first that isn't.
 A stage with `up_to` waits longer for someone who keeps waking it. Two wakes in a row, each within 5s
 of the stage beginning, double its wait, a third triples it, and so on until `up_to`. Later stages
 grow with it, as far as their own `up_to`. A slow wake resets it. `plan.patience` sets those numbers.
+
+## Joining a session
+Keep two times where every window of the session can read them: when it started, and its last
+activity. Set both when a session begins, and set the second to `now` whenever an input counts as
+`:presence`. Pass them to each window that's opened, reloaded or restored:
+
+```stet
+var ladder = Ladder<Screen>.new(plan, now, started: saved.started, last_active: saved.last_active)
+if ladder.input(input, now).counted_as is :presence { saved.last_active = now }
+```
+
+The window then shares the limit, and every stage, local or not, counts its usual wait from the last
+activity. So show `ladder.status()` at once, since it may begin dimmed, warned or ended.
+- A time in the future counts as now, and activity from before the start counts as the start.
+- With no `started`, the session started at `last_active`.
+- With no `last_active`, the window begins with someone present, so restoring a tab gets around the
+  idle ending.
+- Holds and longer waits aren't restored, so reloading late in a film finds the session ended.
 
 ## Asking for a stage
 For a "screen off" button, or a tap that hides the controls, call `ladder.ask_for(:dimmed, now)` with
@@ -159,7 +177,7 @@ But someone may still not see a warning:
 - A hold stays on it until the end, or is removed only a moment before.
 - A later stage covers it. That stage may be due already, as when a hold kept back only the warning,
   a sibling put off the warning but not a later stage that's local, or a later stage was asked for.
-- No call is made while it's due, as when the machine sleeps through it.
+- No call is made while it's due, as when the machine sleeps through it, or the window joins later.
 - The limit ends the session. No warning comes for that, since no answer would help, so give the plan
   [notices](#notices).
 - It isn't the first. Presence under a prompt, or a wait that had grown, can put a later one off past
@@ -195,9 +213,9 @@ longer in real time, and putting it right again counts as time passing.
   passed, or its `after` if it has none. Input that only wakes the screen doesn't put that off, and
   nor do repeated reports of earlier times.
 - Unless the clock is set back, a session never ends early. The limit doesn't come before its time.
-  An idle ending waits at least its `after` from the start, and from the last presence that counted,
-  here or in a sibling. With no presence, reports or hold on the ending, the session ends just when
-  `end.remaining` said.
+  An idle ending waits at least its `after` from the window's opening, or its `last_active` if that's
+  earlier, and from the last presence that counted, here or in a sibling. With no presence, reports or
+  hold on the ending, the session ends just when `end.remaining` said.
 - Before a session ends for idleness, the plan's first warning or prompt comes due, unless a hold is
   on it to the end. This doesn't promise time to read it: it may come only a moment before the end,
   or be covered by a later stage.
@@ -214,6 +232,8 @@ longer in real time, and putting it right again counts as time passing.
   a notice, given all the time since the previous call.
 - One long gap gives the same status from `tick` as any number of ticks along the way, and the same
   stage from `input`, `add_hold`, `remove_hold`, `dismiss` and `ask_for`.
+- A window that joins with the last activity counts each stage's usual wait from then. It has the
+  status of one that was opened at that time and left alone.
 - If nothing happens, the stage and the notice stay the same until `next.remaining` is up, and are
   then `next.stage` and `next.notice`.
 

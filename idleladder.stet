@@ -135,24 +135,32 @@ pub type Ladder<Name: Owned + Copy + Equal> {
   // Only a closed screen starts the wake guard.
   claim every pub method { @guard_ran_down(old self) }
 
-// Starts a session, with someone present. A window that joins a session passes the time when that
-// `started`, or else opening a window would be a way around the limit.
-pub fn Ladder.new(take plan: Plan<Name>, now: Moment, started: Moment? = none) -> Ladder<Name>
-    fails PlanError {
+// Starts a session, with someone present. A window that joins a session passes the times when that
+// `started` and was `last_active`, or else opening a window would be a way around the limit and the
+// idle ending. Every stage then counts its usual wait from the last activity, so the window may
+// begin dark, warned or ended.
+pub fn Ladder.new(
+  take plan: Plan<Name>,
+  now: Moment,
+  started: Moment? = none,
+  last_active: Moment? = none,
+) -> Ladder<Name> fails PlanError {
+  spec began = started else last_active else now
+
   claim succeeds == (old plan).is_valid()
   claim if succeeds { not result.is_guarded_at(now) }
   claim if succeeds {
-    identical(result.plan, old plan) and result.is_fresh(started else now, now)
+    identical(result.plan, old plan)
+      and result.is_fresh(began, max(last_active else now, began), now)
   }
 
-  claim if succeeds and (old plan).limit is some(limit) {
-    result.ends_by((started else now), limit)
-  }
+  claim if succeeds and (old plan).limit is some(limit) { result.ends_by(began, limit) }
 
   plan.check()
-  age = max(now - (started else now), 0s)
+  age = max(now - (started else last_active else now), 0s)
+  idle = min(max(now - (last_active else now), 0s), age)
   Ladder {
-    rungs: plan.stages.map(stage => Rung.new(stage)),
+    rungs: plan.stages.map(stage => Rung.new(stage, idle)),
     clock: now,
     limit_left: plan.limit.map(limit => limit - age),
     plan,
@@ -498,7 +506,7 @@ pub fn Ladder.ask_for(edit self, stage: Name, now: Moment) -> Status<Name> fails
 // still swallows the release of a press that was swallowed, such as the one that asked for this
 // session.
 pub fn Ladder.new_session(edit self, now: Moment) -> Status<Name> {
-  claim @is_fresh(now, now) and @reports(result, now)
+  claim @is_fresh(now, now, now) and @reports(result, now)
   claim result.stage == @plan.awake and not result.has_ended()
 
   @advance(now)

@@ -30,8 +30,11 @@ pub type Rung<Name: Owned> {
 
   claim if @was_asked_for { @left <= 0s and @stage.kind is :quiet | :dark }
 
-pub fn Rung.new(take stage: Stage<Name>) -> Rung<Name> {
-  Rung { wait: stage.after, left: stage.after, stage }
+// Its wait counts from some time ago.
+pub fn Rung.new(take stage: Stage<Name>, ago: Duration = 0s) -> Rung<Name> {
+  require ago >= 0s
+
+  Rung { wait: stage.after, left: stage.after - ago, stage }
 }
 
 pub fn Rung.is_held(self) -> Bool { not @holds.is_empty() }

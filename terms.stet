@@ -15,14 +15,14 @@ pub spec fn Ladder.origin_at(self, now: Moment) -> Point? {
   @pointer.origin_after(@time_until(now))
 }
 
-// Whether each stage has its usual wait ahead of it, with no holds, dismissals or asking, and the
-// limit counts from `started`.
-spec fn Ladder.is_fresh(self, started: Moment, now: Moment) -> Bool {
+// Whether each stage counts its usual wait from `active`, with no holds, dismissals or asking, and
+// the limit counts from `started`. A time in the future counts as now.
+spec fn Ladder.is_fresh(self, started: Moment, active: Moment, now: Moment) -> Bool {
   @clock == now
     and @limit_left == less(@plan.limit, max(now - started, 0s))
     and @notices_gone == 0
     and every rung in @rungs {
-      rung.left == rung.stage.after
+      rung.left == rung.stage.after - max(now - active, 0s)
         and rung.wait == rung.stage.after
         and rung.quick_wakes == 0
         and not rung.was_asked_for

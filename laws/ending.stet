@@ -5,6 +5,7 @@ part of proved
 pub fn nothing_extends_the_limit(
   plan: Plan<Int>,
   started: Moment,
+  last_active: Moment?,
   opened: Moment,
   calls: [Call],
   now: Moment,
@@ -13,7 +14,7 @@ pub fn nothing_extends_the_limit(
 
   claim if succeeds and plan.limit is some(limit) and now - started >= limit { result.has_ended() }
 
-  var ladder = Ladder<Int>.new(plan, opened, started)
+  var ladder = Ladder<Int>.new(plan, opened, started, last_active)
   for call in calls {
     invariant if plan.limit is some(limit) { ladder.ends_by(started, limit) }
 
@@ -161,22 +162,25 @@ pub fn only_the_limit_ends_a_session_soon_after_it_opens(
   plan: Plan<Int>,
   ending: Stage<Int>,
   started: Moment?,
+  last_active: Moment?,
   opened: Moment,
   calls: [Call],
   now: Moment,
 ) -> Status<Int> {
   proved require is_ending_of(plan, ending)
-  proved require never_goes_back(opened, calls, now) and now - opened < ending.after
+  proved require never_goes_back(opened, calls, now)
+  proved require now - min(last_active else opened, opened) < ending.after
 
   claim if succeeds and result.has_ended() { result.end?.cause == :limit }
 
-  var ladder = Ladder<Int>.new(plan, opened, started)
+  var ladder = Ladder<Int>.new(plan, opened, started, last_active)
   outlast(edit ladder, ending, calls, now)
 }
 
 pub fn the_limit_never_comes_early(
   plan: Plan<Int>,
   started: Moment,
+  last_active: Moment?,
   opened: Moment,
   calls: [Call],
   now: Moment,
@@ -185,7 +189,7 @@ pub fn the_limit_never_comes_early(
 
   claim if succeeds { result }
 
-  var ladder = Ladder<Int>.new(plan, opened, started)
+  var ladder = Ladder<Int>.new(plan, opened, started, last_active)
   spec var start = min(started, opened)
   for at, call in calls {
     invariant start <= ladder.latest_time() <= (calls.get(at)?.now else now)

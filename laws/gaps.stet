@@ -37,6 +37,22 @@ pub fn one_gap_is_like_many_ticks(
   is_same
 }
 
+// So reloading a page, or restoring a tab, gains nobody any time.
+pub fn a_window_that_joins_is_like_one_that_was_left_open(
+  plan: Plan<Int>,
+  started: Moment?,
+  last_active: Moment,
+  now: Moment,
+) -> Bool {
+  proved require (started else last_active) <= last_active <= now
+
+  claim if succeeds { result }
+
+  joined = Ladder<Int>.new(plan, now, started, last_active)
+  var open = Ladder<Int>.new(plan, last_active, started)
+  joined.status() == open.tick(now)
+}
+
 // A sibling's report is left out, since it can save a session until a call has said that it ended.
 pub fn a_call_after_a_gap_returns_the_same_stage(
   edit asleep: Ladder<Int>,

@@ -18,6 +18,7 @@ pub fn a_notice_shows_just_when_it_is_due(
   plan: Plan<Int>,
   at: Int,
   started: Moment,
+  last_active: Moment?,
   opened: Moment,
   calls: [Call],
   now: Moment,
@@ -33,7 +34,7 @@ pub fn a_notice_shows_just_when_it_is_due(
 
   claim if succeeds and result.notice is some(shown) { shown.remaining == left }
 
-  var ladder = Ladder<Int>.new(plan, opened, started)
+  var ladder = Ladder<Int>.new(plan, opened, started, last_active)
   for i, call in calls {
     invariant started <= ladder.latest_time() <= (calls.get(i)?.now else now)
     invariant plan.limit is some(limit)

@@ -8,9 +8,12 @@ fn join(
   last_active: Duration?,
   plan: Plan<Screen> = readme_plan(),
 ) -> Ladder<Screen> {
-  var ladder = Ladder<Screen>.new(plan, at(now), started.map(time => at(time)))
-  if last_active is some(time) { _ = ladder.sibling_activity([at(time)], at(now)) }
-  ladder
+  Ladder<Screen>.new(
+    plan,
+    at(now),
+    started.map(time => at(time)),
+    last_active.map(time => at(time)),
+  )
 }
 
 test "a tab that's restored after the idle ending finds the session ended" {

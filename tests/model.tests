@@ -39,6 +39,8 @@ data Setup {
   notice_count: Few,
   // How long ago the session began, if this window joins one.
   age: (Age, Nudge)?,
+  // How long ago it was last active, if the window is told.
+  idle: (Age, Nudge)?,
   roles: Roles,
   radius: Few,
   settle: Few,
@@ -160,10 +162,12 @@ type Model {
   reports: List<(Duration, Bool)> = [],
 }
 
-fn Model.begin(edit self, started: Duration? = none) {
-  @started = min(started else @now, @now)
+fn Model.begin(edit self, started: Duration? = none, last_active: Duration? = none) {
+  var active = min(last_active else @now, @now)
+  @started = min(started else active, @now)
+  if active < @started { active = @started }
   @waits = @plan.stages.map(stage => stage.after)
-  @put_off = @waits.map(wait => [@now + wait])
+  @put_off = @waits.map(wait => [active + wait])
   @asked_at = Map()
   @factors = @waits.map(_ => 1)
   @streaks = @waits.map(_ => 0)
@@ -387,9 +391,11 @@ fn compare(setup: Setup, steps: [Step]) {
   var plan = plan_of(setup)
   mend_locals(edit plan)
   started = setup.age.map(((age, nudge)) => nudge * 1us - age * unit)
-  var ladder = Ladder<Int>.new(plan, at(0s), started.map(time => at(time)))
+  active = setup.idle.map(((age, nudge)) => nudge * 1us - age * unit)
+  var ladder =
+    Ladder<Int>.new(plan, at(0s), started.map(time => at(time)), active.map(time => at(time)))
   var model = Model { plan }, clock = 0s, delay = 0s
-  model.begin(started)
+  model.begin(started, active)
   expect ladder.status() == model.status()
 
   for step in steps {
