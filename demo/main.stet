@@ -54,10 +54,13 @@ const visit: List<(Duration, Text, Event)> = [
   (15m, "a finger presses", :input(:press("finger"))),
 ]
 
-fn main() {
+fn main() { play(visit) }
+
+// Goes through the events, and then waits for the session to end.
+fn play(events: [(Duration, Text, Event)]) {
   var now = Moment.epoch()
   var ladder = Ladder<Screen>.new(plan, now)
-  for (offset, what, event) in visit {
+  for (offset, what, event) in events {
     time = Moment.epoch() + offset
     while ladder.status().next is some(next) and now + next.remaining <= time {
       now += next.remaining
@@ -83,6 +86,11 @@ fn main() {
         show(now, what, ladder.ask_for(:dimmed, now))
       }
     }
+  }
+
+  while ladder.status().next is some(next) {
+    now += next.remaining
+    show(now, "", ladder.tick(now))
   }
 }
 

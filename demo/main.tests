@@ -43,3 +43,34 @@ test "the visit goes as scripted" {
 
     """
 }
+
+fn transcript(events: [(Duration, Text, Event)]) -> Text {
+  var stdout = FakeStdout.new()
+  with Console = edit stdout { play(events) }
+  stdout.out.utf8_lossy()
+}
+
+test "with no film, turning the screen off holds nothing back" {
+  expect transcript([(5s, "screen off", :screen_off)]) == """
+    00:05  screen off                      dimmed           02:25 left (idle)
+    02:00                                  still_there      00:30 left (idle)
+    02:30                                  signed_out       00:00 left (idle)
+
+    """
+}
+
+test "nor does it once a film has ended" {
+  events: List<(Duration, Text, Event)> = [
+    (1s, "a film starts", :film_starts),
+    (2s, "it ends", :film_ends),
+    (5s, "screen off", :screen_off),
+  ]
+  expect transcript(events) == """
+    00:01  a film starts                   active           14:59 left (limit)
+    00:02  it ends                         active           02:30 left (idle)
+    00:05  screen off                      dimmed           02:27 left (idle)
+    02:02                                  still_there      00:30 left (idle)
+    02:32                                  signed_out       00:00 left (idle)
+
+    """
+}
