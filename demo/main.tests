@@ -74,3 +74,22 @@ test "nor does it once a film has ended" {
 
     """
 }
+
+type Few = List<Event> where it.size <= 8
+
+// The events are too few and too close together for the session to end among them.
+test "only a film that's playing keeps an unattended session open" (events: Few) {
+  var script = List<(Duration, Text, Event)>(), time = 0s
+  for event in events {
+    time += 15s
+    script.push((time, "", if event is :dismiss(_) { :dismiss(:closing_soon) } else { event }))
+  }
+
+  ending = transcript(script).lines().last() else panic("the end is always shown")
+  expect ending.contains("signed_out")
+  if events.last_where(event => event is :film_starts | :film_ends) is some(:film_starts) {
+    expect ending.starts_with("15:00")
+  } else {
+    expect ending.first_bytes(5) <= minutes(time + 150s)
+  }
+}
