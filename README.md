@@ -127,7 +127,8 @@ sibling window if it isn't local, and its whole wait starts again.
   report doesn't light the screen, unless the clock has been set back.
 - A hold or a notice keeps it back as usual, and its wait starts again when the hold is removed or the
   notice dismissed. To turn the screen off during a film, first replace the film's hold with one that
-  doesn't name that stage.
+  doesn't name that stage. Do that only while a film is playing, since `add_hold` would otherwise add
+  a hold that nothing removes.
 
 ## Holds
 When a hold is removed or replaced, the stages that it lets go start their waits again. A warning or

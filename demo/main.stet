@@ -58,7 +58,7 @@ fn main() { play(visit) }
 
 // Goes through the events, and then waits for the session to end.
 fn play(events: [(Duration, Text, Event)]) {
-  var now = Moment.epoch()
+  var now = Moment.epoch(), is_film_playing = false
   var ladder = Ladder<Screen>.new(plan, now)
   for (offset, what, event) in events {
     time = Moment.epoch() + offset
@@ -74,15 +74,23 @@ fn play(events: [(Duration, Text, Event)]) {
         fate = if outcome.should_deliver { "delivered" } else { "swallowed" }
         show(now, "{what} ({fate})", outcome.status)
       }
-      :film_starts =>
+      :film_starts => {
+        is_film_playing = true
         show(now, what, ladder.add_hold("film", [:dimmed, :still_there, :signed_out], now))
-      :film_ends => show(now, what, ladder.remove_hold("film", now))
+      }
+      :film_ends => {
+        is_film_playing = false
+        show(now, what, ladder.remove_hold("film", now))
+      }
       :sibling_used => show(now, what, ladder.sibling_activity([now], now))
       :dismiss(notice) => show(now, what, ladder.dismiss(notice, now))
       :hide_controls => show(now, what, ladder.ask_for(:controls_hidden, now))
       :screen_off => {
-        // A hold blocks even a stage that's asked for, so the film has to let this one go first.
-        _ = ladder.add_hold("film", [:still_there, :signed_out], now)
+        // A hold blocks even a stage that's asked for, so a film has to let this one go first.
+        if is_film_playing {
+          _ = ladder.add_hold("film", [:still_there, :signed_out], now)
+        }
+
         show(now, what, ladder.ask_for(:dimmed, now))
       }
     }
