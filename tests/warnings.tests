@@ -140,3 +140,18 @@ test "freeing the ending leaves alone a warning that will come in time" {
   _ = ladder.remove_hold("upload", at(1181s))
   expect_stages(edit ladder, [(:warned, 1480s), (:signed_out, 1481s)])
 }
+
+test "a warning that was freed with a long wait still leaves the plan's time to answer" {
+  var plan = readme_plan()
+  plan.stages[2].up_to = 12m
+  plan.stages[3].up_to = 15m
+  var ladder = Ladder<Screen>.new(plan, at(0s))
+  for time in [61s, 122s, 243s] { _ = ladder.input(:scroll, at(time)) }
+  _ = ladder.add_hold("video", [:warned, :signed_out], at(250s))
+  _ = ladder.add_hold("video", [:signed_out], at(1000s))
+  _ = ladder.input(:scroll, at(1001s))
+  status = ladder.remove_hold("video", at(1421s))
+  expect status.stage == :dimmed and status.end?.remaining == 300s
+  expect status.next == Countdown { stage: Screen.warned, remaining: 240s }
+  expect_stages(edit ladder, [(:warned, 1661s), (:signed_out, 1721s)])
+}
