@@ -106,11 +106,11 @@ pub type Ladder<Name: Owned + Copy + Equal> {
   // However the waits grow and shrink, no later stage overtakes a warning and hides it.
   claim every i, rung in @rungs {
     if rung.stage.kind is :warning | :prompt {
-      every later in @rungs[i + 1..] { rung.factor <= later.factor and rung.wait < later.wait }
+      every later in @rungs[i + 1..] { rung.factor <= later.factor and keeps_its_lead(rung, later) }
     }
   }
 
-  // Nothing puts the first warning off until the session has ended.
+  // Nothing puts the first warning off until it's too late to answer.
   claim @warns_in_time()
 
   claim every method { identical(@plan, (old self).plan) }
@@ -265,7 +265,7 @@ fn Ladder.restart_stages(edit self, role: Role) {
 
   prove every later in 0..@rungs.size {
     every i in 0..later {
-      if @rungs[i].factor <= @rungs[later].factor { @rungs[i].wait < @rungs[later].wait }
+      if @rungs[i].factor <= @rungs[later].factor { keeps_its_lead(@rungs[i], @rungs[later]) }
     }
   } by {
     a_longer_stage_stays_longer(@rungs[i], @rungs[later])

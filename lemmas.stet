@@ -117,5 +117,5 @@ proof fn a_longer_stage_stays_longer<Name: Owned>(short: Rung<Name>, long: Rung<
   require 0s < short.stage.after < long.stage.after <= long.stage.longest_wait()
   require short.stage.after <= short.stage.longest_wait() < long.stage.longest_wait()
 
-  claim if short.factor <= long.factor { short.wait < long.wait }
+  claim if short.factor <= long.factor { keeps_its_lead(short, long) }
 }

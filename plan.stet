@@ -185,6 +185,16 @@ pub spec fn Plan.first_warns_at(self, at: Int) -> Bool {
     and every earlier in 0..at { @stages[earlier].kind is not :warning | :prompt }
 }
 
+// The least that the plan leaves between a stage and the last one, however their waits grow.
+pub spec fn Plan.time_to_answer(self, at: Int) -> Duration {
+  stage = @stages.get(at) else return 0s
+  stage.least_lead_over(@stages[@stages.size - 1])
+}
+
+pub spec fn Stage.least_lead_over(self, later: Stage<Name>) -> Duration {
+  min(later.after - @after, (later.up_to else later.after) - (@up_to else @after))
+}
+
 // Whether each of the first `count` stages makes sense, by itself and after all those before it.
 spec fn Plan.is_in_order<Name: Owned + Equal>(self, count: Int) -> Bool {
   count <= @stages.size and every i in 0..count {

@@ -65,11 +65,19 @@ pub spec fn Ladder.is_last_stage_held(self) -> Bool {
   @rungs.last() is some(last) and not last.holds.is_empty()
 }
 
-// Whether the first warning or prompt is due already, or will be before an ending that isn't held.
+// Whether a later stage's wait is longer, and by as much as the plan says.
+spec fn keeps_its_lead<Name: Owned>(rung: Rung<Name>, later: Rung<Name>) -> Bool {
+  rung.wait < later.wait and later.wait - rung.wait >= rung.stage.least_lead_over(later.stage)
+}
+
+// Whether the first warning or prompt is due already, or will leave the plan's time to answer
+// before an ending that isn't held.
 spec fn Ladder.warns_in_time(self) -> Bool {
   if @idle_left() is some(left) {
     every at, rung in @rungs {
-      if @plan.first_warns_at(at) { rung.left <= 0s or rung.left < left }
+      if @plan.first_warns_at(at) {
+        rung.left <= 0s or left - rung.left >= @plan.time_to_answer(at)
+      }
     }
   }
 }

@@ -2,8 +2,8 @@
 
 part of proved
 
-// At the last moment of such a session, the stage is the first warning or prompt, or one that
-// covers it.
+// For all of the plan's time to answer, up to the last moment of such a session, the stage is the
+// first warning or prompt, or one that covers it.
 pub fn an_idle_session_is_warned_before_it_ends(
   edit ladder: Ladder<Int>,
   warning: Int,
@@ -13,7 +13,9 @@ pub fn an_idle_session_is_warned_before_it_ends(
   proved require now >= ladder.latest_time()
   proved require ladder.status().end is some(end)
     and end.cause is :idle
-    and end.remaining - 1us == now - ladder.latest_time()
+    and 0s
+      < end.remaining - (now - ladder.latest_time())
+      <= ladder.given_plan().time_to_answer(warning)
 
   spec stages = (old ladder).given_plan().stages
   claim not result.has_ended()
