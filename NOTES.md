@@ -19,7 +19,7 @@ None.
    the next.
 9. Someone who's present can dismiss or answer any stage but the ending.
 10. Before a session ends for idleness, the plan's first warning or prompt comes due, unless a hold
-    is on it to the end.
+    is on it to the end. It leaves the plan's time to answer, unless a hold keeps it back.
 11. Once a notice is due, it shows on a screen that isn't dark until it's dismissed, a later one
     comes due, or the session ends.
 12. A notice's coming or going never moves the session's end.

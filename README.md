@@ -135,8 +135,9 @@ When a hold is removed or replaced, the stages that it lets go start their waits
 a prompt does so only if the ending was held just before that call, or the plan has no ending.
 Otherwise it comes when it would have without that hold, and at once if that time has passed.
 
-The waits can shrink while the ending is held. If freeing the ending would then bring it no later
-than the first warning or prompt, that stage is brought forward to one wait from the call.
+The waits can shrink while the ending is held. If freeing the ending would then leave less time between
+the first warning or prompt and the end than the difference between their present waits, that stage
+is brought forward to one wait from the call. The end doesn't move.
 
 ## Notices
 A notice says "save now" some time `before` the limit. It isn't a stage, and shows beside whichever
@@ -218,8 +219,9 @@ longer in real time, and putting it right again counts as time passing.
   earlier, and from the last presence that counted, here or in a sibling. With no presence, reports or
   hold on the ending, the session ends just when `end.remaining` said.
 - Before a session ends for idleness, the plan's first warning or prompt comes due, unless a hold is
-  on it to the end. This doesn't promise time to read it: it may come only a moment before the end,
-  or be covered by a later stage.
+  on it to the end. While no hold is on it, it's due for all of the plan's time to answer: the gap
+  between its `after` and the ending's, or between their longest waits if that's less. A later stage
+  may still cover it.
 
 **Delivery**
 - A press is swallowed exactly when the screen is dark or ended, was so at the previous call, or is
@@ -284,7 +286,7 @@ longer in real time, and putting it right again counts as time passing.
 **Holds, waits and plans**
 - Until the session ends, a hold is on exactly the stages that it names, and none of them shows, until
   it's removed or replaced. Adding or removing it leaves other holds, and the timers of other stages,
-  alone, except to bring forward a first warning that would come too late. The stages that it lets go
+  alone, except to bring forward a first warning that would leave too little time. The stages that it lets go
   wait as [Holds](#holds) says.
 - Enough quick wakes in a row at least double a stage's next wait, one more at least triples it, and
   so on until `up_to`. That the wait stays that long after more input is only tested.

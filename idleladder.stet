@@ -427,8 +427,10 @@ fn Ladder.set_hold(edit self, hold: Str, blocks: [Name], now: Moment) -> Status<
   }
 
   spec held = @rungs
-  keep_warning_ahead(edit @rungs)
+  if not is_ending_coming { keep_warning_ahead(edit @rungs) }
   prove every i, rung in @rungs { is_due(rung, 0s) == is_due(held[i], 0s) }
+  prove every i, rung in @rungs { is_still_asked_for(rung, aged.rungs[i], 0s) }
+  prove @remembers_asking(old self)
   prove every i, was in old @rungs {
     aged.is_due_with_hold(aged.rungs[i], now, hold, blocks)
       == (old self).is_due_with_hold(was, now, hold, blocks)
@@ -438,18 +440,17 @@ fn Ladder.set_hold(edit self, hold: Str, blocks: [Name], now: Moment) -> Status<
     held[i].left == (old self).left_with_hold(was, @rungs[i], now, hold)
   }
 
-  prove every i, rung in @rungs { rung.left == @in_time(i, held[i].left) }
+  prove every i, rung in @rungs { rung.left == @in_time(i, held[i].left, old self) }
   @status()
 }
 
-// The waits can shrink while the ending is held. Once it's freed, it might then overtake a warning
-// that's still counting down a longer one.
+// The waits can shrink while the ending is held. Once it's freed, it might then leave too little
+// time to answer a warning that's still counting down a longer one.
 fn keep_warning_ahead<Name: Owned>(edit rungs: [Rung<Name>]) {
   first = rungs.find_where(rung => rung.stage.kind is :warning | :prompt) else return
   last = rungs[rungs.size - 1]
-  if last.stage.kind is :ending and not last.is_held() and last.left <= rungs[first].left {
-    rungs[first].shorten()
-  }
+  is_too_close = last.left - rungs[first].left < last.wait - rungs[first].wait
+  if last.stage.kind is :ending and not last.is_held() and is_too_close { rungs[first].shorten() }
 }
 
 // Takes a notice away for the rest of the session, and the dark stages begin their waits again.

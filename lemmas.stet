@@ -30,6 +30,21 @@ internal proof fn Ladder.the_stages_due_decide_the_stage(self, other: Ladder<Nam
   }
 }
 
+internal spec fn Ladder.has_same_timers(self, other: Ladder<Name>) -> Bool {
+  identical(@plan, other.plan)
+    and @limit_left == other.limit_left
+    and @notices_gone == other.notices_gone
+    and every i, rung in @rungs { rung.has_only_aged(other.rungs[i], 0s) }
+}
+
+internal proof fn Ladder.the_timers_decide_the_status(self, other: Ladder<Name>) {
+  require @has_same_timers(other)
+
+  claim @status() == other.status()
+
+  prove identical(@rungs, other.rungs)
+}
+
 // Whether the same stages are due in both, except that this one may have one more.
 internal spec fn Ladder.adds_only(self, name: Name, other: Ladder<Name>) -> Bool {
   identical(@plan, other.plan)

@@ -106,13 +106,17 @@ spec fn Ladder.differs_only_by_hold(self, before: Ladder<Name>, hold: Str, now: 
       and @rungs[i].wait == was.wait
       and @rungs[i].quick_wakes == was.quick_wakes
       and has_same_other_holds(@rungs[i], was, hold)
-      and @rungs[i].left == @in_time(i, before.left_with_hold(was, @rungs[i], now, hold))
+      and @rungs[i].left == @in_time(i, before.left_with_hold(was, @rungs[i], now, hold), before)
   }
 }
 
-// A countdown that would leave the first warning too late for the ending gives way to its wait.
-spec fn Ladder.in_time(self, at: Int, left: Duration) -> Duration {
-  if @plan.first_warns_at(at) and @idle_left() is some(end) and end <= left {
+// The first warning's countdown gives way to its wait, if the ending has just been freed and would
+// follow it by less than the difference between their waits.
+spec fn Ladder.in_time(self, at: Int, left: Duration, before: Ladder<Name>) -> Duration {
+  if @plan.first_warns_at(at)
+      and before.is_last_stage_held()
+      and @idle_left() is some(end)
+      and end - left < @rungs[@rungs.size - 1].wait - @rungs[at].wait {
     min(left, @rungs[at].wait)
   } else {
     left

@@ -232,7 +232,7 @@ pub fn an_idle_session_ends_when_its_countdown_said(
 
     spec was_idle = was_idle and is_idle(ladder, call, now, ending)
     make(edit ladder, call)
-    prove if was_idle { not ladder.is_last_stage_held() }
+    prove if was_idle { not ladder.is_last_stage_held() } by { cases call.event }
     prove if was_idle { ladder.is_over_at(now) == has_run_out }
   }
 

@@ -53,7 +53,10 @@ pub fn jitter_does_no_more_than_a_tick(
 
   var untouched = copy ladder
   outcome = ladder.input(:move(here), now)
-  outcome.counted_as is :ignored and outcome.status == untouched.tick(now)
+  ticked = untouched.tick(now)
+  prove outcome.counted_as is :ignored
+  proof ladder.the_timers_decide_the_status(untouched)
+  outcome.counted_as is :ignored and outcome.status == ticked
 }
 
 // Whatever it did before, and however often it has reported that same position since.

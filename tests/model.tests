@@ -355,7 +355,11 @@ fn Model.hold(edit self, name: Either, blocks: Blocks) {
 
   @holds[name] = blocks
   first = @plan.stages.find_where(stage => stage.kind is :warning | :prompt) else return
-  if @is_idle_over(@due(first)) { @put_off[first] = [@now + @waits[first]] }
+  ending = @plan.stages.find_where(stage => stage.kind is :ending) else return
+  if is_ending_free or @is_held(ending) { return }
+  if @due(ending) - @due(first) < @waits[ending] - @waits[first] {
+    @put_off[first] = [min(@due(first), @now + @waits[first])]
+  }
 }
 
 fn Model.dismiss(edit self, name: Int) {

@@ -1,4 +1,4 @@
-// Nobody is signed out for idleness before their warning has come due.
+// Nobody is signed out for idleness before their warning has left them time to answer.
 import idleladder { Countdown, End, Ladder }
 import ./kiosk { Screen, at, readme_plan }
 
@@ -128,17 +128,31 @@ fn ladder_with_a_long_countdown() -> Ladder<Screen> {
   ladder
 }
 
-test "a freed ending doesn't overtake a warning that's counting down a longer wait" {
+test "a freed ending doesn't overtake or crowd a warning that's counting down a longer wait" {
   var ladder = ladder_with_a_long_countdown()
-  freed = each(1020s, 1180s)
+  freed = each(1020s, 1180s, 1181s, 1240s - 1us)
   _ = ladder.remove_hold("upload", at(freed))
   expect_stages(edit ladder, [(:warned, freed + 240s), (:signed_out, freed + 300s)])
 }
 
 test "freeing the ending leaves alone a warning that will come in time" {
   var ladder = ladder_with_a_long_countdown()
-  _ = ladder.remove_hold("upload", at(1181s))
-  expect_stages(edit ladder, [(:warned, 1480s), (:signed_out, 1481s)])
+  freed = each(1240s, 1300s)
+  _ = ladder.remove_hold("upload", at(freed))
+  expect_stages(edit ladder, [(:warned, 1480s), (:signed_out, freed + 300s)])
+}
+
+test "a hold's call leaves the warning alone unless it frees the ending" {
+  var plan = readme_plan()
+  plan.stages[2].up_to = 8m
+  plan.stages[3].up_to = 8m + 10s
+  var ladder = Ladder<Screen>.new(plan, at(0s))
+
+  // The waits grow until they're only 10s apart, and then a slow wake shortens them again.
+  for time in [61s, 122s, 250s] { _ = ladder.input(:scroll, at(time)) }
+  _ = ladder.add_hold("menu", [:bare], at(251s))
+  _ = ladder.remove_hold("menu", at(252s))
+  expect_stages(edit ladder, [(:warned, 602s), (:signed_out, 612s)])
 }
 
 test "a warning that was freed with a long wait still leaves the plan's time to answer" {
