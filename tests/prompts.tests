@@ -61,3 +61,45 @@ test "confirming is too late once the session has ended" {
   var ladder = prompting_ladder()
   expect ladder.input(:confirm, at(300s)).status.has_ended()
 }
+
+fn last_call_plan() -> Plan<Text> {
+  Plan {
+    awake: "active",
+    stages: [
+      Stage { name: "still there?", kind: :prompt, after: 240s },
+      Stage { name: "last call", kind: :warning, after: 270s, up_to: 14m },
+      Stage { name: "signed out", kind: :ending, after: 300s, up_to: 15m },
+    ],
+  }
+}
+
+// When each change of stage comes, if nothing happens after the latest call, which was at `since`.
+fn changes(ladder: Ladder<Text>, since: Duration) -> List<Duration> {
+  var left_alone = copy ladder, now = since, times = List<Duration>()
+  while left_alone.status().next is some(next) {
+    now += next.remaining
+    _ = left_alone.tick(at(now))
+    times.push(now)
+  }
+
+  times
+}
+
+test "quick presses that take a warning off the prompt earn a longer wait" {
+  var ladder = Ladder<Text>.new(last_call_plan(), at(0s))
+  for time in [271s, 543s] {
+    status = ladder.input(:press("a"), at(time)).status
+    expect status.stage == "still there?" and status.end?.remaining == 29s
+    _ = ladder.input(:confirm, at(time + 1s))
+  }
+
+  expect changes(ladder, 544s) == [784s, 1084s, 1144s]
+}
+
+test "a slow press that takes it off loses the longer wait" {
+  var ladder = Ladder<Text>.new(last_call_plan(), at(0s))
+  for time in [271s, 542s] { _ = ladder.input(:confirm, at(time)) }
+  _ = ladder.input(:press("a"), at(1112s))
+  _ = ladder.input(:confirm, at(1113s))
+  expect changes(ladder, 1113s) == [1353s, 1383s, 1413s]
+}
