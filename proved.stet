@@ -9,6 +9,7 @@ part laws/ending
 part laws/gaps
 part laws/holds
 part laws/notices
+part laws/patience
 part laws/presence
 part laws/siblings
 part laws/warnings

@@ -52,6 +52,12 @@ pub spec fn Ladder.timer_at(self, at: Int, now: Moment) -> Duration {
 
 pub spec fn Ladder.quick_wakes(self, at: Int) -> Int? { @rungs.get(at)?.quick_wakes }
 
+// Whether this stage's wait has run out by `now`, and nothing keeps it back.
+pub spec fn Ladder.has_come_by_itself(self, at: Int, now: Moment) -> Bool {
+  passed = @time_until(now)
+  @rungs.get(at) is some(rung) and not rung.was_asked_for and can_show(rung, passed, @is_kept_lit(passed))
+}
+
 // Whether asking brought this stage at `time`, and its wait hasn't started again since.
 pub spec fn Ladder.was_asked_for_at(self, at: Int, time: Moment) -> Bool {
   @rungs.get(at) is some(rung) and rung.was_asked_for and rung.left == time - @clock

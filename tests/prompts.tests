@@ -1,4 +1,4 @@
-import idleladder { Input, Ladder, Plan, Stage }
+import idleladder { Input, Kind, Ladder, Patience, Plan, Stage }
 import ./kiosk { Screen, at }
 
 // The prompt comes at 240s, the screen goes off behind it at 270s, and the session ends at 300s.
@@ -102,4 +102,27 @@ test "a slow press that takes it off loses the longer wait" {
   _ = ladder.input(:press("a"), at(1112s))
   _ = ladder.input(:confirm, at(1113s))
   expect changes(ladder, 1113s) == [1353s, 1383s, 1413s]
+}
+
+// Someone comes back just after one of the changes of stage, or a while after.
+data Visit { change: Change, is_quick: Bool }
+type Change = Int where 0 <= it <= 5
+
+// A stage can have its longer wait from any stage before it, and loses it along with that one.
+test "presses through a warning change no wait that confirming gives" (visits: [Visit; 12]) {
+  kinds: List<Kind> = [:dark, :prompt, :warning, :dark, :warning, :quiet, :ending]
+  var plan = Plan<Text> { awake: "active", stages: [], patience: Patience { wakes: each(1, 2) } }
+  for i, kind in kinds {
+    plan.stages.push(Stage { name: "{i}", kind, after: (i + 1) * 20s, up_to: (i + 1) * 60s })
+  }
+
+  var ladder = Ladder<Text>.new(plan, at(0s)), now = 0s
+  for visit in visits {
+    now = changes(ladder, now)[visit.change] + if visit.is_quick { 1s } else { 10s }
+    var pressed = copy ladder
+    _ = ladder.input(:confirm, at(now))
+    if visit.change < 2 { continue }
+    for input in [Input.scroll, :press("a"), :confirm] { _ = pressed.input(input, at(now)) }
+    expect changes(pressed, now) == changes(ladder, now)
+  }
 }
