@@ -69,6 +69,11 @@ None.
 - No activity brings a stage sooner, even when a slow wake has just shortened its wait.
 - Input that only wakes can earn a longer wait. That leaves the end where it was, but the later stages
   grow to match at the next presence, as far as their own `up_to`.
+- A warning that's woken under a prompt counts down its longer wait at once, and so do the quiet and
+  dark stages and the warnings after it. The rest grow only at the next presence, so not if a sibling
+  dismisses the prompt.
+- That wake also takes back each longer wait that confirming is by then bound to lose, even the prompt's
+  or the ending's. Their timers run on.
 - Only this window's own input earns a longer wait, and `new_session` forgets it.
 - If the limit and the idle ending fall together, the cause is the limit.
 - A notice that comes due just as the session ends never shows. A dark stage that comes due together

@@ -91,6 +91,10 @@ A stage with `up_to` waits longer for someone who keeps waking it. Two wakes in 
 of the stage beginning, double its wait, a third triples it, and so on until `up_to`. Later stages
 grow with it, as far as their own `up_to`. A slow wake resets it. `plan.patience` sets those numbers.
 
+Input that takes a warning off an unconfirmed prompt is a wake of that warning, quick or slow as usual.
+It moves neither the prompt nor the end. Once the person confirms, the warning and the later stages
+have the waits that the wake left them.
+
 ## Joining a session
 Keep two times where every window of the session can read them: when it started, and its last
 activity. Set both when a session begins, and set the second to `now` whenever an input counts as
@@ -289,9 +293,13 @@ longer in real time, and putting it right again counts as time passing.
   alone, except to bring forward a first warning that would leave too little time. The stages that it lets go
   wait as [Holds](#holds) says.
 - Enough quick wakes in a row at least double a stage's next wait, one more at least triples it, and
-  so on until `up_to`. That the wait stays that long after more input is only tested.
+  so on until `up_to`. A slow wake ends the run. Any input that puts off a stage that had come by
+  itself is such a wake, including one that takes a warning off a prompt.
+- After presence, such as confirming, each stage's wait is at least as long as its own run has earned,
+  and stretched as far as any earlier stage's run has, up to its `up_to`.
 - No timer is ever set for longer than its stage's `up_to`, or its `after` if it has none. A warning or
-  a prompt always has a shorter wait than the stages after it.
+  a prompt always has a shorter wait than the stages after it, though a warning that's taken off a
+  prompt can count down its longer wait before they have theirs.
 - A plan is refused only for one of the reasons in `PlanError`, and always for those. Each session
   starts with the plan's usual waits, and no holds or dismissals.
 - No index or sum goes out of range, apart from the count of quick wakes, which is checked at run time.
@@ -305,10 +313,10 @@ longer in real time, and putting it right again counts as time passing.
 - That a repeated report moves no stage before the ending, and how reports more than 1s ahead count
   after the clock is set back.
 - That reports from the future are forgotten once they're too old to matter.
-- That a longer wait outlasts other input, including input under a notice and the wake of a stage that
-  was asked for.
-- That a wait grows no faster than described, that a slow wake shortens it again, and that later stages
-  grow with it.
+- That a longer wait outlasts input that only wakes, and that later stages grow with it before there's
+  presence.
+- That a wait grows no faster than described, and that a slow wake shortens it again, including one that
+  takes a warning off a prompt.
 - Which `cause` is given when both are possible, and which `PlanError` a bad plan gets.
 
 All of that is tested by examples. All but `PlanError` and forgetting is also compared with a plain

@@ -37,6 +37,10 @@ pub data Stage<Name: Owned> {
 
 pub fn Stage.longest_wait(self) -> Duration { @up_to else @after }
 
+internal fn Stage.stretched_wait(self, factor: Int) -> Duration {
+  min(@after * factor, @longest_wait())
+}
+
 // Tells people that the limit is near. It shows beside whichever stage does.
 pub data Notice<Name: Owned> {
   name: Name,

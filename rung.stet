@@ -83,10 +83,14 @@ pub fn Rung.ask_for(edit self) {
 // Cuts short a countdown that's left from a longer wait.
 pub fn Rung.shorten(edit self) { @left = min(@left, @wait) }
 
+// Waking a stage that was asked for says nothing about whether it comes too soon.
+fn Rung.came_by_itself(self, has_notice: Bool) -> Bool {
+  @is_reached(has_notice) and not @was_asked_for
+}
+
 // Learns from an input that restarts this stage, which is a wake if the stage had been reached.
-// Waking one that was asked for says nothing about whether it comes too soon.
 pub fn Rung.note_input(edit self, patience: Patience, has_notice: Bool) {
-  if @was_asked_for or not @is_reached(has_notice) { return }
+  if not @came_by_itself(has_notice) { return }
   if -@left > patience.within {
     @quick_wakes = 0
   } else if @stage.after * @earned_factor(patience) < @stage.longest_wait() {
@@ -99,11 +103,29 @@ pub fn Rung.earned_factor(self, patience: Patience) -> Int {
   max(@quick_wakes - patience.wakes + 2, 1)
 }
 
+// The same, unless it's now too late to wake this stage quickly, so that its next wake loses that.
+pub fn Rung.lasting_factor(self, patience: Patience, has_notice: Bool) -> Int {
+  is_lost = @came_by_itself(has_notice) and -@left > patience.within
+  if is_lost { 1 } else { @earned_factor(patience) }
+}
+
 pub fn Rung.stretch(edit self, factor: Int) {
   require factor >= 1
 
   @factor = factor
-  @wait = min(@stage.after * factor, @stage.longest_wait())
+  @wait = @stage.stretched_wait(factor)
+}
+
+// Starts the wait again, and for this once makes it at least that many times the usual one.
+pub fn Rung.put_off(edit self, factor: Int) {
+  proved require 0s < @stage.after <= @stage.longest_wait()
+
+  claim @left >= max(old @left, @wait)
+    and @left >= min(@stage.after * factor, @stage.longest_wait())
+  claim if factor <= @factor { @left == max(old @left, @wait) }
+
+  @restart()
+  @left = max(@left, @stage.stretched_wait(factor))
 }
 
 pub fn Rung.add_hold(edit self, hold: Str) { @holds.add(hold) }
@@ -124,9 +146,13 @@ pub fn Rung.remove_hold(edit self, hold: Str, is_ending_coming: Bool) {
 }
 
 pub spec fn Rung.has_only_aged(self, was: Rung<Name>, time: Duration) -> Bool {
+  @has_run_on(was, time) and @wait == was.wait and @factor == was.factor
+}
+
+// The same, except that its next wait may have become shorter.
+pub spec fn Rung.has_run_on(self, was: Rung<Name>, time: Duration) -> Bool {
   @left == was.left - time
-    and @wait == was.wait
-    and @factor == was.factor
+    and @wait <= was.wait
     and @quick_wakes == was.quick_wakes
     and @was_asked_for == was.was_asked_for
     and identical(@holds, was.holds)

@@ -55,7 +55,9 @@ pub spec fn Ladder.quick_wakes(self, at: Int) -> Int? { @rungs.get(at)?.quick_wa
 // Whether this stage's wait has run out by `now`, and nothing keeps it back.
 pub spec fn Ladder.has_come_by_itself(self, at: Int, now: Moment) -> Bool {
   passed = @time_until(now)
-  @rungs.get(at) is some(rung) and not rung.was_asked_for and can_show(rung, passed, @is_kept_lit(passed))
+  @rungs.get(at) is some(rung)
+    and not rung.was_asked_for
+    and can_show(rung, passed, @is_kept_lit(passed))
 }
 
 // Whether asking brought this stage at `time`, and its wait hasn't started again since.
@@ -319,7 +321,7 @@ spec fn Ladder.is_due_with_hold(
 }
 
 // The stages that this input restarts have their whole wait ahead of them. For the rest, nothing
-// has happened but the time up to `now`.
+// has happened but the time up to `now`, except that waking a warning may shorten their next waits.
 spec fn Ladder.restarted_only_by(
   self,
   role: Role,
@@ -328,20 +330,69 @@ spec fn Ladder.restarted_only_by(
   is_unconfirmed: Bool,
 ) -> Bool {
   @rungs.size == before.rungs.size and every i, was in before.rungs {
-    if wakes(role, was.stage.kind) or (is_unconfirmed and before.covers_prompt(i, now)) {
+    if wakes(role, was.stage.kind) {
       @rungs[i].left == max(@rungs[i].wait, was.left - before.time_until(now))
         and not @rungs[i].was_asked_for
         and identical(@rungs[i].holds, was.holds)
+    } else if is_unconfirmed and before.covers_prompt(i, now) {
+      is_put_off(@rungs, i, was, before.time_until(now), @plan.patience)
+    } else if is_unconfirmed and before.has_warning_over_prompt(now) {
+      @rungs[i].has_run_on(was, before.time_until(now))
     } else {
       @rungs[i].has_only_aged(was, before.time_until(now))
     }
   }
 }
 
-spec fn Ladder.learned_from(self, role: Role, before: Ladder<Name>, now: Moment) -> Bool {
+spec fn Ladder.has_warning_over_prompt(self, now: Moment) -> Bool {
+  any at, rung in @rungs { @covers_prompt(at, now) and is_due(rung, @time_until(now)) }
+}
+
+// Whether a warning has its whole wait ahead of it, and more only if it or an earlier warning has
+// earned more.
+spec fn is_put_off<Name: Owned>(
+  rungs: [Rung<Name>],
+  at: Int,
+  was: Rung<Name>,
+  passed: Duration,
+  patience: Patience,
+) -> Bool {
+  rung = rungs.get(at) else return false
+  restarted = max(rung.wait, was.left - passed)
+  rung.left >= restarted
+    and identical(rung.holds, was.holds)
+    and (rung.left == restarted or any earlier in 0..=at {
+      rungs[earlier].stage.kind is :warning and rungs[earlier].earned_factor(patience) > rung.factor
+    })
+}
+
+spec fn Ladder.learned_from(
+  self,
+  role: Role,
+  before: Ladder<Name>,
+  now: Moment,
+  is_unconfirmed: Bool,
+) -> Bool {
   passed = before.time_until(now)
+  is_kept_lit = before.is_kept_lit(passed)
   @rungs.size == before.rungs.size and every i, was in before.rungs {
-    has_learned(@rungs[i], was, role, passed, before.is_kept_lit(passed), @plan.patience)
+    if is_unconfirmed and before.covers_prompt(i, now) {
+      has_learned(@rungs[i], was, @rungs[i].left, passed, is_kept_lit, @plan.patience)
+    } else if wakes(role, was.stage.kind) {
+      has_learned(@rungs[i], was, @rungs[i].wait, passed, is_kept_lit, @plan.patience)
+    } else {
+      @rungs[i].quick_wakes == was.quick_wakes
+    }
+  }
+}
+
+// Whether each stage is stretched as far as its own quick wakes have earned, and those of every
+// stage before it.
+spec fn has_earned_waits<Name: Owned>(rungs: [Rung<Name>], patience: Patience) -> Bool {
+  every at, rung in rungs {
+    every earlier in 0..=at {
+      rung.factor >= rungs[earlier].quick_wakes - patience.wakes + 2
+    }
   }
 }
 
@@ -351,19 +402,19 @@ spec fn Ladder.learned_from(self, role: Role, before: Ladder<Name>, now: Moment)
 spec fn has_learned<Name: Owned>(
   rung: Rung<Name>,
   was: Rung<Name>,
-  role: Role,
+  next_wait: Duration,
   passed: Duration,
   is_kept_lit: Bool,
   patience: Patience,
 ) -> Bool {
-  if was.was_asked_for or not (wakes(role, was.stage.kind) and can_show(was, passed, is_kept_lit)) {
+  if was.was_asked_for or not can_show(was, passed, is_kept_lit) {
     rung.quick_wakes == was.quick_wakes
   } else if passed - was.left > patience.within {
     rung.quick_wakes == 0
   } else {
-    rung.wait == (was.stage.up_to else was.stage.after)
+    next_wait == (was.stage.up_to else was.stage.after)
       or (rung.quick_wakes == was.quick_wakes + 1
-        and rung.wait >= was.stage.after * (rung.quick_wakes - patience.wakes + 2))
+        and next_wait >= was.stage.after * (rung.quick_wakes - patience.wakes + 2))
   }
 }
 

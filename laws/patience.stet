@@ -2,8 +2,8 @@
 
 part of proved
 
-// Any input that puts off a stage that had come by itself is a wake of it, whatever the stage's kind
-// and whatever the input counted as.
+// Any input that puts off a stage that had come by itself is a wake of it, whatever the stage's
+// kind and whatever the input counted as.
 pub fn a_quick_wake_earns_a_longer_wait_and_a_slow_one_ends_the_run(
   edit ladder: Ladder<Int>,
   at: Int,

@@ -302,32 +302,73 @@ fn Model.count(edit self, input: Input) -> Role {
   prompts = @plan.stages.filter(stage => stage.kind is :prompt and @is_reached(stage.name, @now))
   if role is :presence and input is not :confirm and not prompts.is_empty() {
     role = :wake_only
-    for i, stage in copy @plan.stages {
-      if stage.kind is :warning and prompts.any(prompt => prompt.after < stage.after) {
-        @put_off[i].push(@now + @waits[i])
-      }
-    }
+    @uncover(
+      @plan.stages.filter(stage => stage.kind is :warning and stage.after > prompts[0].after)
+    )
   }
 
   for i, stage in copy @plan.stages {
     if role is :wake_only and stage.kind is not :quiet | :dark { continue }
-    if @is_reached(i, @now) and not @was_asked_for(i) {
-      @streaks[i] = if @now - @due(i) <= @plan.patience.within { @streaks[i] + 1 } else { 0 }
-    }
-
-    usual = stage.after
-    longest = stage.up_to else stage.after
-    var earned = 1
-    for wake in 1..=@streaks[i] {
-      if wake >= @plan.patience.wakes and usual * earned < longest { earned += 1 }
-    }
-
-    @factors[i] = max(earned, @factors[..i].max() else 1)
-    @waits[i] = min(usual * @factors[i], longest)
+    @wake(i)
+    @stretch(i, max(max(@earned(i), @lasting(i - 1)), @factors[..i].max() else 1))
     @put_off[i].push(@now + @waits[i])
   }
 
   role
+}
+
+// Takes these warnings off a prompt. No other timer moves, and no wait grows before it's confirmed.
+fn Model.uncover(edit self, warnings: [Stage<Int>]) {
+  if warnings.any(warning => @is_reached(warning.name, @now)) {
+    for i in 0..@plan.stages.size { @stretch(i, min(@factors[i], @lasting(i))) }
+  }
+
+  for warning in warnings { @wake(warning.name) }
+  for i, warning in warnings {
+    @put_off[warning.name].push(@now + @waits[warning.name])
+    for earlier in warnings[..=i] {
+      @put_off[warning.name].push(@now + stretched(warning, @earned(earlier.name)))
+    }
+  }
+}
+
+// The stage's run of quick wakes, if input restarted it now.
+fn Model.streak_if_woken(self, stage: Int) -> Int {
+  if not @is_reached(stage, @now) or @was_asked_for(stage) { return @streaks[stage] }
+  if @now - @due(stage) <= @plan.patience.within { @streaks[stage] + 1 } else { 0 }
+}
+
+fn Model.wake(edit self, stage: Int) { @streaks[stage] = @streak_if_woken(stage) }
+
+fn Model.earned(self, stage: Int) -> Int {
+  given = @plan.stages[stage]
+  var earned = 1
+  for wake in 1..=@streaks[stage] {
+    if wake >= @plan.patience.wakes and given.after * earned < (given.up_to else given.after) {
+      earned += 1
+    }
+  }
+
+  earned
+}
+
+// The most that any stage up to this one has earned, and wouldn't lose if it were woken now.
+fn Model.lasting(self, last: Int) -> Int {
+  var most = 1
+  for stage in 0..=last {
+    if @streak_if_woken(stage) > 0 { most = max(most, @earned(stage)) }
+  }
+
+  most
+}
+
+fn Model.stretch(edit self, stage: Int, factor: Int) {
+  @factors[stage] = factor
+  @waits[stage] = stretched(@plan.stages[stage], factor)
+}
+
+fn stretched(stage: Stage<Int>, factor: Int) -> Duration {
+  min(stage.after * factor, stage.up_to else stage.after)
 }
 
 fn Model.hear(edit self, report: Duration, was_over: Bool) {
@@ -491,4 +532,25 @@ test "it agrees with the model on plans that have notices" (setup: Setup, steps:
   notice_count = max(setup.notice_count, 1)
   unused = min(setup.unused, most_stages - 2)
   compare(Setup { ..setup, has_ending: true, has_limit: true, notice_count, unused }, steps)
+}
+
+// Few setups have a warning after a prompt, and few histories wake it.
+test "it agrees with the model on a warning after a prompt" (
+  setup: Setup,
+  prompt: Few,
+  rounds: [(Few, Nudge, Step); 40],
+) {
+  var drafts = setup.drafts, steps = List<Step>()
+  drafts[prompt].look = :prompt
+  drafts[prompt + 1].look = :warning
+  for (changes, nudge, step) in rounds {
+    for _ in 0..changes {
+      steps.push(Step { action: :wait_for_next_stage(nudge), pause: 0 })
+      steps.push(Step { action: :tick, pause: 0 })
+    }
+
+    steps.extend([Step { action: :press(:a), pause: step.pause }, step])
+  }
+
+  compare(Setup { ..setup, drafts, unused: 0 }, steps)
 }

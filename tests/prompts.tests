@@ -104,6 +104,26 @@ test "a slow press that takes it off loses the longer wait" {
   expect changes(ladder, 1113s) == [1353s, 1383s, 1413s]
 }
 
+test "a press that wakes a warning doesn't let an old report put off the end" {
+  var ladder = Ladder<Text>.new(last_call_plan(), at(0s))
+  _ = ladder.input(:confirm, at(271s))
+  _ = ladder.sibling_activity([at(280s)], at(280s))
+  _ = ladder.input(:press("a"), at(551s))
+  expect ladder.sibling_activity([at(280s)], at(552s)).end?.remaining == 28s
+}
+
+test "the warning and a dark stage after it wait longer even before anyone confirms" {
+  var plan = last_call_plan()
+  plan.stages[2] = Stage { name: "off", kind: :dark, after: 300s, up_to: 15m }
+  var ladder = Ladder<Text>.new(plan, at(0s))
+  for time in [271s, 542s] { _ = ladder.input(:press("a"), at(time)) }
+  expect changes(ladder, 542s) == [1082s, 1142s]
+  _ = ladder.input(:press("a"), at(550s))
+  expect changes(ladder, 550s) == [1090s, 1150s]
+  _ = ladder.input(:press("a"), at(1100s))
+  expect changes(ladder, 1100s) == [1370s, 1400s]
+}
+
 // Someone comes back just after one of the changes of stage, or a while after.
 data Visit { change: Change, is_quick: Bool }
 type Change = Int where 0 <= it <= 5
