@@ -50,7 +50,9 @@ pub fn a_window_that_joins_is_like_one_that_was_left_open(
 
   joined = Ladder<Int>.new(plan, now, started, last_active)
   var open = Ladder<Int>.new(plan, last_active, started)
-  joined.status() == open.tick(now)
+  status = open.tick(now)
+  proof joined.the_timers_decide_the_status(open)
+  joined.status() == status
 }
 
 // A sibling's report is left out, since it can save a session until a call has said that it ended.
