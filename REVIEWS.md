@@ -1,4 +1,7 @@
 # Reviews
+Each review describes the commit that it names. Both bugs below have since been fixed, and so have the
+gaps about a drift of 3 units every 0.9s, a warning that lasts a second, a restored tab and the demo's
+"Screen off".
 
 ## 2027-01-08, of d7682e8
 One bug. Examples use README.md's plan unless they say otherwise, and times count from the session's
