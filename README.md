@@ -239,8 +239,8 @@ longer in real time, and putting it right again counts as time passing.
   a notice, given all the time since the previous call.
 - One long gap gives the same status from `tick` as any number of ticks along the way, and the same
   stage from `input`, `add_hold`, `remove_hold`, `dismiss` and `ask_for`.
-- A window that joins with the last activity counts each stage's usual wait from then. It has the
-  status of one that was opened at that time and left alone.
+- A window that joins with the last activity counts each stage's usual wait from then. If that was
+  between the start and now, it has the status of one that was opened at that time and left alone.
 - If nothing happens, the stage and the notice stay the same until `next.remaining` is up, and are
   then `next.stage` and `next.notice`.
 
@@ -290,8 +290,8 @@ longer in real time, and putting it right again counts as time passing.
 **Holds, waits and plans**
 - Until the session ends, a hold is on exactly the stages that it names, and none of them shows, until
   it's removed or replaced. Adding or removing it leaves other holds, and the timers of other stages,
-  alone, except to bring forward a first warning that would leave too little time. The stages that it lets go
-  wait as [Holds](#holds) says.
+  alone, except to bring forward a first warning that would leave too little time. The stages that it
+  lets go wait as [Holds](#holds) says.
 - Enough quick wakes in a row at least double a stage's next wait, one more at least triples it, and
   so on until `up_to`. A slow wake ends the run. Any input that puts off a stage that had come by
   itself is such a wake, including one that takes a warning off a prompt.
