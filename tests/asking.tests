@@ -1,10 +1,7 @@
-import idleladder { Countdown, End, Ladder, NotQuietOrDark, Plan, Point, Stage }
+import idleladder { Countdown, End, Ladder, NotQuietOrDark, Point, Stage }
 import ./kiosk { Screen, at }
 
-// README.md's plan, with its notices.
-fn player() -> Ladder<Screen> {
-  Ladder<Screen>.new(Plan { ..kiosk.notice_plan(), limit: 8h }, at(0s))
-}
+fn player() -> Ladder<Screen> { Ladder<Screen>.new(kiosk.readme_plan(), at(0s)) }
 
 fn coming(stage: Screen, remaining: Duration) -> Countdown<Screen> {
   Countdown { stage, remaining }
@@ -13,21 +10,21 @@ fn coming(stage: Screen, remaining: Duration) -> Countdown<Screen> {
 test "the stage comes at once, and the others come when they would have" {
   var ladder = player()
   status = ladder.ask_for(:dimmed, at(1s))
-  expect status.stage == :dimmed and status.next == coming(:warned, 239s)
+  expect status.stage == :dimmed and status.next == coming(:warning, 239s)
   expect status.end?.remaining == 299s
   expect ladder.tick(at(3s)).stage == :dimmed
-  expect ladder.tick(at(240s)).stage == :warned
+  expect ladder.tick(at(240s)).stage == :warning
   ended = ladder.tick(at(300s))
   expect ended.stage == :signed_out and ended.end == End { cause: :idle, remaining: 0s }
 }
 
 test "a press on a quiet stage that was asked for is delivered" {
   var ladder = player()
-  status = ladder.ask_for(:bare, at(1s))
-  expect status.stage == :bare and status.next == coming(:dimmed, 59s)
+  status = ladder.ask_for(:controls_hidden, at(1s))
+  expect status.stage == :controls_hidden and status.next == coming(:dimmed, 59s)
   press = ladder.input(:press("a"), at(2s))
   expect press.should_deliver
-  expect press.status.stage == :active and press.status.next == coming(:bare, 3s)
+  expect press.status.stage == :active and press.status.next == coming(:controls_hidden, 3s)
 }
 
 test "a press on a dark one is swallowed with its release, and a new session forgets the asking" {
@@ -36,7 +33,7 @@ test "a press on a dark one is swallowed with its release, and a new session for
   expect not ladder.input(:press("a"), at(20s)).should_deliver
   expect not ladder.input(:release("a"), at(20.1s)).should_deliver
   status = ladder.tick(at(23s))
-  expect status.stage == :bare and status.next == coming(:dimmed, 57s)
+  expect status.stage == :controls_hidden and status.next == coming(:dimmed, 57s)
   expect ladder.ask_for(:dimmed, at(30s)).stage == :dimmed
   expect ladder.new_session(at(32s)).stage == :active
 }
@@ -62,32 +59,32 @@ test "someone who comes back in a sibling window wakes it" {
   var ladder = player()
   _ = ladder.ask_for(:dimmed, at(10s))
   status = ladder.sibling_activity([at(30s)], at(30s))
-  expect status.stage == :bare and status.next == coming(:dimmed, 60s)
+  expect status.stage == :controls_hidden and status.next == coming(:dimmed, 60s)
   expect status.end?.remaining == 300s
 }
 
 test "only time passes if the stage is due already, or the session has ended" {
   var ladder = player()
   status = ladder.ask_for(:dimmed, at(250s))
-  expect status.stage == :warned and status.next == coming(:signed_out, 50s)
+  expect status.stage == :warning and status.next == coming(:signed_out, 50s)
   expect ladder.ask_for(:dimmed, at(300s)).stage == :signed_out
 }
 
 test "any name but a quiet or dark stage's is refused, and no time passes" {
   var ladder = player()
   _ = ladder.tick(at(10s))
-  name: Screen = each(:warned, :signed_out, :active, :closing)
+  name: Screen = each(:warning, :signed_out, :active, :closing)
   expect ladder.ask_for(name, at(20s)) fails NotQuietOrDark {}
-  expect ladder.status().stage == :bare and ladder.status().next == coming(:dimmed, 50s)
+  expect ladder.status().stage == :controls_hidden and ladder.status().next == coming(:dimmed, 50s)
 }
 
 test "a hold still blocks the stage, and its removal starts the wait again" {
   var ladder = player()
   _ = ladder.add_hold("film", [:dimmed], at(1s))
-  expect ladder.ask_for(:dimmed, at(10s)).stage == :bare
+  expect ladder.ask_for(:dimmed, at(10s)).stage == :controls_hidden
   expect ladder.input(:move(Point { x: 0, y: 0 }), at(11s)).should_deliver
   status = ladder.remove_hold("film", at(20s))
-  expect status.stage == :bare and status.next == coming(:dimmed, 60s)
+  expect status.stage == :controls_hidden and status.next == coming(:dimmed, 60s)
   expect ladder.ask_for(:dimmed, at(20s)).stage == :dimmed
 }
 
@@ -95,17 +92,17 @@ test "a notice keeps the stage back, and its dismissal starts the wait again" {
   var ladder = Ladder<Screen>.new(kiosk.notice_plan(), at(590s), started: at(0s))
   _ = ladder.ask_for(:dimmed, at(each(595s, 605s)))
   status = ladder.tick(at(610s))
-  expect status.stage == :bare and status.notice?.name == :closing_soon
+  expect status.stage == :controls_hidden and status.notice?.name == :closing_soon
   expect ladder.dismiss(:closing_soon, at(620s)).next == coming(:dimmed, 60s)
 }
 
 test "a stage that comes after a prompt covers it, until someone wakes the screen" {
   var plan = kiosk.plan()
-  plan.stages[1] = Stage { name: :warned, kind: :prompt, after: 240s }
+  plan.stages[1] = Stage { name: :warning, kind: :prompt, after: 240s }
   plan.stages[2] = Stage { name: :dimmed, kind: :dark, after: 270s }
   var ladder = Ladder<Screen>.new(plan, at(0s))
   expect ladder.ask_for(:dimmed, at(1s)).next == coming(:signed_out, 299s)
-  expect ladder.input(:press("a"), at(250s)).status.stage == :warned
+  expect ladder.input(:press("a"), at(250s)).status.stage == :warning
 }
 
 test "turning the screen off and on again earns no longer wait" {
@@ -116,7 +113,7 @@ test "turning the screen off and on again earns no longer wait" {
   }
 
   status = ladder.tick(at(40s))
-  expect status.stage == :bare and status.next == coming(:dimmed, 51s)
+  expect status.stage == :controls_hidden and status.next == coming(:dimmed, 51s)
 }
 
 // Two quick wakes have earned dimmed a wait of 2m, which began at 122s.
@@ -132,7 +129,7 @@ test "nor does it lose one, even after the stage would have come by itself" {
   woken = each(150s, 243s, 300s)
   _ = ladder.input(:scroll, at(woken))
   status = ladder.tick(at(woken + 10s))
-  expect status.stage == :bare and status.next == coming(:dimmed, 110s)
+  expect status.stage == :controls_hidden and status.next == coming(:dimmed, 110s)
 }
 
 test "a run of quick wakes carries on past it" {
@@ -195,13 +192,13 @@ test "a late report of later activity wakes it, from when that happened" {
   var ladder = player()
   _ = ladder.ask_for(:dimmed, at(10s))
   status = ladder.sibling_activity([at(10s + 1us), at(5s)], at(30s))
-  expect status.stage == :bare and status.next == coming(:dimmed, 40s + 1us)
+  expect status.stage == :controls_hidden and status.next == coming(:dimmed, 40s + 1us)
 }
 
 test "no sibling wakes a local stage" {
   var ladder = player()
-  _ = ladder.ask_for(:bare, at(1s))
-  expect ladder.sibling_activity([at(2s)], at(2s)).stage == :bare
+  _ = ladder.ask_for(:controls_hidden, at(1s))
+  expect ladder.sibling_activity([at(2s)], at(2s)).stage == :controls_hidden
 }
 
 test "a sibling can still wake it after the clock is set back" {

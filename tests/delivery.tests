@@ -109,7 +109,7 @@ test "a press aimed at a dark screen is swallowed if something else has only jus
   _ = match each(0..4) {
     0 => ladder.tick(now)
     1 => ladder.sibling_activity([now], now)
-    2 => ladder.add_hold("call", [:dimmed, :warned], now)
+    2 => ladder.add_hold("call", [:dimmed, :warning], now)
     else => ladder.new_session(now)
   }
 

@@ -1,58 +1,58 @@
 import idleladder { Countdown, End, UnknownStage }
 import ./kiosk { Screen, at }
 
-const video: List<Screen> = [:dimmed, :warned, :signed_out]
+const video: List<Screen> = [:dimmed, :warning, :signed_out]
 
 test "a video lets the controls hide, and blocks the rest" {
   var ladder = kiosk.ladder()
   _ = ladder.add_hold("video", video, at(0s))
   status = ladder.tick(at(2h))
-  expect status.stage == :bare and status.next is none and status.end is none
+  expect status.stage == :controls_hidden and status.next is none and status.end is none
 }
 
 test "stages after a blocked one still come on time" {
   var ladder = kiosk.ladder()
   _ = ladder.add_hold("slides", [:dimmed], at(0s))
   status = ladder.tick(at(100s))
-  expect status.stage == :bare
-  expect status.next == Countdown { stage: Screen.warned, remaining: 140s }
+  expect status.stage == :controls_hidden
+  expect status.next == Countdown { stage: Screen.warning, remaining: 140s }
   expect ladder.tick(at(300s)).has_ended()
 }
 
 test "a hold leaves a stage that's already showing" {
   var ladder = kiosk.ladder()
-  expect ladder.add_hold("video", video, at(100s)).stage == :bare
+  expect ladder.add_hold("video", video, at(100s)).stage == :controls_hidden
 }
 
 test "when a film ends, the blocked stages wait in full" {
   var ladder = kiosk.ladder()
   _ = ladder.add_hold("video", video, at(0s))
   status = ladder.remove_hold("video", at(2h))
-  expect status.stage == :bare and status.end?.remaining == 300s
+  expect status.stage == :controls_hidden and status.end?.remaining == 300s
   expect status.next == Countdown { stage: Screen.dimmed, remaining: 60s }
 }
 
 test "a stage is blocked until its last hold is removed" {
   var ladder = kiosk.ladder()
   _ = ladder.add_hold("video", video, at(0s))
-  _ = ladder.add_hold("upload", [:warned, :signed_out], at(0s))
+  _ = ladder.add_hold("upload", [:warning, :signed_out], at(0s))
   _ = ladder.remove_hold("video", at(1h))
   expect ladder.tick(at(2h)).stage == :dimmed
   _ = ladder.remove_hold("upload", at(2h))
-  expect ladder.tick(at(2h + 240s)).stage == :warned
+  expect ladder.tick(at(2h + 240s)).stage == :warning
 }
 
 test "a hold replaces one of the same name" {
   var ladder = kiosk.ladder()
   _ = ladder.add_hold("player", video, at(0s))
-  _ = ladder.add_hold("player", [:warned, :signed_out], at(1h))
+  _ = ladder.add_hold("player", [:warning, :signed_out], at(1h))
   expect ladder.tick(at(2h)).stage == :dimmed
   expect ladder.remove_hold("player", at(2h)).end?.remaining == 300s
 }
 
 test "removing a hold that isn't there restarts nothing" {
   var ladder = kiosk.ladder()
-  expect ladder.remove_hold("video", at(250s)).stage == :warned
+  expect ladder.remove_hold("video", at(250s)).stage == :warning
 }
 
 test "a hold doesn't extend the limit" {

@@ -53,7 +53,7 @@ test "a bump of the desk doesn't dismiss the warning" {
   var ladder = ladder_with_a_stopped_pointer()
   bump = ladder.input(to(105, 0), at(290s))
   expect bump.counted_as == :ignored
-  expect bump.status.stage == :warned and bump.status.end?.remaining == 11s
+  expect bump.status.stage == :warning and bump.status.end?.remaining == 11s
 }
 
 test "a move away from where the pointer stopped does" {

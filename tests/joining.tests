@@ -26,7 +26,7 @@ test "a tab that's restored after the idle ending finds the session ended" {
 
 test "a window can begin with the warning, and a press answers it" {
   var ladder = join(290s, started: 0s, last_active: 40s)
-  expect ladder.status().stage == :warned and ladder.status().end?.remaining == 50s
+  expect ladder.status().stage == :warning and ladder.status().end?.remaining == 50s
   press = ladder.input(:press("a"), at(291s))
   expect press.should_deliver and press.status.end?.remaining == 300s
 }
@@ -38,7 +38,7 @@ test "a window that begins dark swallows the press that wakes it, with its relea
 }
 
 test "a local stage counts from the last activity too" {
-  expect join(13s, started: 0s, last_active: 10s).status().stage == :bare
+  expect join(13s, started: 0s, last_active: 10s).status().stage == :controls_hidden
 }
 
 test "activity in the future counts as now" {

@@ -4,7 +4,7 @@ import ./kiosk { Screen, at }
 // A session in which a film has been playing since 1s.
 fn watching() -> Ladder<Screen> {
   var ladder = Ladder<Screen>.new(kiosk.notice_plan(), at(0s))
-  _ = ladder.add_hold("film", [:dimmed, :warned, :signed_out], at(1s))
+  _ = ladder.add_hold("film", [:dimmed, :warning, :signed_out], at(1s))
   _ = ladder.tick(at(10s))
   ladder
 }
@@ -23,11 +23,11 @@ fn coming(stage: Screen, notice: Screen?, remaining: Duration) -> Countdown<Scre
 
 test "someone who's watching a film gets each notice, and none after the end" {
   var ladder = watching()
-  expect ladder.status().stage == :bare and ladder.status().notice is none
-  expect ladder.status().next == coming(:bare, :closing_soon, 590s)
+  expect ladder.status().stage == :controls_hidden and ladder.status().notice is none
+  expect ladder.status().next == coming(:controls_hidden, :closing_soon, 590s)
   expect ladder.tick(at(600s - 1us)).notice is none
   expect ladder.tick(at(600s)).notice == shown(:closing_soon, 600s)
-  expect ladder.status().next == coming(:bare, :closing, 540s)
+  expect ladder.status().next == coming(:controls_hidden, :closing, 540s)
   expect ladder.tick(at(1140s)).notice == shown(:closing, 60s)
   expect ladder.status().next == coming(:signed_out, none, 60s)
   status = ladder.tick(at(1200s))
@@ -52,7 +52,7 @@ test "setting the clock back neither puts a notice off nor hides it" {
   var ladder = watching()
   _ = ladder.tick(at(590s))
   expect ladder.tick(at(100s)).notice is none
-  expect ladder.status().next == coming(:bare, :closing_soon, 10s)
+  expect ladder.status().next == coming(:controls_hidden, :closing_soon, 10s)
   expect ladder.tick(at(110s)).notice == shown(:closing_soon, 600s)
   expect ladder.tick(at(0s)).notice == shown(:closing_soon, 600s)
 }
@@ -64,7 +64,7 @@ test "no input, report or hold moves a notice" {
     0 => ladder.input(:press("a"), at(now)).status
     1 => ladder.input(:confirm, at(now)).status
     2 => ladder.sibling_activity([at(now)], at(now))
-    3 => ladder.add_hold("all", [:bare, :dimmed, :warned, :signed_out], at(now))
+    3 => ladder.add_hold("all", [:controls_hidden, :dimmed, :warning, :signed_out], at(now))
     else => ladder.remove_hold("film", at(now))
   }
 
@@ -80,11 +80,11 @@ test "a window that joins late starts with the notice, and no hold can name it" 
 }
 
 test "the countdown to a stage keeps the notice that's showing" {
-  expect joined(700s).status().next == coming(:bare, :closing_soon, 3s)
+  expect joined(700s).status().next == coming(:controls_hidden, :closing_soon, 3s)
 }
 
 test "a stage and a notice that come together share a countdown" {
-  expect joined(597s).status().next == coming(:bare, :closing_soon, 3s)
+  expect joined(597s).status().next == coming(:controls_hidden, :closing_soon, 3s)
 }
 
 test "a notice that's due just as the session ends is never counted down to" {
@@ -104,19 +104,19 @@ fn lit_by_a_notice() -> Ladder<Screen> {
 test "a notice lights a dark screen, and the other stages come on time" {
   var ladder = joined(500s)
   dark = ladder.tick(at(560s))
-  expect dark.stage == :dimmed and dark.next == coming(:bare, :closing_soon, 40s)
+  expect dark.stage == :dimmed and dark.next == coming(:controls_hidden, :closing_soon, 40s)
   lit = ladder.tick(at(600s))
-  expect lit.stage == :bare and lit.notice == shown(:closing_soon, 600s)
+  expect lit.stage == :controls_hidden and lit.notice == shown(:closing_soon, 600s)
   expect lit.end == End { cause: :idle, remaining: 200s }
-  expect lit.next == coming(:warned, :closing_soon, 140s)
+  expect lit.next == coming(:warning, :closing_soon, 140s)
   ended = ladder.tick(at(800s))
   expect ended.stage == :signed_out and ended.end?.cause == :idle and ended.notice is none
 }
 
 test "a dark stage that's due together with a notice doesn't come" {
   var ladder = joined(540s)
-  expect ladder.tick(at(550s)).next == coming(:bare, :closing_soon, 50s)
-  expect ladder.tick(at(600s)).stage == :bare
+  expect ladder.tick(at(550s)).next == coming(:controls_hidden, :closing_soon, 50s)
+  expect ladder.tick(at(600s)).stage == :controls_hidden
 }
 
 test "a notice uncovers a warning that a later dark stage was hiding" {
@@ -152,7 +152,7 @@ test "a notice that comes on a lit screen swallows nothing" {
 test "dismissing a notice restarts the dark stage, and no other" {
   var ladder = lit_by_a_notice()
   status = ladder.dismiss(:closing_soon, at(650s))
-  expect status.stage == :bare and status.notice is none
+  expect status.stage == :controls_hidden and status.notice is none
   expect status.next == coming(:dimmed, none, 60s)
   expect status.end == End { cause: :idle, remaining: 150s }
 }
@@ -172,7 +172,7 @@ test "a dismissal that comes too early does nothing" {
 test "a later notice still comes after a dismissal" {
   var ladder = watching()
   status = ladder.dismiss(:closing_soon, at(600s))
-  expect status.notice is none and status.next == coming(:bare, :closing, 540s)
+  expect status.notice is none and status.next == coming(:controls_hidden, :closing, 540s)
   expect ladder.tick(at(1140s)).notice == shown(:closing, 60s)
 }
 
@@ -217,7 +217,7 @@ test "a hold and a notice each keep the screen lit without the other" {
     ladder.dismiss(:closing_soon, at(620s))
   }
 
-  expect ladder.tick(at(700s)).stage == :bare
+  expect ladder.tick(at(700s)).stage == :controls_hidden
 }
 
 test "input under a notice isn't a quick wake of the dark stage" {

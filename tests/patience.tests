@@ -56,7 +56,7 @@ test "later stages that have room grow with it" {
 test "input that only wakes earns a longer wait, but doesn't put off the end" {
   var reader = reader(warning_up_to: 10m, ending_up_to: 11m)
   for _ in 0..2 { _ = reader.wake_after(1s, :hint) }
-  expect reader.ladder.tick(at(239s)).stage == :bare
+  expect reader.ladder.tick(at(239s)).stage == :controls_hidden
   expect reader.ladder.tick(at(300s)).has_ended()
 }
 
@@ -69,7 +69,7 @@ test "a longer wait that hints earned reaches the ending only once someone is pr
 
 test "a hint doesn't let a dark stage overtake a warning whose wait has grown" {
   var plan = kiosk.plan()
-  plan.stages[1] = Stage { name: :warned, kind: :warning, after: 240s, up_to: 480s }
+  plan.stages[1] = Stage { name: :warning, kind: :warning, after: 240s, up_to: 480s }
   plan.stages[2] = Stage { name: :dimmed, kind: :dark, after: 270s, up_to: 540s }
   plan.stages[3].up_to = 600s
   var ladder = Ladder<Screen>.new(plan, at(0s))
@@ -78,11 +78,11 @@ test "a hint doesn't let a dark stage overtake a warning whose wait has grown" {
   if each(false, true) {
     _ = ladder.sibling_activity([at(900s)], at(900s))
   } else {
-    _ = ladder.add_hold("video", [:warned, :dimmed, :signed_out], at(500s))
+    _ = ladder.add_hold("video", [:warning, :dimmed, :signed_out], at(500s))
     _ = ladder.remove_hold("video", at(900s))
   }
 
-  expect ladder.tick(at(900s + 480s)).stage == :warned
+  expect ladder.tick(at(900s + 480s)).stage == :warning
   expect ladder.tick(at(900s + 540s)).stage == :dimmed
 }
 

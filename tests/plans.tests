@@ -9,7 +9,7 @@ test "a plan needs neither an ending nor any stages" {
 
 test "no name is used twice" {
   var plan = kiosk.plan()
-  plan.stages[2].name = each(:active, :bare)
+  plan.stages[2].name = each(:active, :controls_hidden)
   expect plan.check() fails :repeated_name(2)
 }
 

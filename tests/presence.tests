@@ -13,12 +13,12 @@ test "a hint or a repeating key lights the screen, but the end comes on time" {
   outcome = ladder.input(each(Input.hint, Input.repeat("a")), at(200s))
   expect outcome.counted_as == :wake_only and outcome.status.stage == :active
   expect outcome.status.end == End { cause: :idle, remaining: 100s }
-  expect ladder.tick(at(210s)).next == Countdown { stage: Screen.warned, remaining: 30s }
+  expect ladder.tick(at(210s)).next == Countdown { stage: Screen.warning, remaining: 30s }
 }
 
 test "only presence dismisses the warning" {
   var ladder = kiosk.ladder()
-  expect ladder.input(:hint, at(250s)).status.stage == :warned
+  expect ladder.input(:hint, at(250s)).status.stage == :warning
   expect ladder.input(:press("a"), at(251s)).status.stage == :active
 }
 
@@ -31,7 +31,7 @@ test "a release wakes nothing" {
 test "the developer chooses what a scroll and a hint count as" {
   roles = Roles { scroll: :ignored, hint: :presence }
   var ladder = Ladder<Screen>.new(Plan { ..kiosk.plan(), roles }, at(0s))
-  expect ladder.input(:scroll, at(250s)).status.stage == :warned
+  expect ladder.input(:scroll, at(250s)).status.stage == :warning
   expect ladder.input(:hint, at(251s)).status.stage == :active
 }
 

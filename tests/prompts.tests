@@ -14,7 +14,7 @@ test "a prompt stays up while someone clicks its buttons" {
   var ladder = prompting_ladder()
   outcome = ladder.input(:press("mouse"), at(250s))
   expect outcome.should_deliver and outcome.counted_as == :wake_only
-  expect outcome.status.stage == :warned and outcome.status.end?.remaining == 50s
+  expect outcome.status.stage == :warning and outcome.status.end?.remaining == 50s
 }
 
 test "confirming dismisses a prompt" {
@@ -36,7 +36,7 @@ test "a press puts off a prompt that hasn't appeared" {
 test "waking a dark screen reveals the prompt behind it" {
   var ladder = prompting_ladder()
   outcome = ladder.input(:press("a"), at(280s))
-  expect not outcome.should_deliver and outcome.status.stage == :warned
+  expect not outcome.should_deliver and outcome.status.stage == :warning
 }
 
 test "presence dismisses a warning that hides the prompt, but only confirming puts off the end" {

@@ -4,14 +4,14 @@ import ./kiosk { Screen, at, readme_plan }
 test "a sibling's activity counts from when it happened" {
   var ladder = kiosk.ladder()
   status = ladder.sibling_activity([at(220s)], at(250s))
-  expect status.stage == :bare and status.end?.remaining == 270s
+  expect status.stage == :controls_hidden and status.end?.remaining == 270s
 }
 
 test "a local stage ignores siblings" {
   var plan = kiosk.plan()
   plan.stages[0].is_local = true
   var ladder = Ladder<Screen>.new(plan, at(0s))
-  expect ladder.sibling_activity([at(100s)], at(100s)).stage == :bare
+  expect ladder.sibling_activity([at(100s)], at(100s)).stage == :controls_hidden
 }
 
 test "an old or repeated report changes nothing" {

@@ -23,17 +23,17 @@ test "the countdown to the end runs from the start" {
 
 test "a long gap skips the stages in between" {
   var ladder = kiosk.ladder()
-  expect ladder.tick(at(299s)).stage == :warned
+  expect ladder.tick(at(299s)).stage == :warning
   expect ladder.tick(at(24h * 365 * 10_000)).stage == :signed_out
 }
 
 test "any call that isn't activity finds the stage that a long gap led to" {
   var ladder = kiosk.ladder()
-  (gap, stage) = each((60s, Screen.dimmed), (299s, Screen.warned), (9h, Screen.signed_out))
+  (gap, stage) = each((60s, Screen.dimmed), (299s, Screen.warning), (9h, Screen.signed_out))
   status = match each(0..4) {
     0 => ladder.input(:release("a"), at(gap)).status
     1 => ladder.sibling_activity([at(0s)], at(gap))
-    2 => ladder.add_hold("menu", [:bare], at(gap))
+    2 => ladder.add_hold("menu", [:controls_hidden], at(gap))
     else => ladder.remove_hold("menu", at(gap))
   }
 
@@ -49,7 +49,10 @@ test "a plan without an ending rests on its last stage" {
 }
 
 test "a ladder isn't made from a bad plan" {
-  expect Ladder<Screen>.new(Plan { ..kiosk.plan(), awake: :bare }, at(0s)) fails :repeated_name(0)
+  expect Ladder<Screen>.new(
+    Plan { ..kiosk.plan(), awake: :controls_hidden },
+    at(0s),
+  ) fails :repeated_name(0)
 }
 
 test "the limit ends the session ahead of the stages" {

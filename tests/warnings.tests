@@ -23,23 +23,23 @@ test "a local warning comes before a local ending, whatever a sibling reports" {
   for stage in [2, 3] { plan.stages[stage].is_local = true }
   var ladder = Ladder<Screen>.new(plan, at(0s))
   _ = ladder.sibling_activity([at(200s)], at(200s))
-  expect_stages(edit ladder, [(:warned, 240s), (:signed_out, 300s)])
+  expect_stages(edit ladder, [(:warning, 240s), (:signed_out, 300s)])
 }
 
 test "a hold that's long gone doesn't put off the warning" {
   var ladder = readme_ladder()
-  _ = ladder.add_hold("menu", [:warned], at(61s))
+  _ = ladder.add_hold("menu", [:warning], at(61s))
   status = ladder.remove_hold("menu", at(62s))
   expect status.stage == :dimmed and status.end == End { cause: :idle, remaining: 238s }
-  expect status.next == Countdown { stage: Screen.warned, remaining: 178s }
-  expect_stages(edit ladder, [(:warned, 240s), (:signed_out, 300s)])
+  expect status.next == Countdown { stage: Screen.warning, remaining: 178s }
+  expect_stages(edit ladder, [(:warning, 240s), (:signed_out, 300s)])
 }
 
 test "a warning that's freed after its time comes at once" {
   var ladder = readme_ladder()
-  _ = ladder.add_hold("slides", [:dimmed, :warned], at(1s))
+  _ = ladder.add_hold("slides", [:dimmed, :warning], at(1s))
   status = ladder.remove_hold("slides", at(270s))
-  expect status.stage == :warned and status.end?.remaining == 30s
+  expect status.stage == :warning and status.end?.remaining == 30s
   outcome = ladder.input(:press("a"), at(280s))
   expect outcome.should_deliver
   expect outcome.status.stage == :active and outcome.status.end?.remaining == 300s
@@ -47,56 +47,56 @@ test "a warning that's freed after its time comes at once" {
 
 test "a warning that's freed along with the ending waits in full" {
   var ladder = readme_ladder()
-  _ = ladder.add_hold("video", [:dimmed, :warned, :signed_out], at(1s))
+  _ = ladder.add_hold("video", [:dimmed, :warning, :signed_out], at(1s))
   _ = ladder.remove_hold("video", at(600s))
-  expect_stages(edit ladder, [(:dimmed, 660s), (:warned, 840s), (:signed_out, 900s)])
+  expect_stages(edit ladder, [(:dimmed, 660s), (:warning, 840s), (:signed_out, 900s)])
 }
 
 test "a warning with two holds waits from the removal of the one that held the ending" {
   var ladder = readme_ladder()
-  _ = ladder.add_hold("A", [:warned, :signed_out], at(1s))
-  _ = ladder.add_hold("B", [:warned], at(1s))
+  _ = ladder.add_hold("A", [:warning, :signed_out], at(1s))
+  _ = ladder.add_hold("B", [:warning], at(1s))
   _ = ladder.remove_hold("A", at(100s))
   _ = ladder.remove_hold("B", at(200s))
-  expect_stages(edit ladder, [(:warned, 340s), (:signed_out, 400s)])
+  expect_stages(edit ladder, [(:warning, 340s), (:signed_out, 400s)])
 }
 
 test "a prompt comes at once when its hold is replaced after its time" {
   var plan = readme_plan()
   plan.stages[2].kind = :prompt
   var ladder = Ladder<Screen>.new(plan, at(0s))
-  _ = ladder.add_hold("slides", [:warned], at(1s))
+  _ = ladder.add_hold("slides", [:warning], at(1s))
   status = ladder.add_hold("slides", [:dimmed], at(250s))
-  expect status.stage == :warned and status.end?.remaining == 50s
+  expect status.stage == :warning and status.end?.remaining == 50s
 }
 
 test "a freed warning waits in full while another hold is on the ending" {
   var ladder = readme_ladder()
   _ = ladder.add_hold("upload", [:signed_out], at(1s))
-  _ = ladder.add_hold("menu", [:warned], at(1s))
+  _ = ladder.add_hold("menu", [:warning], at(1s))
   _ = ladder.remove_hold("menu", at(100s))
-  expect_stages(edit ladder, [(:warned, 340s)])
+  expect_stages(edit ladder, [(:warning, 340s)])
 }
 
 test "a freed warning waits in full if the plan has no ending" {
   var plan = kiosk.plan()
   plan.stages.truncate(3)
   var ladder = Ladder<Screen>.new(plan, at(0s))
-  _ = ladder.add_hold("menu", [:warned], at(1s))
+  _ = ladder.add_hold("menu", [:warning], at(1s))
   _ = ladder.remove_hold("menu", at(100s))
-  expect_stages(edit ladder, [(:warned, 340s)])
+  expect_stages(edit ladder, [(:warning, 340s)])
 }
 
 test "a hold that moves from the warning to the ending doesn't put off the warning" {
   var ladder = readme_ladder()
-  _ = ladder.add_hold("menu", [:warned], at(1s))
+  _ = ladder.add_hold("menu", [:warning], at(1s))
   _ = ladder.add_hold("menu", [:signed_out], at(100s))
-  expect_stages(edit ladder, [(:warned, 240s)])
+  expect_stages(edit ladder, [(:warning, 240s)])
 }
 
 test "a hold that stays on the warning lets the session end unwarned" {
   var ladder = readme_ladder()
-  _ = ladder.add_hold("menu", [:warned], at(1s))
+  _ = ladder.add_hold("menu", [:warning], at(1s))
   expect ladder.tick(at(60s)).next == Countdown { stage: Screen.signed_out, remaining: 240s }
   expect ladder.remove_hold("menu", at(300s)).has_ended()
 }
@@ -107,7 +107,7 @@ test "a wake is quick if it comes soon after a late warning was freed" {
   plan.stages[3].up_to = 10m
   plan.patience.wakes = 1
   var ladder = Ladder<Screen>.new(plan, at(0s))
-  _ = ladder.add_hold("menu", [:warned], at(1s))
+  _ = ladder.add_hold("menu", [:warning], at(1s))
   _ = ladder.remove_hold("menu", at(270s))
   (wake, end) = each((275s, 10m), (275s + 1us, 5m))
   expect ladder.input(:scroll, at(wake)).status.end?.remaining == end
@@ -122,7 +122,7 @@ fn ladder_with_a_long_countdown() -> Ladder<Screen> {
   var ladder = Ladder<Screen>.new(plan, at(0s))
   for time in [61s, 122s] { _ = ladder.input(:scroll, at(time)) }
   _ = ladder.add_hold("upload", [:signed_out], at(123s))
-  _ = ladder.add_hold("menu", [:warned], at(123s))
+  _ = ladder.add_hold("menu", [:warning], at(123s))
   _ = ladder.remove_hold("menu", at(1000s))
   _ = ladder.input(:scroll, at(1010s))
   ladder
@@ -132,14 +132,14 @@ test "a freed ending doesn't overtake or crowd a warning that's counting down a 
   var ladder = ladder_with_a_long_countdown()
   freed = each(1020s, 1180s, 1181s, 1240s - 1us)
   _ = ladder.remove_hold("upload", at(freed))
-  expect_stages(edit ladder, [(:warned, freed + 240s), (:signed_out, freed + 300s)])
+  expect_stages(edit ladder, [(:warning, freed + 240s), (:signed_out, freed + 300s)])
 }
 
 test "freeing the ending leaves alone a warning that will come in time" {
   var ladder = ladder_with_a_long_countdown()
   freed = each(1240s, 1300s)
   _ = ladder.remove_hold("upload", at(freed))
-  expect_stages(edit ladder, [(:warned, 1480s), (:signed_out, freed + 300s)])
+  expect_stages(edit ladder, [(:warning, 1480s), (:signed_out, freed + 300s)])
 }
 
 test "a hold's call leaves the warning alone unless it frees the ending" {
@@ -150,9 +150,9 @@ test "a hold's call leaves the warning alone unless it frees the ending" {
 
   // The waits grow until they're only 10s apart, and then a slow wake shortens them again.
   for time in [61s, 122s, 250s] { _ = ladder.input(:scroll, at(time)) }
-  _ = ladder.add_hold("menu", [:bare], at(251s))
+  _ = ladder.add_hold("menu", [:controls_hidden], at(251s))
   _ = ladder.remove_hold("menu", at(252s))
-  expect_stages(edit ladder, [(:warned, 602s), (:signed_out, 612s)])
+  expect_stages(edit ladder, [(:warning, 602s), (:signed_out, 612s)])
 }
 
 test "a warning that was freed with a long wait still leaves the plan's time to answer" {
@@ -161,11 +161,11 @@ test "a warning that was freed with a long wait still leaves the plan's time to 
   plan.stages[3].up_to = 15m
   var ladder = Ladder<Screen>.new(plan, at(0s))
   for time in [61s, 122s, 243s] { _ = ladder.input(:scroll, at(time)) }
-  _ = ladder.add_hold("video", [:warned, :signed_out], at(250s))
+  _ = ladder.add_hold("video", [:warning, :signed_out], at(250s))
   _ = ladder.add_hold("video", [:signed_out], at(1000s))
   _ = ladder.input(:scroll, at(1001s))
   status = ladder.remove_hold("video", at(1421s))
   expect status.stage == :dimmed and status.end?.remaining == 300s
-  expect status.next == Countdown { stage: Screen.warned, remaining: 240s }
-  expect_stages(edit ladder, [(:warned, 1661s), (:signed_out, 1721s)])
+  expect status.next == Countdown { stage: Screen.warning, remaining: 240s }
+  expect_stages(edit ladder, [(:warning, 1661s), (:signed_out, 1721s)])
 }
