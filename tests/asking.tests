@@ -1,14 +1,8 @@
-import idleladder { Countdown, End, Ladder, NotQuietOrDark, Point, Stage }
-import ./kiosk { Screen, at }
-
-fn player() -> Ladder<Screen> { Ladder<Screen>.new(kiosk.readme_plan(), at(0s)) }
-
-fn coming(stage: Screen, remaining: Duration) -> Countdown<Screen> {
-  Countdown { stage, remaining }
-}
+import idleladder { End, Ladder, NotQuietOrDark, Point, Stage }
+import ./kiosk { Screen, at, coming, join, notice_plan, readme_ladder }
 
 test "the stage comes at once, and the others come when they would have" {
-  var ladder = player()
+  var ladder = readme_ladder()
   status = ladder.ask_for(:dimmed, at(1s))
   expect status.stage == :dimmed and status.next == coming(:warning, 239s)
   expect status.end?.remaining == 299s
@@ -19,7 +13,7 @@ test "the stage comes at once, and the others come when they would have" {
 }
 
 test "a press on a quiet stage that was asked for is delivered" {
-  var ladder = player()
+  var ladder = readme_ladder()
   status = ladder.ask_for(:controls_hidden, at(1s))
   expect status.stage == :controls_hidden and status.next == coming(:dimmed, 59s)
   press = ladder.input(:press("a"), at(2s))
@@ -28,7 +22,7 @@ test "a press on a quiet stage that was asked for is delivered" {
 }
 
 test "a press on a dark one is swallowed with its release, and a new session forgets the asking" {
-  var ladder = player()
+  var ladder = readme_ladder()
   _ = ladder.ask_for(:dimmed, at(10s))
   expect not ladder.input(:press("a"), at(20s)).should_deliver
   expect not ladder.input(:release("a"), at(20.1s)).should_deliver
@@ -39,7 +33,7 @@ test "a press on a dark one is swallowed with its release, and a new session for
 }
 
 test "the press that turned the screen off gets its release, which doesn't wake it" {
-  var ladder = player()
+  var ladder = readme_ladder()
   expect ladder.input(:press("off"), at(10s)).should_deliver
   _ = ladder.ask_for(:dimmed, at(10s))
   release = ladder.input(:release("off"), at(10.1s))
@@ -47,7 +41,7 @@ test "the press that turned the screen off gets its release, which doesn't wake 
 }
 
 test "input wakes it however soon that comes, and starts the wake guard" {
-  var ladder = player()
+  var ladder = readme_ladder()
   _ = ladder.ask_for(:dimmed, at(10s))
   scroll = ladder.input(:scroll, at(10s))
   expect not scroll.should_deliver and scroll.status.stage == :active
@@ -56,7 +50,7 @@ test "input wakes it however soon that comes, and starts the wake guard" {
 }
 
 test "someone who comes back in a sibling window wakes it" {
-  var ladder = player()
+  var ladder = readme_ladder()
   _ = ladder.ask_for(:dimmed, at(10s))
   status = ladder.sibling_activity([at(30s)], at(30s))
   expect status.stage == :controls_hidden and status.next == coming(:dimmed, 60s)
@@ -64,14 +58,14 @@ test "someone who comes back in a sibling window wakes it" {
 }
 
 test "only time passes if the stage is due already, or the session has ended" {
-  var ladder = player()
+  var ladder = readme_ladder()
   status = ladder.ask_for(:dimmed, at(250s))
   expect status.stage == :warning and status.next == coming(:signed_out, 50s)
   expect ladder.ask_for(:dimmed, at(300s)).stage == :signed_out
 }
 
 test "any name but a quiet or dark stage's is refused, and no time passes" {
-  var ladder = player()
+  var ladder = readme_ladder()
   _ = ladder.tick(at(10s))
   name: Screen = each(:warning, :signed_out, :active, :closing)
   expect ladder.ask_for(name, at(20s)) fails NotQuietOrDark {}
@@ -79,7 +73,7 @@ test "any name but a quiet or dark stage's is refused, and no time passes" {
 }
 
 test "a hold still blocks the stage, and its removal starts the wait again" {
-  var ladder = player()
+  var ladder = readme_ladder()
   _ = ladder.add_hold("film", [:dimmed], at(1s))
   expect ladder.ask_for(:dimmed, at(10s)).stage == :controls_hidden
   expect ladder.input(:move(Point { x: 0, y: 0 }), at(11s)).should_deliver
@@ -89,7 +83,7 @@ test "a hold still blocks the stage, and its removal starts the wait again" {
 }
 
 test "a notice keeps the stage back, and its dismissal starts the wait again" {
-  var ladder = Ladder<Screen>.new(kiosk.notice_plan(), at(590s), started: at(0s))
+  var ladder = join(notice_plan(), 590s)
   _ = ladder.ask_for(:dimmed, at(each(595s, 605s)))
   status = ladder.tick(at(610s))
   expect status.stage == :controls_hidden and status.notice?.name == :closing_soon
@@ -106,7 +100,7 @@ test "a stage that comes after a prompt covers it, until someone wakes the scree
 }
 
 test "turning the screen off and on again earns no longer wait" {
-  var ladder = player()
+  var ladder = readme_ladder()
   for time in [10s, 20s, 30s] {
     _ = ladder.ask_for(:dimmed, at(time))
     _ = ladder.input(:scroll, at(time + 1s))
@@ -117,14 +111,14 @@ test "turning the screen off and on again earns no longer wait" {
 }
 
 // Two quick wakes have earned dimmed a wait of 2m, which began at 122s.
-fn patient_player() -> Ladder<Screen> {
-  var ladder = player()
+fn patient_ladder() -> Ladder<Screen> {
+  var ladder = readme_ladder()
   for time in [61s, 122s] { _ = ladder.input(:scroll, at(time)) }
   ladder
 }
 
 test "nor does it lose one, even after the stage would have come by itself" {
-  var ladder = patient_player()
+  var ladder = patient_ladder()
   _ = ladder.ask_for(:dimmed, at(130s))
   woken = each(150s, 243s, 300s)
   _ = ladder.input(:scroll, at(woken))
@@ -133,7 +127,7 @@ test "nor does it lose one, even after the stage would have come by itself" {
 }
 
 test "a run of quick wakes carries on past it" {
-  var ladder = player()
+  var ladder = readme_ladder()
   _ = ladder.input(:scroll, at(61s))
   _ = ladder.ask_for(:dimmed, at(70s))
   _ = ladder.input(:scroll, at(100s))
@@ -142,7 +136,7 @@ test "a run of quick wakes carries on past it" {
 }
 
 test "wakes count as usual once anything has started the wait again" {
-  var ladder = patient_player()
+  var ladder = patient_ladder()
   _ = ladder.ask_for(:dimmed, at(130s))
   match each(0..3) {
     0 => _ = ladder.input(:hint, at(140s))
@@ -159,7 +153,7 @@ test "wakes count as usual once anything has started the wait again" {
 }
 
 test "asking for a stage that came by itself leaves its wake quick or slow" {
-  var ladder = patient_player()
+  var ladder = patient_ladder()
   _ = ladder.ask_for(:dimmed, at(each(242s, 246s)))
   (woken, wait) = each((247s, 3m), (248s, 1m))
   _ = ladder.input(:scroll, at(woken))
@@ -167,7 +161,7 @@ test "asking for a stage that came by itself leaves its wake quick or slow" {
 }
 
 test "a report that's passed again doesn't wake it" {
-  var ladder = player()
+  var ladder = readme_ladder()
   report = at(each(5s, 10s, 12s))
   _ = ladder.sibling_activity([report], at(10s))
   _ = ladder.ask_for(:dimmed, at(10s))
@@ -178,7 +172,7 @@ test "a report that's passed again doesn't wake it" {
 }
 
 test "a late report of earlier activity puts off only the other stages" {
-  var ladder = player()
+  var ladder = readme_ladder()
   _ = ladder.ask_for(:dimmed, at(10s))
   status = ladder.sibling_activity([at(10s)], at(11s))
   expect status.stage == :dimmed and status.end?.remaining == 299s
@@ -189,20 +183,20 @@ test "a late report of earlier activity puts off only the other stages" {
 }
 
 test "a late report of later activity wakes it, from when that happened" {
-  var ladder = player()
+  var ladder = readme_ladder()
   _ = ladder.ask_for(:dimmed, at(10s))
   status = ladder.sibling_activity([at(10s + 1us), at(5s)], at(30s))
   expect status.stage == :controls_hidden and status.next == coming(:dimmed, 40s + 1us)
 }
 
 test "no sibling wakes a local stage" {
-  var ladder = player()
+  var ladder = readme_ladder()
   _ = ladder.ask_for(:controls_hidden, at(1s))
   expect ladder.sibling_activity([at(2s)], at(2s)).stage == :controls_hidden
 }
 
 test "a sibling can still wake it after the clock is set back" {
-  var ladder = player()
+  var ladder = readme_ladder()
   _ = ladder.ask_for(:dimmed, at(50s))
   expect ladder.tick(at(10s)).stage == :dimmed
   expect ladder.sibling_activity([at(11s)], at(12s)).next == coming(:dimmed, 59s)

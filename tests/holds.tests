@@ -1,5 +1,5 @@
-import idleladder { Countdown, End, UnknownStage }
-import ./kiosk { Screen, at }
+import idleladder { End, UnknownStage }
+import ./kiosk { Screen, at, coming }
 
 const video: List<Screen> = [:dimmed, :warning, :signed_out]
 
@@ -15,7 +15,7 @@ test "stages after a blocked one still come on time" {
   _ = ladder.add_hold("slides", [:dimmed], at(0s))
   status = ladder.tick(at(100s))
   expect status.stage == :controls_hidden
-  expect status.next == Countdown { stage: Screen.warning, remaining: 140s }
+  expect status.next == coming(:warning, 140s)
   expect ladder.tick(at(300s)).has_ended()
 }
 
@@ -29,7 +29,7 @@ test "when a film ends, the blocked stages wait in full" {
   _ = ladder.add_hold("video", video, at(0s))
   status = ladder.remove_hold("video", at(2h))
   expect status.stage == :controls_hidden and status.end?.remaining == 300s
-  expect status.next == Countdown { stage: Screen.dimmed, remaining: 60s }
+  expect status.next == coming(:dimmed, 60s)
 }
 
 test "a stage is blocked until its last hold is removed" {

@@ -44,7 +44,7 @@ test "small steps add up to a move when they come quickly" {
 
 // A hand slows to a stop, 4 units past its last real move.
 fn ladder_with_a_stopped_pointer() -> Ladder<Screen> {
-  var ladder = Ladder<Screen>.new(kiosk.readme_plan(), at(0s))
+  var ladder = kiosk.readme_ladder()
   for (x, time) in [(0, 0s), (100, 1s), (104, 1.1s)] { _ = ladder.input(to(x, 0), at(time)) }
   ladder
 }
@@ -77,7 +77,7 @@ test "a bump of the desk doesn't light a screen that was turned off" {
 }
 
 test "a drift of 3 units every 0.9s doesn't keep the session open" {
-  var ladder = Ladder<Screen>.new(kiosk.readme_plan(), at(0s))
+  var ladder = kiosk.readme_ladder()
   for step in 0..=333 {
     expect ladder.input(to(3 * step, 0), at(step * 0.9s)).counted_as == :ignored
   }

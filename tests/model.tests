@@ -5,15 +5,12 @@ import idleladder {
   Cause, Countdown, End, Input, Jitter, Kind, Ladder, NotQuietOrDark, Notice, Patience, Plan, Point,
   Role, Roles, ShownNotice, Stage, Status, UnknownNotice,
 }
-import ./kiosk { at }
+import ./kiosk { Nudge, at }
 
 // The numbers are tiny, so that ties and near misses are common.
 type Few = Int where 0 <= it <= 3
 type Either = a | b
 type Look = quiet | dark | warning | prompt
-
-// A microsecond either way, to land just short of a boundary or just past it.
-type Nudge = Int where -1 <= it <= 1
 
 // What a setup's numbers count in.
 table Unit | size: Duration {

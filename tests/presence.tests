@@ -1,5 +1,5 @@
-import idleladder { Countdown, End, Input, Ladder, Plan, Roles }
-import ./kiosk { Screen, at }
+import idleladder { End, Input, Ladder, Plan, Roles }
+import ./kiosk { Screen, at, coming }
 
 test "a press or a scroll restarts every stage" {
   var ladder = kiosk.ladder()
@@ -13,7 +13,7 @@ test "a hint or a repeating key lights the screen, but the end comes on time" {
   outcome = ladder.input(each(Input.hint, Input.repeat("a")), at(200s))
   expect outcome.counted_as == :wake_only and outcome.status.stage == :active
   expect outcome.status.end == End { cause: :idle, remaining: 100s }
-  expect ladder.tick(at(210s)).next == Countdown { stage: Screen.warning, remaining: 30s }
+  expect ladder.tick(at(210s)).next == coming(:warning, 30s)
 }
 
 test "only presence dismisses the warning" {

@@ -1,5 +1,5 @@
 import idleladder { Input, Kind, Ladder, Patience, Plan, Stage }
-import ./kiosk { Screen, at }
+import ./kiosk { Screen, at, stages_to_come }
 
 // The prompt comes at 240s, the screen goes off behind it at 270s, and the session ends at 300s.
 fn prompting_ladder() -> Ladder<Screen> {
@@ -39,8 +39,8 @@ test "waking a dark screen reveals the prompt behind it" {
   expect not outcome.should_deliver and outcome.status.stage == :warning
 }
 
-test "presence dismisses a warning that hides the prompt, but only confirming puts off the end" {
-  plan = Plan<Text> {
+fn last_call_plan() -> Plan<Text> {
+  Plan {
     awake: "active",
     stages: [
       Stage { name: "still there?", kind: :prompt, after: 240s },
@@ -48,8 +48,10 @@ test "presence dismisses a warning that hides the prompt, but only confirming pu
       Stage { name: "signed out", kind: :ending, after: 300s },
     ],
   }
+}
 
-  var ladder = Ladder<Text>.new(plan, at(0s))
+test "presence dismisses a warning that hides the prompt, but only confirming puts off the end" {
+  var ladder = Ladder<Text>.new(last_call_plan(), at(0s))
   expect ladder.input(:hint, at(275s)).status.stage == "last call"
   outcome = ladder.input(each(Input.press("a"), Input.scroll), at(280s))
   expect outcome.status.stage == "still there?"
@@ -62,50 +64,37 @@ test "confirming is too late once the session has ended" {
   expect ladder.input(:confirm, at(300s)).status.has_ended()
 }
 
-fn last_call_plan() -> Plan<Text> {
-  Plan {
-    awake: "active",
-    stages: [
-      Stage { name: "still there?", kind: :prompt, after: 240s },
-      Stage { name: "last call", kind: :warning, after: 270s, up_to: 14m },
-      Stage { name: "signed out", kind: :ending, after: 300s, up_to: 15m },
-    ],
-  }
-}
-
-// When each change of stage comes, if nothing happens after the latest call, which was at `since`.
-fn changes(ladder: Ladder<Text>, since: Duration) -> List<Duration> {
-  var left_alone = copy ladder, now = since, times = List<Duration>()
-  while left_alone.status().next is some(next) {
-    now += next.remaining
-    _ = left_alone.tick(at(now))
-    times.push(now)
-  }
-
-  times
+// The "last call" plan, with room for its warning and its ending to wait longer.
+fn growing_plan() -> Plan<Text> {
+  var plan = last_call_plan()
+  plan.stages[1].up_to = 14m
+  plan.stages[2].up_to = 15m
+  plan
 }
 
 test "quick presses that take a warning off the prompt earn a longer wait" {
-  var ladder = Ladder<Text>.new(last_call_plan(), at(0s))
+  var ladder = Ladder<Text>.new(growing_plan(), at(0s))
   for time in [271s, 543s] {
     status = ladder.input(:press("a"), at(time)).status
     expect status.stage == "still there?" and status.end?.remaining == 29s
     _ = ladder.input(:confirm, at(time + 1s))
   }
 
-  expect changes(ladder, 544s) == [784s, 1084s, 1144s]
+  expect stages_to_come(ladder, 544s)
+    == [("still there?", 784s), ("last call", 1084s), ("signed out", 1144s)]
 }
 
 test "a slow press that takes it off loses the longer wait" {
-  var ladder = Ladder<Text>.new(last_call_plan(), at(0s))
+  var ladder = Ladder<Text>.new(growing_plan(), at(0s))
   for time in [271s, 542s] { _ = ladder.input(:confirm, at(time)) }
   _ = ladder.input(:press("a"), at(1112s))
   _ = ladder.input(:confirm, at(1113s))
-  expect changes(ladder, 1113s) == [1353s, 1383s, 1413s]
+  expect stages_to_come(ladder, 1113s)
+    == [("still there?", 1353s), ("last call", 1383s), ("signed out", 1413s)]
 }
 
 test "a press that wakes a warning doesn't let an old report put off the end" {
-  var ladder = Ladder<Text>.new(last_call_plan(), at(0s))
+  var ladder = Ladder<Text>.new(growing_plan(), at(0s))
   _ = ladder.input(:confirm, at(271s))
   _ = ladder.sibling_activity([at(280s)], at(280s))
   _ = ladder.input(:press("a"), at(551s))
@@ -113,15 +102,15 @@ test "a press that wakes a warning doesn't let an old report put off the end" {
 }
 
 test "the warning and a dark stage after it wait longer even before anyone confirms" {
-  var plan = last_call_plan()
+  var plan = growing_plan()
   plan.stages[2] = Stage { name: "off", kind: :dark, after: 300s, up_to: 15m }
   var ladder = Ladder<Text>.new(plan, at(0s))
   for time in [271s, 542s] { _ = ladder.input(:press("a"), at(time)) }
-  expect changes(ladder, 542s) == [1082s, 1142s]
+  expect stages_to_come(ladder, 542s) == [("last call", 1082s), ("off", 1142s)]
   _ = ladder.input(:press("a"), at(550s))
-  expect changes(ladder, 550s) == [1090s, 1150s]
+  expect stages_to_come(ladder, 550s) == [("last call", 1090s), ("off", 1150s)]
   _ = ladder.input(:press("a"), at(1100s))
-  expect changes(ladder, 1100s) == [1370s, 1400s]
+  expect stages_to_come(ladder, 1100s) == [("last call", 1370s), ("off", 1400s)]
 }
 
 // Someone comes back just after one of the changes of stage, or a while after.
@@ -138,11 +127,11 @@ test "presses through a warning change no wait that confirming gives" (visits: [
 
   var ladder = Ladder<Text>.new(plan, at(0s)), now = 0s
   for visit in visits {
-    now = changes(ladder, now)[visit.change] + if visit.is_quick { 1s } else { 10s }
+    now = stages_to_come(ladder, now)[visit.change].1 + if visit.is_quick { 1s } else { 10s }
     var pressed = copy ladder
     _ = ladder.input(:confirm, at(now))
     if visit.change < 2 { continue }
     for input in [Input.scroll, :press("a"), :confirm] { _ = pressed.input(input, at(now)) }
-    expect changes(pressed, now) == changes(ladder, now)
+    expect stages_to_come(pressed, now) == stages_to_come(ladder, now)
   }
 }

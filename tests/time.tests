@@ -1,12 +1,12 @@
-import idleladder { Countdown, End, Ladder, Plan }
-import ./kiosk { Screen, at }
+import idleladder { End, Ladder, Plan }
+import ./kiosk { Screen, at, coming }
 
 test "each stage begins exactly when its wait is over" {
   var ladder = kiosk.ladder(), before = Screen.active
   for stage in kiosk.plan().stages {
     status = ladder.tick(at(stage.after - 1us))
     expect status.stage == before and not status.has_ended()
-    expect status.next == Countdown { stage: stage.name, remaining: 1us }
+    expect status.next == coming(stage.name, 1us)
     expect ladder.tick(at(stage.after)).stage == stage.name
     before = stage.name
   }
@@ -58,7 +58,7 @@ test "a ladder isn't made from a bad plan" {
 test "the limit ends the session ahead of the stages" {
   var ladder = kiosk.ladder(limit: 30s)
   status = ladder.tick(at(20s))
-  expect status.next == Countdown { stage: Screen.signed_out, remaining: 10s }
+  expect status.next == coming(:signed_out, 10s)
   expect status.end == End { cause: :limit, remaining: 10s }
   expect ladder.tick(at(30s)).stage == :signed_out
 }
@@ -67,13 +67,6 @@ test "after a gap, the cause of the end is whichever came first" {
   var short = kiosk.ladder(limit: 300s), long = kiosk.ladder(limit: 301s)
   expect short.tick(at(1h)).end?.cause == :limit
   expect long.tick(at(1h)).end?.cause == :idle
-}
-
-test "a window that joins a session gets only what's left of the limit" {
-  plan = Plan { ..kiosk.plan(), limit: 2m }
-  expect Ladder<Screen>.new(plan, at(90s), started: at(0s)).status().end?.remaining == 30s
-  expect Ladder<Screen>.new(plan, at(2m), started: at(0s)).status().has_ended()
-  expect Ladder<Screen>.new(plan, at(0s), started: at(1h)).status().end?.remaining == 2m
 }
 
 test "setting the clock back neither undoes time nor stops it" {

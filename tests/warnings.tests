@@ -1,16 +1,6 @@
 // Nobody is signed out for idleness before their warning has left them time to answer.
-import idleladder { Countdown, End, Ladder }
-import ./kiosk { Screen, at, readme_plan }
-
-fn readme_ladder() -> Ladder<Screen> { Ladder<Screen>.new(readme_plan(), at(0s)) }
-
-// Expects each stage to begin at just that time, if nothing happens.
-fn expect_stages(edit ladder: Ladder<Screen>, stages: [(Screen, Duration)]) {
-  for (stage, time) in stages {
-    expect ladder.tick(at(time - 1us)).stage != stage
-    expect ladder.tick(at(time)).stage == stage
-  }
-}
+import idleladder { End, Ladder }
+import ./kiosk { Screen, at, coming, readme_ladder, readme_plan, stages_to_come }
 
 test "a local ending is refused if siblings can put off its warning" {
   var plan = readme_plan()
@@ -23,7 +13,7 @@ test "a local warning comes before a local ending, whatever a sibling reports" {
   for stage in [2, 3] { plan.stages[stage].is_local = true }
   var ladder = Ladder<Screen>.new(plan, at(0s))
   _ = ladder.sibling_activity([at(200s)], at(200s))
-  expect_stages(edit ladder, [(:warning, 240s), (:signed_out, 300s)])
+  expect stages_to_come(ladder, 200s) == [(:warning, 240s), (:signed_out, 300s)]
 }
 
 test "a hold that's long gone doesn't put off the warning" {
@@ -31,8 +21,8 @@ test "a hold that's long gone doesn't put off the warning" {
   _ = ladder.add_hold("menu", [:warning], at(61s))
   status = ladder.remove_hold("menu", at(62s))
   expect status.stage == :dimmed and status.end == End { cause: :idle, remaining: 238s }
-  expect status.next == Countdown { stage: Screen.warning, remaining: 178s }
-  expect_stages(edit ladder, [(:warning, 240s), (:signed_out, 300s)])
+  expect status.next == coming(:warning, 178s)
+  expect stages_to_come(ladder, 62s) == [(:warning, 240s), (:signed_out, 300s)]
 }
 
 test "a warning that's freed after its time comes at once" {
@@ -49,7 +39,7 @@ test "a warning that's freed along with the ending waits in full" {
   var ladder = readme_ladder()
   _ = ladder.add_hold("video", [:dimmed, :warning, :signed_out], at(1s))
   _ = ladder.remove_hold("video", at(600s))
-  expect_stages(edit ladder, [(:dimmed, 660s), (:warning, 840s), (:signed_out, 900s)])
+  expect stages_to_come(ladder, 600s) == [(:dimmed, 660s), (:warning, 840s), (:signed_out, 900s)]
 }
 
 test "a warning with two holds waits from the removal of the one that held the ending" {
@@ -58,7 +48,7 @@ test "a warning with two holds waits from the removal of the one that held the e
   _ = ladder.add_hold("B", [:warning], at(1s))
   _ = ladder.remove_hold("A", at(100s))
   _ = ladder.remove_hold("B", at(200s))
-  expect_stages(edit ladder, [(:warning, 340s), (:signed_out, 400s)])
+  expect stages_to_come(ladder, 200s) == [(:warning, 340s), (:signed_out, 400s)]
 }
 
 test "a prompt comes at once when its hold is replaced after its time" {
@@ -75,7 +65,7 @@ test "a freed warning waits in full while another hold is on the ending" {
   _ = ladder.add_hold("upload", [:signed_out], at(1s))
   _ = ladder.add_hold("menu", [:warning], at(1s))
   _ = ladder.remove_hold("menu", at(100s))
-  expect_stages(edit ladder, [(:warning, 340s)])
+  expect stages_to_come(ladder, 100s) == [(:warning, 340s), (:signed_out, 8h)]
 }
 
 test "a freed warning waits in full if the plan has no ending" {
@@ -84,20 +74,20 @@ test "a freed warning waits in full if the plan has no ending" {
   var ladder = Ladder<Screen>.new(plan, at(0s))
   _ = ladder.add_hold("menu", [:warning], at(1s))
   _ = ladder.remove_hold("menu", at(100s))
-  expect_stages(edit ladder, [(:warning, 340s)])
+  expect stages_to_come(ladder, 100s) == [(:warning, 340s)]
 }
 
 test "a hold that moves from the warning to the ending doesn't put off the warning" {
   var ladder = readme_ladder()
   _ = ladder.add_hold("menu", [:warning], at(1s))
   _ = ladder.add_hold("menu", [:signed_out], at(100s))
-  expect_stages(edit ladder, [(:warning, 240s)])
+  expect stages_to_come(ladder, 100s) == [(:warning, 240s), (:signed_out, 8h)]
 }
 
 test "a hold that stays on the warning lets the session end unwarned" {
   var ladder = readme_ladder()
   _ = ladder.add_hold("menu", [:warning], at(1s))
-  expect ladder.tick(at(60s)).next == Countdown { stage: Screen.signed_out, remaining: 240s }
+  expect ladder.tick(at(60s)).next == coming(:signed_out, 240s)
   expect ladder.remove_hold("menu", at(300s)).has_ended()
 }
 
@@ -132,14 +122,16 @@ test "a freed ending doesn't overtake or crowd a warning that's counting down a 
   var ladder = ladder_with_a_long_countdown()
   freed = each(1020s, 1180s, 1181s, 1240s - 1us)
   _ = ladder.remove_hold("upload", at(freed))
-  expect_stages(edit ladder, [(:warning, freed + 240s), (:signed_out, freed + 300s)])
+  expect stages_to_come(ladder, freed).last_items(2)
+    == [(:warning, freed + 240s), (:signed_out, freed + 300s)]
 }
 
 test "freeing the ending leaves alone a warning that will come in time" {
   var ladder = ladder_with_a_long_countdown()
   freed = each(1240s, 1300s)
   _ = ladder.remove_hold("upload", at(freed))
-  expect_stages(edit ladder, [(:warning, 1480s), (:signed_out, freed + 300s)])
+  expect stages_to_come(ladder, freed).last_items(2)
+    == [(:warning, 1480s), (:signed_out, freed + 300s)]
 }
 
 test "a hold's call leaves the warning alone unless it frees the ending" {
@@ -152,7 +144,8 @@ test "a hold's call leaves the warning alone unless it frees the ending" {
   for time in [61s, 122s, 250s] { _ = ladder.input(:scroll, at(time)) }
   _ = ladder.add_hold("menu", [:controls_hidden], at(251s))
   _ = ladder.remove_hold("menu", at(252s))
-  expect_stages(edit ladder, [(:warning, 602s), (:signed_out, 612s)])
+  expect stages_to_come(ladder, 252s)
+    == [(:controls_hidden, 255s), (:dimmed, 310s), (:warning, 602s), (:signed_out, 612s)]
 }
 
 test "a warning that was freed with a long wait still leaves the plan's time to answer" {
@@ -166,6 +159,6 @@ test "a warning that was freed with a long wait still leaves the plan's time to 
   _ = ladder.input(:scroll, at(1001s))
   status = ladder.remove_hold("video", at(1421s))
   expect status.stage == :dimmed and status.end?.remaining == 300s
-  expect status.next == Countdown { stage: Screen.warning, remaining: 240s }
-  expect_stages(edit ladder, [(:warning, 1661s), (:signed_out, 1721s)])
+  expect status.next == coming(:warning, 240s)
+  expect stages_to_come(ladder, 1421s) == [(:warning, 1661s), (:signed_out, 1721s)]
 }
