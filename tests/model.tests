@@ -1,143 +1,14 @@
-// Runs the package beside a plain model, on generated plans and histories. The model stores when
-// things happened, where the package keeps countdowns. It finds its own countdowns by trying each
-// deadline in turn.
-import idleladder {
-  Cause, Countdown, End, Input, Jitter, Kind, Ladder, NotQuietOrDark, Notice, Patience, Plan, Point,
-  Role, Roles, ShownNotice, Stage, Status, UnknownNotice,
-}
-import ./kiosk { Nudge, at }
-
-// The numbers are tiny, so that ties and near misses are common.
-type Few = Int where 0 <= it <= 3
-type Either = a | b
-type Look = quiet | dark | warning | prompt
-
-// What a setup's numbers count in.
-table Unit | size: Duration {
-  second   | 1s
-  uneven   | 333_333us
-  tiny     | 1us
-  huge     | 25h
-}
-
-data Draft { look: Look, gap: Few, growth: Few, is_local: Bool }
-data NoticeDraft { gap: Few, nudge: Nudge, stays: Bool }
-
-data Setup {
-  unit: Unit,
-  drafts: [Draft; most_stages],
-  // How many of the drafts are left out of the plan.
-  unused: StageCount,
-  has_ending: Bool,
-  has_limit: Bool,
-  limit: Few,
-  notices: [NoticeDraft; 3],
-  // How many of those are in the plan, if they fit within its limit.
-  notice_count: Few,
-  // How long ago the session began, if this window joins one.
-  age: (Age, Nudge)?,
-  // How long ago it was last active, if the window is told.
-  idle: (Age, Nudge)?,
-  roles: Roles,
-  radius: Few,
-  settle: Few,
-  within: Few,
-  wakes: Few,
-  wake_guard: Few,
-}
-
-type StageCount = Int where 0 <= it <= most_stages
-type Age = Int where -2 <= it <= 15
-
-type Action =
-  | tick
-  // These three only move the clock, so that any kind of call can be the first to notice.
-  | long_gap(Few)
-  | set_clock_back(Few)
-  | wait_for_next_stage(Nudge)
-  | press(Either)
-  | repeat(Either)
-  | release(Either)
-  | move(Few, Few)
-  | scroll
-  | hint
-  | confirm
-  | siblings(Few, Few, Nudge)
-  | add_hold(Either, Blocks)
-  | remove_hold(Either)
-  | dismiss(Few)
-  | ask_for(StageCount)
-  | new_session
-
-type Blocks = [Bool; most_stages]
-
-data Step { action: Action, pause: Few }
-
-// Stages are named from 0 up, and this is the name for being in none of them. Notices are named
-// from `most_stages` up.
-const awake = -1
-const most_stages = 6
-const no_blocks: Blocks = [false; most_stages]
-
-fn plan_of(setup: Setup) -> Plan<Int> {
-  unit = setup.unit.size
-  count = most_stages - setup.unused
-  var stages = List<Stage<Int>>(), after = 0s, growth = 0s
-  for name, draft in setup.drafts[..count] {
-    after += (draft.gap + 1) * unit
-    growth += draft.growth * 2 * unit
-    kind = if setup.has_ending and name == count - 1 {
-      Kind.ending
-    } else {
-      Kind.from_name(draft.look.name) else panic("each look is a kind")
-    }
-
-    up_to: Duration? = if growth > 0s { after + growth } else { none }
-    stages.push(Stage { name, kind, after, up_to, is_local: draft.is_local })
-  }
-
-  has_limit = count > 0 and setup.has_ending and setup.has_limit
-  limit: Duration? = if has_limit { (setup.limit + 1) * 7 * unit } else { none }
-  Plan {
-    awake,
-    stages,
-    limit,
-    notices: if limit is some(time) { notices_of(setup, time) } else { [] },
-    roles: setup.roles,
-    jitter: Jitter { radius: u32(setup.radius), settle: (setup.settle + 1) * unit },
-    patience: Patience { within: setup.within * unit, wakes: u32(setup.wakes + 1) },
-    wake_guard: setup.wake_guard * unit,
-  }
-}
-
-fn notices_of(setup: Setup, limit: Duration) -> List<Notice<Int>> {
-  var notices = List<Notice<Int>>(), before = limit
-  for i, draft in setup.notices[..setup.notice_count] {
-    before -= max((draft.gap * 2 + 1) * setup.unit.size + draft.nudge * 1us, 1us)
-    if before > 0s {
-      notices.push(Notice { name: most_stages + i, before, stays: draft.stays })
-    }
-  }
-
-  notices
-}
-
-// Expects a local ending to be refused until each warning and prompt is local, and makes them so.
-fn mend_locals(edit plan: Plan<Int>) {
-  if not plan.stages.any(stage => stage.kind is :ending and stage.is_local) { return }
-  for i in 0..plan.stages.size {
-    if plan.stages[i].kind is :warning | :prompt and not plan.stages[i].is_local {
-      expect plan.check() fails :warning_not_local(refused) and refused == i
-      plan.stages[i].is_local = true
-    }
-  }
-}
+// A plain model of the package, which comparison.tests runs beside it. The model stores when things
+// happened, where the package keeps countdowns. It finds its own countdowns by trying each deadline
+// in turn. It shares no logic with the package, so that one slip can't change both.
+import idleladder { Cause, Countdown, End, Input, Plan, Point, Role, ShownNotice, Stage, Status }
+import ./generators { Blocks, Either, awake, no_blocks }
 
 // Its times count from when the window opened.
-type Model {
-  plan: Plan<Int>,
+pub type Model {
+  pub readonly plan: Plan<Int>,
   // The time that has passed, and the clock's reading, which is less if it has been set back.
-  now: Duration = 0s,
+  pub readonly now: Duration = 0s,
   clock: Duration = 0s,
   started: Duration = 0s,
   // For each stage, every time that it has been put off until. The latest is the one that counts.
@@ -159,7 +30,9 @@ type Model {
   reports: List<(Duration, Bool)> = [],
 }
 
-fn Model.begin(edit self, started: Duration? = none, last_active: Duration? = none) {
+pub fn Model.new(take plan: Plan<Int>) -> Model { Model { plan } }
+
+pub fn Model.begin(edit self, started: Duration? = none, last_active: Duration? = none) {
   var active = min(last_active else @now, @now)
   @started = min(started else active, @now)
   if active < @started { active = @started }
@@ -182,8 +55,8 @@ fn Model.was_asked_for(self, stage: Int) -> Bool { @asked_at.get(stage) == @due(
 fn Model.is_held(self, stage: Int) -> Bool { @holds.any((_, blocks) => blocks[stage]) }
 
 fn Model.is_reached(self, stage: Int, time: Duration) -> Bool {
-  is_kept_lit = @plan.stages[stage].kind is :dark and @notice(time) is not none
-  not @is_held(stage) and not is_kept_lit and time >= @due(stage)
+  is_under_a_notice = @plan.stages[stage].kind is :dark and @notice(time) is not none
+  not @is_held(stage) and not is_under_a_notice and time >= @due(stage)
 }
 
 fn Model.is_idle_over(self, time: Duration) -> Bool {
@@ -194,7 +67,7 @@ fn Model.is_past_limit(self, time: Duration) -> Bool {
   @plan.limit is some(limit) and time >= @started + limit
 }
 
-fn Model.is_over(self, time: Duration) -> Bool { @is_idle_over(time) or @is_past_limit(time) }
+pub fn Model.is_over(self, time: Duration) -> Bool { @is_idle_over(time) or @is_past_limit(time) }
 
 fn Model.limit_time(self) -> Duration { @started + (@plan.limit else panic("there's a limit")) }
 
@@ -225,7 +98,7 @@ fn Model.deadlines(self) -> List<Duration> {
   times.sorted()
 }
 
-fn Model.next(self) -> Countdown<Int>? {
+pub fn Model.next(self) -> Countdown<Int>? {
   shown = (@stage(@now), @notice(@now))
   time =
     try @deadlines().first_where(time => time > @now and (@stage(time), @notice(time)) != shown)
@@ -238,13 +111,13 @@ fn Model.end(self) -> End? {
   End { cause, remaining: max(time - @now, 0s) }
 }
 
-fn Model.status(self) -> Status<Int> {
+pub fn Model.status(self) -> Status<Int> {
   notice = @notice(@now).map(name => ShownNotice { name, remaining: @limit_time() - @now })
   Status { stage: @stage(@now), next: @next(), end: @end(), notice }
 }
 
 // Returns whether the screen was dark or ended at the last call, or is now.
-fn Model.read_clock(edit self, clock: Duration) -> Bool {
+pub fn Model.read_clock(edit self, clock: Duration) -> Bool {
   was_closed = @is_closed()
   @now += max(clock - @clock, 0s)
   @clock = clock
@@ -253,7 +126,7 @@ fn Model.read_clock(edit self, clock: Duration) -> Bool {
   is_closed
 }
 
-fn Model.delivers(edit self, input: Input, is_closed: Bool) -> Bool {
+pub fn Model.delivers(edit self, input: Input, is_closed: Bool) -> Bool {
   can_see = not is_closed and not (@closed_at is some(time) and @now < time + @plan.wake_guard)
   match input {
     :press(button) => {
@@ -285,7 +158,7 @@ fn Model.has_moved(edit self, to: Point) -> Bool {
   is_far
 }
 
-fn Model.count(edit self, input: Input) -> Role {
+pub fn Model.count(edit self, input: Input) -> Role {
   var role: Role = match input {
     :press(_) | :confirm => :presence
     :repeat(_) => :wake_only
@@ -368,7 +241,7 @@ fn stretched(stage: Stage<Int>, factor: Int) -> Duration {
   min(stage.after * factor, stage.up_to else stage.after)
 }
 
-fn Model.hear(edit self, report: Duration, was_over: Bool) {
+pub fn Model.hear(edit self, report: Duration, was_over: Bool) {
   is_early = report > @clock
   predates_set_back = @reports.any(((earlier, was_early)) => not was_early and earlier >= report)
   is_stale = @reports.has((report, true)) or (report > @clock + 1s and predates_set_back)
@@ -381,7 +254,7 @@ fn Model.hear(edit self, report: Duration, was_over: Bool) {
   }
 }
 
-fn Model.hold(edit self, name: Either, blocks: Blocks) {
+pub fn Model.hold(edit self, name: Either, blocks: Blocks) {
   if @is_over(@now) { return }
   before = @holds.get(name) else no_blocks
   is_ending_free = @plan.stages.any(stage => stage.kind is :ending and not @is_held(stage.name))
@@ -400,7 +273,7 @@ fn Model.hold(edit self, name: Either, blocks: Blocks) {
   }
 }
 
-fn Model.dismiss(edit self, name: Int) {
+pub fn Model.dismiss(edit self, name: Int) {
   stays = @plan.notices.any(notice => notice.name == name and notice.stays)
   if @notice(@now) != name or stays { return }
   @dismissed.add(name)
@@ -409,145 +282,8 @@ fn Model.dismiss(edit self, name: Int) {
   }
 }
 
-fn Model.ask_for(edit self, stage: Int) {
+pub fn Model.ask_for(edit self, stage: Int) {
   if @is_over(@now) or @due(stage) <= @now { return }
   @put_off[stage] = [@now]
   @asked_at[stage] = @now
-}
-
-fn input_of(action: Action) -> Input? {
-  match action {
-    :press(button) => :press(button.name)
-    :repeat(button) => :repeat(button.name)
-    :release(button) => :release(button.name)
-    :move(x, y) => :move(Point { x, y })
-    :scroll => :scroll
-    :hint => :hint
-    :confirm => :confirm
-    else => none
-  }
-}
-
-fn compare(setup: Setup, steps: [Step]) {
-  unit = setup.unit.size
-  var plan = plan_of(setup)
-  mend_locals(edit plan)
-  started = setup.age.map(((age, nudge)) => nudge * 1us - age * unit)
-  active = setup.idle.map(((age, nudge)) => nudge * 1us - age * unit)
-  var ladder =
-    Ladder<Int>.new(plan, at(0s), started.map(time => at(time)), active.map(time => at(time)))
-  var model = Model { plan }, clock = 0s, delay = 0s
-  model.begin(started, active)
-  expect ladder.status() == model.status()
-
-  for step in steps {
-    match step.action {
-      :long_gap(size) => delay += (size * 6 + step.pause) * unit
-      :set_clock_back(size) => delay = -size * 3 * unit
-      :wait_for_next_stage(nudge) => delay = (model.next()?.remaining else 0s) + nudge * 1us
-      else => {
-        clock += delay
-        delay = step.pause * unit
-        compare_call(edit ladder, edit model, step.action, clock, unit)
-      }
-    }
-  }
-}
-
-fn compare_call(
-  edit ladder: Ladder<Int>,
-  edit model: Model,
-  action: Action,
-  clock: Duration,
-  unit: Duration,
-) {
-  now = at(clock)
-  if action is :dismiss(index) and index >= model.plan.notices.size {
-    expect ladder.dismiss(most_stages + index, now) fails UnknownNotice {}
-    expect ladder.status() == model.status()
-    return
-  }
-
-  if action is :ask_for(name) and model.plan.stages.get(name)?.kind is not some(:quiet | :dark) {
-    expect ladder.ask_for(name, now) fails NotQuietOrDark {}
-    expect ladder.status() == model.status()
-    return
-  }
-
-  was_over = model.is_over(model.now)
-  is_closed = model.read_clock(clock)
-  status = match action {
-    :siblings(first, second, nudge) => {
-      reports = [clock + (1 - first) * unit + nudge * 1us, clock + (3 - second * 3) * unit]
-      for report in reports.sorted() { model.hear(report, was_over) }
-      ladder.sibling_activity(reports.map(report => at(report)), now)
-    }
-    :add_hold(name, blocks) => {
-      model.hold(name, blocks)
-      names = model.plan.stages.map(stage => stage.name)
-      ladder.add_hold(name.name, names.filter(stage => blocks[stage]), now)
-    }
-    :remove_hold(name) => {
-      model.hold(name, no_blocks)
-      ladder.remove_hold(name.name, now)
-    }
-    :dismiss(index) => {
-      model.dismiss(most_stages + index)
-      ladder.dismiss(most_stages + index, now)
-    }
-    :ask_for(name) => {
-      model.ask_for(name)
-      ladder.ask_for(name, now)
-    }
-    :new_session => {
-      model.begin()
-      ladder.new_session(now)
-    }
-    else => if input_of(action) is some(input) {
-      outcome = ladder.input(input, now)
-      expect outcome.should_deliver == model.delivers(input, is_closed)
-      expect outcome.counted_as == model.count(input)
-      outcome.status
-    } else {
-      ladder.tick(now)
-    }
-  }
-
-  expect status == model.status()
-  expect status == ladder.status()
-}
-
-test "it agrees with the model" (setup: Setup, steps: List<Step>) { compare(setup, steps) }
-
-// Generated lists are short, and earning a longer wait takes many steps.
-test "it agrees with the model over a long history" (setup: Setup, steps: [Step; 120]) {
-  compare(setup, steps)
-}
-
-// Most setups have no limit, and so no notices.
-test "it agrees with the model on plans that have notices" (setup: Setup, steps: [Step; 60]) {
-  notice_count = max(setup.notice_count, 1)
-  unused = min(setup.unused, most_stages - 2)
-  compare(Setup { ..setup, has_ending: true, has_limit: true, notice_count, unused }, steps)
-}
-
-// Few setups have a warning after a prompt, and few histories wake it.
-test "it agrees with the model on a warning after a prompt" (
-  setup: Setup,
-  prompt: Few,
-  rounds: [(Few, Nudge, Step); 40],
-) {
-  var drafts = setup.drafts, steps = List<Step>()
-  drafts[prompt].look = :prompt
-  drafts[prompt + 1].look = :warning
-  for (changes, nudge, step) in rounds {
-    for _ in 0..changes {
-      steps.push(Step { action: :wait_for_next_stage(nudge), pause: 0 })
-      steps.push(Step { action: :tick, pause: 0 })
-    }
-
-    steps.extend([Step { action: :press(:a), pause: step.pause }, step])
-  }
-
-  compare(Setup { ..setup, drafts, unused: 0 }, steps)
 }
