@@ -72,6 +72,12 @@ test "any name but a quiet or dark stage's is refused, and no time passes" {
   expect ladder.status().stage == :controls_hidden and ladder.status().next == coming(:dimmed, 50s)
 }
 
+test "the refusal says what was wrong" {
+  var ladder = readme_ladder()
+  expect ladder.ask_for(:warning, at(0s)) fails refusal
+    and "{refusal}" == "that isn't one of the plan's quiet or dark stages"
+}
+
 test "a hold still blocks the stage, and its removal starts the wait again" {
   var ladder = readme_ladder()
   _ = ladder.add_hold("film", [:dimmed], at(1s))

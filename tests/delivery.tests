@@ -116,3 +116,18 @@ test "a press aimed at a dark screen is swallowed if something else has only jus
   expect not ladder.input(:press("a"), now + 199ms).should_deliver
   expect ladder.input(:press("b"), now + 200ms).should_deliver
 }
+
+test "the wake guard also follows a dark stage that came due but was never returned" {
+  var ladder = kiosk.readme_ladder()
+  _ = ladder.sibling_activity([at(100s)], at(100s))
+  expect not ladder.input(:press("a"), at(100.1s)).should_deliver
+  expect ladder.input(:press("b"), at(100.2s)).should_deliver
+}
+
+test "a release with no press is delivered on a dark screen, and after the end" {
+  var ladder = kiosk.readme_ladder()
+  dark = ladder.input(:release("a"), at(100s))
+  expect dark.should_deliver and dark.status.stage == :dimmed
+  ended = ladder.input(:release("a"), at(400s))
+  expect ended.should_deliver and ended.status.has_ended()
+}

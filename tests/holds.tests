@@ -72,6 +72,12 @@ test "a hold on a stage that isn't in the plan is refused, and changes nothing" 
   expect ladder.status() == kiosk.ladder().status()
 }
 
+test "the refusal of a hold says which name was wrong" {
+  var ladder = kiosk.readme_ladder()
+  expect ladder.add_hold("video", [:dimmed, :active], at(0s)) fails refusal
+    and "{refusal}" == "blocks[1] isn't one of the plan's stages"
+}
+
 test "a new session doesn't inherit holds" {
   var ladder = kiosk.ladder()
   _ = ladder.add_hold("video", video, at(0s))

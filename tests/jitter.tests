@@ -86,6 +86,22 @@ test "a drift of 3 units every 0.9s doesn't keep the session open" {
   expect ladder.tick(at(300s)).has_ended()
 }
 
+test "a tremble that's wider than the radius from side to side counts as presence" {
+  var ladder = kiosk.readme_ladder()
+  _ = ladder.input(to(-3, 0), at(0s))
+  expect ladder.input(to(3, 0), at(100s)).counted_as == :presence
+  expect ladder.input(to(-3, 0), at(100.5s)).counted_as == :presence
+}
+
+test "a tremble that's no wider counts as nothing" {
+  var ladder = kiosk.readme_ladder()
+  _ = ladder.input(to(-2, 0), at(0s))
+  expect ladder.input(to(2, 0), at(100s)).counted_as == :ignored
+  back = ladder.input(to(-2, 0), at(100.5s))
+  expect back.counted_as == :ignored
+  expect back.status.stage == :dimmed and back.status.end?.remaining == 199.5s
+}
+
 test "a tiny move is still delivered on a lit screen, for precise work" {
   var ladder = kiosk.ladder()
   expect ladder.input(to(0, 0), at(1s)).should_deliver

@@ -1,6 +1,6 @@
 // A window that opens in a session that has already begun, such as a restored tab.
 import idleladder { End, Ladder, Plan }
-import ./kiosk { Nudge, Screen, at, join, notice_plan, readme_plan }
+import ./kiosk { Nudge, Screen, at, join, notice_plan, readme_plan, stages_to_come }
 
 test "a tab that's restored after the idle ending finds the session ended" {
   var ladder = join(readme_plan(), 2h, started: 0s, last_active: 0s)
@@ -54,6 +54,20 @@ test "a window that joins a session gets only what's left of the limit" {
   expect Ladder<Screen>.new(plan, at(90s), started: at(0s)).status().end?.remaining == 30s
   expect Ladder<Screen>.new(plan, at(2m), started: at(0s)).status().has_ended()
   expect Ladder<Screen>.new(plan, at(0s), started: at(1h)).status().end?.remaining == 2m
+}
+
+test "the first wake is quick or slow by when the stage's wait ran out, and not by the joining" {
+  (joined, dimmed) = each((62s, 244s), (100s, 222s))
+  var ladder = join(readme_plan(), joined, started: 0s, last_active: 0s)
+  for time in [joined + 1s, joined + 62s] { _ = ladder.input(:scroll, at(time)) }
+  expect stages_to_come(ladder, joined + 62s)[1] == (:dimmed, dimmed)
+}
+
+test "a last activity in the future isn't a report, so a report of that time counts once" {
+  var ladder = join(readme_plan(), 100s, started: 0s, last_active: 200s)
+  for (now, end) in [(150s, 300s), (160s, 290s), (210s, 240s)] {
+    expect ladder.sibling_activity([at(200s)], at(now)).end?.remaining == end
+  }
 }
 
 // These count in tens of seconds, so that they often land on a stage, a notice or the limit.

@@ -202,6 +202,12 @@ test "dismissing what isn't a notice is refused, and changes nothing" {
   expect ladder.status() == status
 }
 
+test "the refusal of a dismissal says what was wrong" {
+  var ladder = kiosk.readme_ladder()
+  expect ladder.dismiss(:dimmed, at(0s)) fails refusal
+    and "{refusal}" == "that isn't one of the plan's notices"
+}
+
 test "a hold and a notice each keep the screen lit without the other" {
   var ladder = lit_by_a_notice()
   _ = ladder.add_hold("slides", [:dimmed], at(610s))

@@ -1,5 +1,5 @@
 import idleladder { Input, Ladder, Stage }
-import ./kiosk { Screen, at }
+import ./kiosk { Screen, at, stages_to_come }
 
 // Someone who reads without touching anything, and wakes the screen each time that it dims.
 type Reader { ladder: Ladder<Screen>, now: Moment = at(0s) }
@@ -84,6 +84,16 @@ test "a hint doesn't let a dark stage overtake a warning whose wait has grown" {
 
   expect ladder.tick(at(900s + 480s)).stage == :warning
   expect ladder.tick(at(900s + 540s)).stage == :dimmed
+}
+
+test "a quick wake of one stage loses a longer wait that it had from the stage before" {
+  var plan = kiosk.readme_plan()
+  plan.stages[0].up_to = 30s
+  var ladder = Ladder<Screen>.new(plan, at(0s))
+  for time in [4s, 8s, 15s] { _ = ladder.input(:scroll, at(time)) }
+  expect stages_to_come(ladder, 15s).first_items(2) == [(:controls_hidden, 24s), (:dimmed, 195s)]
+  _ = ladder.input(:scroll, at(196s))
+  expect stages_to_come(ladder, 196s).first_items(2) == [(:controls_hidden, 199s), (:dimmed, 256s)]
 }
 
 test "a new session forgets what the last one earned" {

@@ -101,6 +101,15 @@ test "a press that wakes a warning doesn't let an old report put off the end" {
   expect ladder.sibling_activity([at(280s)], at(552s)).end?.remaining == 28s
 }
 
+test "if a sibling dismisses the prompt, the ending doesn't get the warning's longer wait" {
+  var ladder = Ladder<Text>.new(growing_plan(), at(0s))
+  _ = ladder.input(:press("a"), at(271s))
+  _ = ladder.input(:confirm, at(272s))
+  _ = ladder.input(:press("a"), at(543s))
+  expect ladder.sibling_activity([at(544s)], at(544s)).stage == "active"
+  expect stages_to_come(ladder, 544s) == [("still there?", 784s), ("signed out", 844s)]
+}
+
 test "the warning and a dark stage after it wait longer even before anyone confirms" {
   var plan = growing_plan()
   plan.stages[2] = Stage { name: "off", kind: :dark, after: 300s, up_to: 15m }

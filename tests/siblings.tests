@@ -1,5 +1,5 @@
 import idleladder { End, Ladder, Plan }
-import ./kiosk { Screen, at, readme_plan }
+import ./kiosk { Screen, at, coming, readme_plan }
 
 test "a sibling's activity counts from when it happened" {
   var ladder = kiosk.ladder()
@@ -199,4 +199,20 @@ test "busy windows that joined at different times reach the limit together" {
     expect window.tick(at(10m - 1us)).end == End { cause: :limit, remaining: 1us }
     expect window.tick(at(10m)).has_ended()
   }
+}
+
+test "a sibling doesn't share a longer wait, so it can end before the window in use has warned" {
+  var plan = readme_plan()
+  plan.stages[2].up_to = 12m
+  plan.stages[3].up_to = 15m
+  var in_use = Ladder<Screen>.new(plan, at(0s)), sibling = Ladder<Screen>.new(plan, at(0s))
+  for now in [at(61s), at(122s)] {
+    _ = in_use.input(:scroll, now)
+    _ = sibling.sibling_activity([now], now)
+  }
+
+  status = in_use.tick(at(422s))
+  expect status.stage == :dimmed and status.next == coming(:warning, 180s)
+  expect status.end?.remaining == 300s
+  expect sibling.tick(at(422s)).end == End { cause: :idle, remaining: 0s }
 }
