@@ -2,6 +2,9 @@
 // session, while nobody seems to be there.
 //
 // A Ladder reads no clock and starts no timer. Each call takes the time, and returns what to show.
+//
+// This file has the Ladder and its public calls. What they return is in answers.stet, and their
+// private helpers are in ladder/.
 
 pub module
 
@@ -14,6 +17,12 @@ import ./pointer { Pointer }
 import ./reports { Reports }
 import ./rung { Rung }
 
+part answers
+part ladder/clock
+part ladder/holds
+part ladder/siblings
+part ladder/status
+part ladder/waits
 part terms, lemmas
 
 pub type Plan<Name: Owned> = plan.Plan<Name>
@@ -27,54 +36,6 @@ pub type Role = inputs.Role
 pub type Roles = inputs.Roles
 pub type Point = pointer.Point
 pub type Jitter = pointer.Jitter
-
-pub data Status<Name: Owned> {
-  // The stage to show, which is the last one in the plan that has been reached.
-  stage: Name,
-  // The next change of stage or notice if nothing happens. There's no need to call `tick` before
-  // then.
-  next: Countdown<Name>?,
-  // When the session ends if nothing happens, or none if it wouldn't.
-  end: End?,
-  // The notice to show beside the stage.
-  notice: ShownNotice<Name>? = none,
-}
-
-// `remaining` is the time until the limit, though idleness may end the session sooner.
-pub data ShownNotice<Name: Owned> { name: Name, remaining: Duration }
-
-// The stage and the notice that will show then. Either may be the present one.
-pub data Countdown<Name: Owned> { stage: Name, remaining: Duration, notice: Name? = none }
-
-// Once the session has ended, `remaining` stays at 0s.
-pub data End { cause: Cause, remaining: Duration }
-pub type Cause = idle | limit
-
-pub fn Status.has_ended(self) -> Bool { @end is some(end) and end.remaining == 0s }
-
-// What became of one input. If it counted as `:presence`, send its time to the sibling windows.
-pub data Outcome<Name: Owned> { should_deliver: Bool, counted_as: Role, status: Status<Name> }
-
-// `blocks[index]` isn't the name of one of the plan's stages.
-pub data UnknownStage { index: Int }
-
-pub UnknownStage is Shown {
-  fn text(self) -> Text { "blocks[{@index}] isn't one of the plan's stages" }
-}
-
-// The name isn't that of one of the plan's notices.
-pub data UnknownNotice {}
-
-pub UnknownNotice is Shown {
-  fn text(self) -> Text { "that isn't one of the plan's notices" }
-}
-
-// The name isn't that of one of the plan's quiet or dark stages.
-pub data NotQuietOrDark {}
-
-pub NotQuietOrDark is Shown {
-  fn text(self) -> Text { "that isn't one of the plan's quiet or dark stages" }
-}
 
 pub type Ladder<Name: Owned + Copy + Equal> {
   plan: Plan<Name>,
@@ -222,142 +183,6 @@ pub fn Ladder.input(edit self, input: Input, now: Moment) -> Outcome<Name> {
   Outcome { should_deliver, counted_as: role, status: @status() }
 }
 
-fn Ladder.restart_stages(edit self, role: Role) {
-  claim if role is not :presence { @idle_left() == (old self).idle_left() }
-  claim @restarted_only_by(role, old self, @clock, is_unconfirmed: false)
-  claim @learned_from(role, old self, @clock, is_unconfirmed: false)
-  claim if role is :presence { has_earned_waits(@rungs, @plan.patience) }
-
-  has_notice = @has_notice()
-
-  // A stage stretches at least as much as those before it, even those that this input leaves alone,
-  // so that they stay in order.
-  var factor = 1
-  for at, edit rung in @rungs {
-    invariant every i in 0..at {
-      @rungs[i].factor <= factor
-        and if wakes(role, @rungs[i].stage.kind) {
-          has_learned(@rungs[i], (old @rungs)[i], @rungs[i].wait, 0s, has_notice, @plan.patience)
-            and @rungs[i].factor >= @rungs[i].earned_factor(@plan.patience)
-        } else {
-          @rungs[i].has_only_aged((old @rungs)[i], 0s)
-        }
-    }
-
-    // The first warning and the ending restart together, so the warning stays ahead.
-    invariant every i in 0..at {
-      @rungs[i].left
-        == if wakes(role, @rungs[i].stage.kind) {
-          max((old @rungs)[i].left, @rungs[i].wait)
-        } else {
-          (old @rungs)[i].left
-        }
-    }
-
-    invariant every later in 0..at {
-      if wakes(role, @rungs[later].stage.kind) {
-        every i in 0..later { @rungs[i].factor <= @rungs[later].factor }
-      }
-    }
-
-    if restarts(role, rung.stage.kind) {
-      rung.note_input(@plan.patience, has_notice)
-      rung.stretch(max(factor, rung.earned_factor(@plan.patience)))
-      rung.restart()
-    }
-
-    // A warning that was woken under a prompt has earned more than it's stretched by so far.
-    factor = max(factor, max(rung.factor, rung.lasting_factor(@plan.patience, has_notice)))
-  }
-
-  prove every later in 0..@rungs.size {
-    every i in 0..later {
-      if @rungs[i].factor <= @rungs[later].factor { keeps_its_lead(@rungs[i], @rungs[later]) }
-    }
-  } by {
-    a_longer_stage_stays_longer(@rungs[i], @rungs[later])
-  }
-}
-
-fn Ladder.reached_prompt(self) -> Size? {
-  @rungs.find_where(rung => rung.stage.kind is :prompt and rung.is_reached(@has_notice()))
-}
-
-// A later warning would hide a prompt's buttons, so someone who has yet to confirm still puts it
-// off, and that's a wake of it. A longer wait goes only into its countdown until there's presence.
-// Stretching it now would take it past the ending's wait, and stretching that would let an old
-// report put off the end.
-fn Ladder.uncover(edit self, prompt: Size) {
-  proved require @reached_prompt() == prompt
-
-  claim @restarted_only_by(:ignored, old self, @clock, is_unconfirmed: true)
-  claim @learned_from(:ignored, old self, @clock, is_unconfirmed: true)
-
-  has_notice = @has_notice()
-  if @rungs[prompt..].any(rung => rung.stage.kind is :warning and rung.is_reached(has_notice)) {
-    drop_lost_waits(edit @rungs, @plan.patience, has_notice)
-    prove every later in 0..@rungs.size {
-      every i in 0..later {
-        if @rungs[i].factor <= @rungs[later].factor { keeps_its_lead(@rungs[i], @rungs[later]) }
-      }
-    } by {
-      a_longer_stage_stays_longer(@rungs[i], @rungs[later])
-    }
-  }
-
-  spec dropped = @rungs
-  var factor = 1
-  for at, edit rung in @rungs {
-    invariant factor == 1 or any i in 0..at {
-      @rungs[i].stage.kind is :warning and @rungs[i].earned_factor(@plan.patience) == factor
-    }
-
-    invariant every i in 0..at {
-      if i > prompt and @rungs[i].stage.kind is :warning {
-        has_learned(@rungs[i], dropped[i], @rungs[i].left, 0s, has_notice, @plan.patience)
-      } else {
-        @rungs[i].has_only_aged(dropped[i], 0s)
-      }
-    }
-
-    invariant every i in 0..at {
-      if i > prompt and @rungs[i].stage.kind is :warning {
-        is_put_off(@rungs, i, dropped[i], 0s, @plan.patience)
-      }
-    }
-
-    if at > prompt and rung.stage.kind is :warning {
-      rung.note_input(@plan.patience, has_notice)
-      factor = max(factor, rung.earned_factor(@plan.patience))
-      rung.put_off(factor)
-      prove has_learned(rung, dropped[at], rung.left, 0s, has_notice, @plan.patience)
-    }
-  }
-}
-
-// Shortens each wait that confirming is bound to shorten, and moves no timer. No activity brings a
-// stage sooner, so a warning that restarted with such a wait would come late the next time.
-fn drop_lost_waits<Name: Owned>(edit rungs: [Rung<Name>], patience: Patience, has_notice: Bool) {
-  proved require every rung in rungs { 0s < rung.stage.after <= rung.stage.longest_wait() }
-
-  claim every i, was in old rungs { rungs[i].has_run_on(was, 0s) and rungs[i].stage == was.stage }
-  claim every later in 0..rungs.size {
-    every i in 0..later {
-      if (old rungs)[i].factor <= (old rungs)[later].factor {
-        rungs[i].factor <= rungs[later].factor
-      }
-    }
-  }
-
-  var factor = 1
-  for at, edit rung in rungs {
-    invariant every i in 0..at { rungs[i].factor <= min(factor, (old rungs)[i].factor) }
-
-    factor = max(factor, rung.lasting_factor(patience, has_notice))
-    rung.stretch(min(rung.factor, factor))
-  }
-}
-
 // Takes the times when someone was present in the session's other windows. Each counts from when it
 // happened, so reports can be late, repeated or out of order. A window that has been asleep should
 // pass all that are waiting in one call, before any other call finds that its session ran out.
@@ -408,24 +233,6 @@ pub fn Ladder.sibling_activity(edit self, times: [Moment], now: Moment) -> Statu
   @status()
 }
 
-fn Ladder.count_sibling(edit self, ago: Duration) {
-  require ago >= 0s
-
-  spec is_late = (old self).idle_left() is some(left) and left + ago <= 0s
-  claim @rungs.size == (old @rungs).size and every i, was in old @rungs {
-    is_ignored = is_late or was.stage.is_local or was_asked_for_within(was, ago)
-    @rungs[i].left == if is_ignored { was.left } else { max(was.left, was.wait - ago) }
-      and @rungs[i].was_asked_for == (was.was_asked_for and is_ignored)
-      and @rungs[i].wait == was.wait
-      and @rungs[i].quick_wakes == was.quick_wakes
-      and identical(@rungs[i].holds, was.holds)
-  }
-
-  came_too_late = @idle_left() is some(left) and left + ago <= 0s
-  if came_too_late { return }
-  for edit rung in @rungs { rung.note_sibling(ago) }
-}
-
 // Blocks some stages until the hold is removed, and lets the others come on time. It replaces any
 // hold of the same name. Blocking the ending doesn't block the limit.
 pub fn Ladder.add_hold(edit self, hold: Str, blocks: [Name], now: Moment) -> Status<Name>
@@ -461,66 +268,6 @@ pub fn Ladder.remove_hold(edit self, hold: Str, now: Moment) -> Status<Name> {
   claim @differs_only_by_hold(old self, hold, now) and @reports(result, now)
 
   @set_hold(hold, [], now)
-}
-
-fn Ladder.set_hold(edit self, hold: Str, blocks: [Name], now: Moment) -> Status<Name> {
-  claim if @has_ended() { @has_only_aged(old self) } else { @blocks_exactly(hold, blocks) }
-  claim @caught_up_with_hold(old self, now, hold, blocks)
-  claim @clock == now and @limit_left == less((old self).limit_left, (old self).time_until(now))
-  claim @differs_only_by_hold(old self, hold, now) and @reports(result, now)
-  claim @guard_ran_down(old self) and @notices_gone == old @notices_gone
-  claim @remembers_asking(old self)
-  claim @pointer.has_only_aged((old self).pointer, (old self).time_until(now))
-
-  @advance(now)
-  if @has_ended() { return @status() }
-  is_ending_coming = @idle_left() is not none
-  spec aged = self
-  for at, edit rung in @rungs {
-    invariant every i in 0..at {
-      is_due(@rungs[i], 0s) == aged.is_due_with_hold(aged.rungs[i], now, hold, blocks)
-    }
-
-    invariant every i in 0..at {
-      @rungs[i].left == aged.left_with_hold(aged.rungs[i], @rungs[i], now, hold)
-    }
-
-    invariant every i in 0..at { is_still_asked_for(@rungs[i], aged.rungs[i], 0s) }
-    invariant every i in 0..at { has_same_other_holds(@rungs[i], aged.rungs[i], hold) }
-    invariant every done in @rungs[..at] { done.holds.has(hold) == blocks.has(done.stage.name) }
-
-    if blocks.has(rung.stage.name) {
-      rung.add_hold(hold)
-    } else {
-      rung.remove_hold(hold, is_ending_coming)
-    }
-  }
-
-  spec held = @rungs
-  if not is_ending_coming { keep_warning_ahead(edit @rungs) }
-  prove every i, rung in @rungs { is_due(rung, 0s) == is_due(held[i], 0s) }
-  prove every i, rung in @rungs { is_still_asked_for(rung, aged.rungs[i], 0s) }
-  prove @remembers_asking(old self)
-  prove every i, was in old @rungs {
-    aged.is_due_with_hold(aged.rungs[i], now, hold, blocks)
-      == (old self).is_due_with_hold(was, now, hold, blocks)
-  }
-
-  prove every i, was in old @rungs {
-    held[i].left == (old self).left_with_hold(was, @rungs[i], now, hold)
-  }
-
-  prove every i, rung in @rungs { rung.left == @in_time(i, held[i].left, old self) }
-  @status()
-}
-
-// The waits can shrink while the ending is held. Once it's freed, it might then leave too little
-// time to answer a warning that's still counting down a longer one.
-fn keep_warning_ahead<Name: Owned>(edit rungs: [Rung<Name>]) {
-  first = rungs.find_where(rung => rung.stage.kind is :warning | :prompt) else return
-  last = rungs[rungs.size - 1]
-  is_too_close = last.left - rungs[first].left < last.wait - rungs[first].wait
-  if last.stage.kind is :ending and not last.is_held() and is_too_close { rungs[first].shorten() }
 }
 
 // Takes a notice away for the rest of the session, and the dark stages begin their waits again.
@@ -599,121 +346,6 @@ pub fn Ladder.status(self) -> Status<Name> {
   if @has_ended() { return Status { stage: @last_name(), next: none, end } }
 
   notice = @shown_notice()
-  has_notice = notice is not none
-  var stage = @plan.awake, next: Countdown<Name>? = none
-  for at, rung in @rungs {
-    invariant is_next_due(@rungs[..at], @plan.awake, stage, next, has_notice)
-    invariant if next is some(first) { first.notice == notice?.name }
-
-    if rung.is_reached(has_notice) {
-      stage = rung.stage.name
-      next = none
-    } else if not rung.is_kept_back(has_notice) {
-      next = sooner(next, Countdown {
-        stage: rung.stage.name,
-        remaining: rung.left,
-        notice: notice?.name,
-      })
-    }
-  }
-
-  if @next_notice() is some(coming) { next = sooner(next, coming) }
-  if end is some(coming) {
-    next = sooner(next, Countdown { stage: @last_name(), remaining: coming.remaining })
-  }
-
-  Status { stage, next, end, notice }
-}
-
-fn Ladder.shown_notice(self) -> ShownNotice<Name>? {
-  if not @has_notice() { return none }
-  ShownNotice { name: @plan.notices[@notices_due() - 1].name, remaining: try @limit_left }
-}
-
-// Whether a notice is showing, unless the session has ended.
-fn Ladder.has_notice(self) -> Bool {
-  notice = @plan.notices.get(@notices_gone) else return false
-  @limit_left is some(left) and left <= notice.before
-}
-
-// What will show when the next notice comes due, if the session lasts that long.
-fn Ladder.next_notice(self) -> Countdown<Name>? {
-  notice = try @plan.notices.get(@notices_due())
-  remaining = (try @limit_left) - notice.before
-  last_due =
-    @rungs.last_where(rung => rung.left <= remaining and not rung.is_kept_back(has_notice: true))
-  Countdown { stage: last_due?.stage.name else @plan.awake, remaining, notice: notice.name }
-}
-
-// Notices have no timers. They go by what's left of the limit, so that only time can move them.
-fn Ladder.notices_due(self) -> Size {
-  left = @limit_left else return 0
-  @plan.notices.find_where(notice => notice.before < left) else @plan.notices.size
-}
-
-// In a tie, the later one says what will be shown.
-fn sooner<Name: Owned + Copy>(
-  earlier: Countdown<Name>?,
-  later: Countdown<Name>,
-) -> Countdown<Name> {
-  if earlier is some(first) and first.remaining < later.remaining { first } else { later }
-}
-
-fn Ladder.last_name(self) -> Name {
-  require @rungs.size > 0
-
-  @rungs[@rungs.size - 1].stage.name
-}
-
-fn Ladder.end(self) -> End? {
-  idle_left = @idle_left()
-  if @limit_left is some(left) and left <= (idle_left else left) {
-    return End { cause: :limit, remaining: max(left, 0s) }
-  }
-
-  End { cause: :idle, remaining: max(try idle_left, 0s) }
-}
-
-// The time until the session ends for lack of activity, if it can.
-fn Ladder.idle_left(self) -> Duration? {
-  last = try @rungs.last()
-  if last.stage.kind is :ending and not last.is_held() { last.left } else { none }
-}
-
-fn Ladder.has_ended(self) -> Bool {
-  claim result == @is_over_at(@clock)
-
-  @end() is some(end) and end.remaining == 0s
-}
-
-// Whether the screen is closed to input.
-fn Ladder.is_closed(self) -> Bool {
-  claim result == @is_closed_at(@clock)
-
-  has_notice = @has_notice()
-  @has_ended() or @rungs.last_where(rung => rung.is_reached(has_notice))?.stage.kind == :dark
-}
-
-fn Ladder.advance(edit self, now: Moment) {
-  claim @clock == now and @has_only_aged(old self)
-  claim @is_dark_at(now) == (old self).is_dark_at(now)
-  claim @is_over_at(now) == (old self).is_over_at(now)
-  claim @guard_ran_down(old self)
-
-  was_closed = @is_closed()
-
-  // If the clock was set back, counting goes on from its new reading. Waiting for it to catch up
-  // would extend the session.
-  passed = max(now - @clock, 0s)
-  @clock = now
-  for edit rung in @rungs { rung.pass(passed) }
-  @limit_left = @limit_left.map(left => left - passed)
-  @pointer.pass(passed)
-
-  // Any call that finds the screen closed may be the one that opens it.
-  @wake_guard_left = if was_closed or @is_closed() {
-    @plan.wake_guard
-  } else {
-    @wake_guard_left - passed
-  }
+  (stage, next_stage) = @stage_and_next(notice)
+  Status { stage, next: @next_change(next_stage, end), end, notice }
 }
