@@ -67,7 +67,9 @@ pub type Ladder<Name: Owned + Copy + Equal> {
   // However the waits grow and shrink, no later stage overtakes a warning and hides it.
   claim every i, rung in @rungs {
     if rung.stage.kind is :warning | :prompt {
-      every later in @rungs[i + 1..] { rung.factor <= later.factor and keeps_its_lead(rung, later) }
+      every later in @rungs[i + 1..] {
+        rung.wait_factor <= later.wait_factor and keeps_its_lead(rung, later)
+      }
     }
   }
 
@@ -140,11 +142,9 @@ pub fn Ladder.tick(edit self, now: Moment) -> Status<Name> {
 // Takes one input. The time up to `now` passes first, so an input that comes too late finds the
 // session already over.
 pub fn Ladder.input(edit self, input: Input, now: Moment) -> Outcome<Name> {
-  spec is_unconfirmed = (old self).is_unconfirmed(input, now)
-
   claim result.should_deliver == (old self).delivers(input, now)
   claim @reports(result.status, now)
-  claim @caught_up(old self, now, result.counted_as, is_unconfirmed)
+  claim @caught_up(old self, now, input)
   claim if input is :press(button) {
     @owes_release(button) == (result.should_deliver or (old self).owes_release(button))
       and @swallows_release(button) == not @owes_release(button)
@@ -159,8 +159,8 @@ pub fn Ladder.input(edit self, input: Input, now: Moment) -> Outcome<Name> {
 
   claim @followed_pointer(input, old self, now)
   claim result.counted_as == (old self).counts_as(input, now)
-  claim @restarted_only_by(result.counted_as, old self, now, is_unconfirmed)
-  claim @learned_from(result.counted_as, old self, now, is_unconfirmed)
+  claim @restarted_only_by(input, old self, now)
+  claim @learned_from(input, old self, now)
   claim if result.counted_as is :presence { has_earned_waits(@rungs, @plan.patience) }
   claim if result.counted_as is not :presence {
     @idle_left() == less((old self).idle_left(), (old self).time_until(now))
@@ -174,9 +174,11 @@ pub fn Ladder.input(edit self, input: Input, now: Moment) -> Outcome<Name> {
 
   is_jitter = input is :move(point) and not @pointer.move_to(point, @plan.jitter)
   var role = if is_jitter or @has_ended() { Role.ignored } else { @plan.roles.of(input) }
+
+  // Until a prompt is confirmed, presence only wakes the stages that could hide it.
   if role is :presence and input is not :confirm and @reached_prompt() is some(prompt) {
     role = :wake_only
-    @uncover(prompt)
+    @wake_warnings_after(prompt)
   }
 
   @restart_stages(role)

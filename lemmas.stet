@@ -128,9 +128,27 @@ internal proof fn Ladder.shows_no_stage_but_a_prompt(self) {
   }
 }
 
+// Wherever the factors are in order, so are the waits.
+proof fn later_stages_keep_their_leads<Name: Owned>(rungs: [Rung<Name>]) {
+  require every later, long in rungs {
+    0s < long.stage.after <= long.stage.longest_wait() and every short in rungs[..later] {
+      short.stage.after < long.stage.after
+        and short.stage.longest_wait() < long.stage.longest_wait()
+    }
+  }
+
+  claim every later in 0..rungs.size {
+    every i in 0..later {
+      if rungs[i].wait_factor <= rungs[later].wait_factor { keeps_its_lead(rungs[i], rungs[later]) }
+    }
+  } by {
+    a_longer_stage_stays_longer(rungs[i], rungs[later])
+  }
+}
+
 proof fn a_longer_stage_stays_longer<Name: Owned>(short: Rung<Name>, long: Rung<Name>) {
   require 0s < short.stage.after < long.stage.after <= long.stage.longest_wait()
   require short.stage.after <= short.stage.longest_wait() < long.stage.longest_wait()
 
-  claim if short.factor <= long.factor { keeps_its_lead(short, long) }
+  claim if short.wait_factor <= long.wait_factor { keeps_its_lead(short, long) }
 }

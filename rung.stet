@@ -1,14 +1,19 @@
 // One stage of a running ladder. Each has a timer of its own, so that an input or a hold can put
 // off some stages and leave the rest to come on time.
+//
+// A stage's wait is how long its timer is set for when it starts again, and its countdown, `left`,
+// is what remains of the time that it's running now. Changing one leaves the other as it was.
+// ladder/waits.stet decides when a wait grows or shrinks.
 
-import ./plan { Patience, Stage }
+import ./plan { Stage }
 
 pub type Rung<Name: Owned> {
   pub readonly stage: Stage<Name>,
   // The stage's usual wait, or a longer one for someone who keeps waking it.
   pub readonly wait: Duration,
   // How many times its usual wait that is, unless `up_to` cut it short.
-  pub readonly factor: Int = 1,
+  pub readonly wait_factor: Int = 1,
+  // How many times in a row it has been woken at once, up to as many as its longest wait takes.
   pub readonly quick_wakes: Size = 0,
   // The time until the stage is due. Once it's due, this goes negative and says how long ago.
   pub readonly left: Duration,
@@ -23,9 +28,9 @@ pub type Rung<Name: Owned> {
   // Nor is its wait ever cut short.
   claim if 0s < @stage.after <= (@stage.up_to else @stage.after) { @wait >= @stage.after }
 
-  claim @factor >= 1
+  claim @wait_factor >= 1
     and if @stage.after <= @stage.longest_wait() {
-      @wait == min(@stage.after * @factor, @stage.longest_wait())
+      @wait == min(@stage.after * @wait_factor, @stage.longest_wait())
     }
 
   claim if @was_asked_for { @left <= 0s and @stage.kind is :quiet | :dark }
@@ -80,53 +85,33 @@ pub fn Rung.ask_for(edit self) {
   @was_asked_for = true
 }
 
-// Cuts short a countdown that's left from a longer wait.
-pub fn Rung.shorten(edit self) { @left = min(@left, @wait) }
+pub fn Rung.add_quick_wake(edit self) { @quick_wakes += 1 }
 
-// Waking a stage that was asked for says nothing about whether it comes too soon.
-fn Rung.came_by_itself(self, has_notice: Bool) -> Bool {
-  @is_reached(has_notice) and not @was_asked_for
-}
+pub fn Rung.end_run(edit self) { @quick_wakes = 0 }
 
-// Learns from an input that restarts this stage, which is a wake if the stage had been reached.
-pub fn Rung.note_input(edit self, patience: Patience, has_notice: Bool) {
-  if not @came_by_itself(has_notice) { return }
-  if -@left > patience.within {
-    @quick_wakes = 0
-  } else if @stage.after * @earned_factor(patience) < @stage.longest_wait() {
-    @quick_wakes += 1
-  }
-}
-
-// How many times its usual wait this stage's quick wakes have earned.
-pub fn Rung.earned_factor(self, patience: Patience) -> Int {
-  max(@quick_wakes - patience.wakes + 2, 1)
-}
-
-// The same, unless it's now too late to wake this stage quickly, so that its next wake loses that.
-pub fn Rung.lasting_factor(self, patience: Patience, has_notice: Bool) -> Int {
-  is_lost = @came_by_itself(has_notice) and -@left > patience.within
-  if is_lost { 1 } else { @earned_factor(patience) }
-}
-
-pub fn Rung.stretch(edit self, factor: Int) {
+// Makes the wait that many times the usual one, as far as `up_to`.
+pub fn Rung.set_wait(edit self, factor: Int) {
   require factor >= 1
 
-  @factor = factor
+  @wait_factor = factor
   @wait = @stage.stretched_wait(factor)
 }
 
-// Starts the wait again, and for this once makes it at least that many times the usual one.
-pub fn Rung.put_off(edit self, factor: Int) {
+// Starts the wait again, and for this once counts down at least that many times the usual one, as
+// far as `up_to`.
+pub fn Rung.restart_with_long_countdown(edit self, factor: Int) {
   proved require 0s < @stage.after <= @stage.longest_wait()
 
   claim @left >= max(old @left, @wait)
     and @left >= min(@stage.after * factor, @stage.longest_wait())
-  claim if factor <= @factor { @left == max(old @left, @wait) }
+  claim if factor <= @wait_factor { @left == max(old @left, @wait) }
 
   @restart()
   @left = max(@left, @stage.stretched_wait(factor))
 }
+
+// A countdown can be longer than the wait, if that has shrunk since it began.
+pub fn Rung.cut_countdown_to_wait(edit self) { @left = min(@left, @wait) }
 
 pub fn Rung.add_hold(edit self, hold: Str) { @holds.add(hold) }
 
@@ -146,7 +131,7 @@ pub fn Rung.remove_hold(edit self, hold: Str, is_ending_coming: Bool) {
 }
 
 pub spec fn Rung.has_only_aged(self, was: Rung<Name>, time: Duration) -> Bool {
-  @has_run_on(was, time) and @wait == was.wait and @factor == was.factor
+  @has_run_on(was, time) and @wait == was.wait and @wait_factor == was.wait_factor
 }
 
 // The same, except that its next wait may have become shorter.

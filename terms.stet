@@ -203,22 +203,20 @@ spec fn wakes(role: Role, kind: Kind) -> Bool {
   role is :presence or (role is :wake_only and kind is :quiet | :dark)
 }
 
+// Whether the input puts this stage off, by its role or by taking it off a prompt.
+spec fn Ladder.puts_off(self, input: Input, at: Int, now: Moment) -> Bool {
+  (@rungs.get(at) is some(rung) and wakes(@counts_as(input, now), rung.stage.kind))
+    or (@is_unconfirmed(input, now) and @covers_prompt(at, now))
+}
+
 // The session is over if it had run out by `now`. Otherwise the stages that are due are all those
 // that had come due by then, less the ones that this call woke.
-spec fn Ladder.caught_up(
-  self,
-  before: Ladder<Name>,
-  now: Moment,
-  role: Role,
-  is_unconfirmed: Bool,
-) -> Bool {
+spec fn Ladder.caught_up(self, before: Ladder<Name>, now: Moment, input: Input) -> Bool {
   @rungs.size == before.rungs.size
     and @is_over_at(now) == before.is_over_at(now)
     and (@is_over_at(now) or every i, was in before.rungs {
       is_due(@rungs[i], @time_until(now))
-        == (is_due(was, before.time_until(now))
-          and not wakes(role, was.stage.kind)
-          and not (is_unconfirmed and before.covers_prompt(i, now)))
+        == (is_due(was, before.time_until(now)) and not before.puts_off(input, i, now))
     })
 }
 
@@ -277,7 +275,7 @@ spec fn Ladder.brought_only(self, name: Name, before: Ladder<Name>, now: Moment)
       @rungs[i].left == 0s
         and @rungs[i].was_asked_for
         and @rungs[i].wait == was.wait
-        and @rungs[i].factor == was.factor
+        and @rungs[i].wait_factor == was.wait_factor
         and @rungs[i].quick_wakes == was.quick_wakes
         and identical(@rungs[i].holds, was.holds)
     } else {
@@ -322,26 +320,26 @@ spec fn Ladder.is_due_with_hold(
 
 // The stages that this input restarts have their whole wait ahead of them. For the rest, nothing
 // has happened but the time up to `now`, except that waking a warning may shorten their next waits.
-spec fn Ladder.restarted_only_by(
-  self,
-  role: Role,
-  before: Ladder<Name>,
-  now: Moment,
-  is_unconfirmed: Bool,
-) -> Bool {
+spec fn Ladder.restarted_only_by(self, input: Input, before: Ladder<Name>, now: Moment) -> Bool {
+  passed = before.time_until(now)
   @rungs.size == before.rungs.size and every i, was in before.rungs {
-    if wakes(role, was.stage.kind) {
-      @rungs[i].left == max(@rungs[i].wait, was.left - before.time_until(now))
-        and not @rungs[i].was_asked_for
-        and identical(@rungs[i].holds, was.holds)
-    } else if is_unconfirmed and before.covers_prompt(i, now) {
-      is_put_off(@rungs, i, was, before.time_until(now), @plan.patience)
-    } else if is_unconfirmed and before.has_warning_over_prompt(now) {
-      @rungs[i].has_run_on(was, before.time_until(now))
+    if wakes(before.counts_as(input, now), was.stage.kind) {
+      is_restarted(@rungs[i], was, passed)
+    } else if before.puts_off(input, i, now) {
+      is_put_off(@rungs, i, was, passed, @plan.patience)
+    } else if before.is_unconfirmed(input, now) and before.has_warning_over_prompt(now) {
+      @rungs[i].has_run_on(was, passed)
     } else {
-      @rungs[i].has_only_aged(was, before.time_until(now))
+      @rungs[i].has_only_aged(was, passed)
     }
   }
+}
+
+// Whether a stage has its whole wait ahead of it, or what it had left if that's more.
+spec fn is_restarted<Name: Owned>(rung: Rung<Name>, was: Rung<Name>, passed: Duration) -> Bool {
+  rung.left == max(rung.wait, was.left - passed)
+    and not rung.was_asked_for
+    and identical(rung.holds, was.holds)
 }
 
 spec fn Ladder.has_warning_over_prompt(self, now: Moment) -> Bool {
@@ -362,24 +360,17 @@ spec fn is_put_off<Name: Owned>(
   rung.left >= restarted
     and identical(rung.holds, was.holds)
     and (rung.left == restarted or any earlier in 0..=at {
-      rungs[earlier].stage.kind is :warning and rungs[earlier].earned_factor(patience) > rung.factor
+      rungs[earlier].stage.kind is :warning
+        and earned_factor(rungs[earlier], patience) > rung.wait_factor
     })
 }
 
-spec fn Ladder.learned_from(
-  self,
-  role: Role,
-  before: Ladder<Name>,
-  now: Moment,
-  is_unconfirmed: Bool,
-) -> Bool {
+// Each stage that the input puts off has counted it, and the others' runs are as they were.
+spec fn Ladder.learned_from(self, input: Input, before: Ladder<Name>, now: Moment) -> Bool {
   passed = before.time_until(now)
-  is_kept_lit = before.is_kept_lit(passed)
   @rungs.size == before.rungs.size and every i, was in before.rungs {
-    if is_unconfirmed and before.covers_prompt(i, now) {
-      has_learned(@rungs[i], was, @rungs[i].left, passed, is_kept_lit, @plan.patience)
-    } else if wakes(role, was.stage.kind) {
-      has_learned(@rungs[i], was, @rungs[i].wait, passed, is_kept_lit, @plan.patience)
+    if before.puts_off(input, i, now) {
+      has_learned(@rungs[i], was, passed, before.is_kept_lit(passed), @plan.patience)
     } else {
       @rungs[i].quick_wakes == was.quick_wakes
     }
@@ -391,18 +382,17 @@ spec fn Ladder.learned_from(
 spec fn has_earned_waits<Name: Owned>(rungs: [Rung<Name>], patience: Patience) -> Bool {
   every at, rung in rungs {
     every earlier in 0..=at {
-      rung.factor >= rungs[earlier].quick_wakes - patience.wakes + 2
+      rung.wait_factor >= rungs[earlier].quick_wakes - patience.wakes + 2
     }
   }
 }
 
-// A quick wake adds to a stage's streak, and a slow one ends it. Once the streak is long enough,
-// the stage waits at least twice its usual time, and then three times, as far as it's allowed. A
+// A quick wake adds to a stage's run, and a slow one ends it. Once the run is long enough, the
+// stage counts down at least twice its usual time, and then three times, as far as it's allowed. A
 // wake of a stage that was asked for is neither.
 spec fn has_learned<Name: Owned>(
   rung: Rung<Name>,
   was: Rung<Name>,
-  next_wait: Duration,
   passed: Duration,
   is_kept_lit: Bool,
   patience: Patience,
@@ -412,9 +402,9 @@ spec fn has_learned<Name: Owned>(
   } else if passed - was.left > patience.within {
     rung.quick_wakes == 0
   } else {
-    next_wait == (was.stage.up_to else was.stage.after)
+    rung.left == (was.stage.up_to else was.stage.after)
       or (rung.quick_wakes == was.quick_wakes + 1
-        and next_wait >= was.stage.after * (rung.quick_wakes - patience.wakes + 2))
+        and rung.left >= was.stage.after * (rung.quick_wakes - patience.wakes + 2))
   }
 }
 

@@ -59,5 +59,7 @@ fn keep_warning_ahead<Name: Owned>(edit rungs: [Rung<Name>]) {
   first = rungs.find_where(rung => rung.stage.kind is :warning | :prompt) else return
   last = rungs[rungs.size - 1]
   is_too_close = last.left - rungs[first].left < last.wait - rungs[first].wait
-  if last.stage.kind is :ending and not last.is_held() and is_too_close { rungs[first].shorten() }
+  if last.stage.kind is :ending and not last.is_held() and is_too_close {
+    rungs[first].cut_countdown_to_wait()
+  }
 }

@@ -70,6 +70,11 @@ fn sooner<Name: Owned + Copy>(
   if earlier is some(first) and first.remaining < later.remaining { first } else { later }
 }
 
+// The first prompt that's due and not held, even if a later stage covers it.
+fn Ladder.reached_prompt(self) -> Size? {
+  @rungs.find_where(rung => rung.stage.kind is :prompt and rung.is_reached(@has_notice()))
+}
+
 fn Ladder.last_name(self) -> Name {
   require @rungs.size > 0
 
