@@ -18,12 +18,12 @@ import ./reports { Reports }
 import ./rung { Rung }
 
 part answers
-part ladder/clock
-part ladder/holds
-part ladder/siblings
-part ladder/status
-part ladder/waits
-part terms, lemmas
+part ladder/clock, ladder/holds, ladder/siblings, ladder/status, ladder/waits
+
+// These are only for the proofs.
+part terms/time, terms/ending, terms/status, terms/delivery, terms/presence
+part terms/waits, terms/siblings, terms/holds, terms/notices, terms/asking
+part lemmas
 
 pub type Plan<Name: Owned> = plan.Plan<Name>
 pub type Stage<Name: Owned> = plan.Stage<Name>
