@@ -132,7 +132,7 @@ pub fn Ladder.new(
 
 // Lets time pass. It doesn't matter how often this is called.
 pub fn Ladder.tick(edit self, now: Moment) -> Status<Name> {
-  claim @reports(result, now) and @has_only_aged(old self)
+  claim @has_status_at(result, now) and @has_only_aged(old self)
   claim (old self).shows_after(result.stage, (old self).time_until(now))
 
   @advance(now)
@@ -143,8 +143,11 @@ pub fn Ladder.tick(edit self, now: Moment) -> Status<Name> {
 // session already over.
 pub fn Ladder.input(edit self, input: Input, now: Moment) -> Outcome<Name> {
   claim result.should_deliver == (old self).delivers(input, now)
-  claim @reports(result.status, now)
-  claim @caught_up(old self, now, input)
+  claim @has_status_at(result.status, now)
+  claim @caught_up(old self, now, (at, was) => {
+    is_due_and_unheld(was, (old self).time_until(now)) and not (old self).puts_off(input, at, now)
+  })
+
   claim if input is :press(button) {
     @owes_release(button) == (result.should_deliver or (old self).owes_release(button))
       and @swallows_release(button) == not @owes_release(button)
@@ -189,7 +192,7 @@ pub fn Ladder.input(edit self, input: Input, now: Moment) -> Outcome<Name> {
 // happened, so reports can be late, repeated or out of order. A window that has been asleep should
 // pass all that are waiting in one call, before any other call finds that its session ran out.
 pub fn Ladder.sibling_activity(edit self, times: [Moment], now: Moment) -> Status<Name> {
-  claim @reports(result, now)
+  claim @has_status_at(result, now)
   claim @put_off_only_by(times, old self, now)
   claim every time in times {
     if (old self).is_news(time, now) and not (old self).is_over_at(min(time, now)) {
@@ -246,13 +249,15 @@ pub fn Ladder.add_hold(edit self, hold: Str, blocks: [Name], now: Moment) -> Sta
   claim if fails {
     identical(self, old self)
   } else {
-    @caught_up_with_hold(old self, now, hold, blocks)
+    @caught_up(old self, now, (_, was) => {
+      (old self).would_be_due_and_unheld(was, now, hold, blocks)
+    })
   }
 
   claim if succeeds and not @has_ended() { @blocks_exactly(hold, blocks) }
   claim if succeeds and @has_ended() { @has_only_aged(old self) }
   claim if succeeds {
-    @differs_only_by_hold(old self, hold, now) and @reports(result, now)
+    @differs_only_by_hold(old self, hold, now) and @has_status_at(result, now)
   }
 
   for index, name in blocks {
@@ -266,8 +271,11 @@ pub fn Ladder.add_hold(edit self, hold: Str, blocks: [Name], now: Moment) -> Sta
 // its time if there's an ending that wasn't held. Nothing happens if there's no such hold.
 pub fn Ladder.remove_hold(edit self, hold: Str, now: Moment) -> Status<Name> {
   claim if @has_ended() { @has_only_aged(old self) } else { @blocks_exactly(hold, []) }
-  claim @caught_up_with_hold(old self, now, hold, [])
-  claim @differs_only_by_hold(old self, hold, now) and @reports(result, now)
+  claim @caught_up(old self, now, (_, was) => {
+    (old self).would_be_due_and_unheld(was, now, hold, [])
+  })
+
+  claim @differs_only_by_hold(old self, hold, now) and @has_status_at(result, now)
 
   @set_hold(hold, [], now)
 }
@@ -276,10 +284,17 @@ pub fn Ladder.remove_hold(edit self, hold: Str, now: Moment) -> Status<Name> {
 // Only time passes if that notice isn't showing, or is one that stays.
 pub fn Ladder.dismiss(edit self, notice: Name, now: Moment) -> Status<Name> fails UnknownNotice {
   spec is_dismissed = (old self).can_dismiss(notice, now)
+  spec passed = (old self).time_until(now)
 
   claim fails == every known in old @plan.notices { known.name != notice }
-  claim if fails { identical(self, old self) } else { @reports(result, now) }
-  claim if succeeds { @caught_up_with_dismissal(old self, now, is_dismissed) }
+  claim if fails { identical(self, old self) } else { @has_status_at(result, now) }
+  claim if succeeds {
+    @has_notice_after(0s) == ((old self).has_notice_after(passed) and not is_dismissed)
+      and @caught_up(old self, now, (_, was) => {
+        is_due_and_unheld(was, passed) and not (is_dismissed and was.stage.kind is :dark)
+      })
+  }
+
   claim if succeeds and not is_dismissed { @has_only_aged(old self) }
   claim if succeeds and is_dismissed {
     result.notice is none
@@ -308,9 +323,15 @@ pub fn Ladder.ask_for(edit self, stage: Name, now: Moment) -> Status<Name> fails
   claim succeeds
     == any known in old @plan.stages { known.name == stage and known.kind is :quiet | :dark }
 
-  claim if fails { identical(self, old self) } else { @reports(result, now) }
+  claim if fails { identical(self, old self) } else { @has_status_at(result, now) }
   claim if succeeds { @brought_only(stage, old self, now) }
-  claim if succeeds { @caught_up_with_asking(old self, now, stage) }
+  claim if succeeds {
+    @caught_up(old self, now, (_, was) => {
+      is_due_and_unheld(was, (old self).time_until(now))
+        or (was.stage.name == stage and was.holds.is_empty())
+    })
+  }
+
   claim if succeeds and not (any was in old @rungs { (old self).brings(stage, was, now) }) {
     @has_only_aged(old self)
   }
@@ -326,7 +347,7 @@ pub fn Ladder.ask_for(edit self, stage: Name, now: Moment) -> Status<Name> fails
 // still swallows the release of a press that was swallowed, such as the one that asked for this
 // session.
 pub fn Ladder.new_session(edit self, now: Moment) -> Status<Name> {
-  claim @is_fresh(now, now, now) and @reports(result, now)
+  claim @is_fresh(now, now, now) and @has_status_at(result, now)
   claim result.stage == @plan.awake and not result.has_ended()
 
   @advance(now)

@@ -2,31 +2,32 @@
 
 part of idleladder
 
-internal spec fn Ladder.has_same_stages_due(self, other: Ladder<Name>, now: Moment) -> Bool {
+internal spec fn Ladder.can_show_the_same_stages(self, other: Ladder<Name>, now: Moment) -> Bool {
   identical(@plan, other.plan)
     and @is_over_at(now) == other.is_over_at(now)
-    and @is_kept_lit(@time_until(now)) == other.is_kept_lit(other.time_until(now))
+    and @has_notice_after(@time_until(now)) == other.has_notice_after(other.time_until(now))
     and (@is_over_at(now) or every i, rung in @rungs {
-      is_due(rung, @time_until(now)) == is_due(other.rungs[i], other.time_until(now))
+      is_due_and_unheld(rung, @time_until(now))
+        == is_due_and_unheld(other.rungs[i], other.time_until(now))
     })
 }
 
 internal proof fn Ladder.aging_changes_no_forecast(self, aged: Ladder<Name>, now: Moment) {
   require aged.has_only_aged(self), @latest_time() <= aged.latest_time() <= now
 
-  claim @has_same_stages_due(aged, now)
+  claim @can_show_the_same_stages(aged, now)
   claim every input: Input { @counts_as(input, now) == aged.counts_as(input, now) }
   claim every at in 0..@rungs.size { @covers_prompt(at, now) == aged.covers_prompt(at, now) }
   claim every name: Name { @can_dismiss(name, now) == aged.can_dismiss(name, now) }
 }
 
-internal proof fn Ladder.the_stages_due_decide_the_stage(self, other: Ladder<Name>) {
-  claim if @clock == other.clock and @has_same_stages_due(other, @clock) {
+internal proof fn Ladder.what_can_show_decides_the_stage(self, other: Ladder<Name>) {
+  claim if @clock == other.clock and @can_show_the_same_stages(other, @clock) {
     @status().stage == other.status().stage
   }
 
-  if @rungs.find_last_where(rung => can_show(rung, 0s, @is_kept_lit(0s))) is some(at) {
-    prove is_latest_due(@rungs, at, 0s, @is_kept_lit(0s))
+  if @rungs.find_last_where(rung => can_show(rung, 0s, @has_notice_after(0s))) is some(at) {
+    prove is_last_that_can_show(@rungs, at, 0s, @has_notice_after(0s))
   }
 }
 
@@ -49,10 +50,10 @@ internal proof fn Ladder.the_timers_decide_the_status(self, other: Ladder<Name>)
 internal spec fn Ladder.adds_only(self, name: Name, other: Ladder<Name>) -> Bool {
   identical(@plan, other.plan)
     and @has_ended() == other.has_ended()
-    and @is_kept_lit(0s) == other.is_kept_lit(0s)
+    and @has_notice_after(0s) == other.has_notice_after(0s)
     and every i, rung in @rungs {
-      is_due(rung, 0s) == is_due(other.rungs[i], 0s)
-        or (is_due(rung, 0s) and rung.stage.name == name)
+      is_due_and_unheld(rung, 0s) == is_due_and_unheld(other.rungs[i], 0s)
+        or (is_due_and_unheld(rung, 0s) and rung.stage.name == name)
     }
 }
 
@@ -61,8 +62,8 @@ internal proof fn Ladder.one_more_stage_shows_or_is_covered(self, name: Name, ot
     @status().stage == name or @status().stage == other.status().stage
   }
 
-  if @rungs.find_last_where(rung => can_show(rung, 0s, @is_kept_lit(0s))) is some(at) {
-    prove is_latest_due(@rungs, at, 0s, @is_kept_lit(0s))
+  if @rungs.find_last_where(rung => can_show(rung, 0s, @has_notice_after(0s))) is some(at) {
+    prove is_last_that_can_show(@rungs, at, 0s, @has_notice_after(0s))
   }
 }
 
@@ -77,19 +78,19 @@ internal proof fn Ladder.shows_no_held_stage(self, hold: Str, blocks: [Name]) {
     status.stage == @plan.awake or not blocks.has(status.stage)
   }
 
-  if @rungs.find_last_where(rung => can_show(rung, 0s, @is_kept_lit(0s))) is some(at) {
-    prove is_latest_due(@rungs, at, 0s, @is_kept_lit(0s))
+  if @rungs.find_last_where(rung => can_show(rung, 0s, @has_notice_after(0s))) is some(at) {
+    prove is_last_that_can_show(@rungs, at, 0s, @has_notice_after(0s))
   }
 }
 
 internal proof fn Ladder.shows_a_due_stage_or_a_later_one(self, due: Int) {
-  require 0 <= due < @rungs.size and can_show(@rungs[due], 0s, @is_kept_lit(0s))
+  require 0 <= due < @rungs.size and can_show(@rungs[due], 0s, @has_notice_after(0s))
   require @plan.has_ending() and not @has_ended()
 
   claim any at in due..@plan.stages.size - 1 { @plan.stages[at].name == @status().stage }
 
-  if @rungs.find_last_where(rung => can_show(rung, 0s, @is_kept_lit(0s))) is some(at) {
-    prove is_latest_due(@rungs, at, 0s, @is_kept_lit(0s))
+  if @rungs.find_last_where(rung => can_show(rung, 0s, @has_notice_after(0s))) is some(at) {
+    prove is_last_that_can_show(@rungs, at, 0s, @has_notice_after(0s))
     prove @plan.stages[at] == @rungs[at].stage
   }
 }
@@ -102,8 +103,8 @@ internal proof fn Ladder.dark_means_a_dark_stage_shows(self) {
   }
 
   // The stage that shows is the last one due, and no other has its name.
-  if @rungs.find_last_where(rung => can_show(rung, 0s, @is_kept_lit(0s))) is some(at) {
-    prove is_latest_due(@rungs, at, 0s, @is_kept_lit(0s))
+  if @rungs.find_last_where(rung => can_show(rung, 0s, @has_notice_after(0s))) is some(at) {
+    prove is_last_that_can_show(@rungs, at, 0s, @has_notice_after(0s))
     prove @plan.stages[at] == @rungs[at].stage
   }
 }
@@ -111,7 +112,7 @@ internal proof fn Ladder.dark_means_a_dark_stage_shows(self) {
 // Whether the last stage that's due, if there is one, is a prompt.
 internal spec fn Ladder.is_awake_or_prompting(self) -> Bool {
   every at, rung in @rungs {
-    if is_latest_due(@rungs, at, 0s, @is_kept_lit(0s)) { rung.stage.kind is :prompt }
+    if is_last_that_can_show(@rungs, at, 0s, @has_notice_after(0s)) { rung.stage.kind is :prompt }
   }
 }
 
@@ -122,8 +123,8 @@ internal proof fn Ladder.shows_no_stage_but_a_prompt(self) {
       or any stage in @plan.stages { stage.name == status.stage and stage.kind is :prompt }
   }
 
-  if @rungs.find_last_where(rung => can_show(rung, 0s, @is_kept_lit(0s))) is some(at) {
-    prove is_latest_due(@rungs, at, 0s, @is_kept_lit(0s))
+  if @rungs.find_last_where(rung => can_show(rung, 0s, @has_notice_after(0s))) is some(at) {
+    prove is_last_that_can_show(@rungs, at, 0s, @has_notice_after(0s))
     prove @plan.stages[at] == @rungs[at].stage
   }
 }

@@ -134,7 +134,7 @@ pub spec fn Rung.has_only_aged(self, was: Rung<Name>, time: Duration) -> Bool {
   @has_run_on(was, time) and @wait == was.wait and @wait_factor == was.wait_factor
 }
 
-// The same, except that its next wait may have become shorter.
+// Whether nothing has happened but the passing of time, except that its wait may have shrunk.
 pub spec fn Rung.has_run_on(self, was: Rung<Name>, time: Duration) -> Bool {
   @left == was.left - time
     and @wait <= was.wait

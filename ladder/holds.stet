@@ -4,9 +4,12 @@ part of idleladder
 
 fn Ladder.set_hold(edit self, hold: Str, blocks: [Name], now: Moment) -> Status<Name> {
   claim if @has_ended() { @has_only_aged(old self) } else { @blocks_exactly(hold, blocks) }
-  claim @caught_up_with_hold(old self, now, hold, blocks)
+  claim @caught_up(old self, now, (_, was) => {
+    (old self).would_be_due_and_unheld(was, now, hold, blocks)
+  })
+
   claim @clock == now and @limit_left == less((old self).limit_left, (old self).time_until(now))
-  claim @differs_only_by_hold(old self, hold, now) and @reports(result, now)
+  claim @differs_only_by_hold(old self, hold, now) and @has_status_at(result, now)
   claim @guard_ran_down(old self) and @notices_gone == old @notices_gone
   claim @remembers_asking(old self)
   claim @pointer.has_only_aged((old self).pointer, (old self).time_until(now))
@@ -17,7 +20,8 @@ fn Ladder.set_hold(edit self, hold: Str, blocks: [Name], now: Moment) -> Status<
   spec aged = self
   for at, edit rung in @rungs {
     invariant every i in 0..at {
-      is_due(@rungs[i], 0s) == aged.is_due_with_hold(aged.rungs[i], now, hold, blocks)
+      is_due_and_unheld(@rungs[i], 0s)
+        == aged.would_be_due_and_unheld(aged.rungs[i], now, hold, blocks)
     }
 
     invariant every i in 0..at {
@@ -37,19 +41,22 @@ fn Ladder.set_hold(edit self, hold: Str, blocks: [Name], now: Moment) -> Status<
 
   spec held = @rungs
   if not is_ending_coming { keep_warning_ahead(edit @rungs) }
-  prove every i, rung in @rungs { is_due(rung, 0s) == is_due(held[i], 0s) }
+  prove every i, rung in @rungs {
+    is_due_and_unheld(rung, 0s) == is_due_and_unheld(held[i], 0s)
+  }
+
   prove every i, rung in @rungs { is_still_asked_for(rung, aged.rungs[i], 0s) }
   prove @remembers_asking(old self)
   prove every i, was in old @rungs {
-    aged.is_due_with_hold(aged.rungs[i], now, hold, blocks)
-      == (old self).is_due_with_hold(was, now, hold, blocks)
+    aged.would_be_due_and_unheld(aged.rungs[i], now, hold, blocks)
+      == (old self).would_be_due_and_unheld(was, now, hold, blocks)
   }
 
   prove every i, was in old @rungs {
     held[i].left == (old self).left_with_hold(was, @rungs[i], now, hold)
   }
 
-  prove every i, rung in @rungs { rung.left == @in_time(i, held[i].left, old self) }
+  prove every i, rung in @rungs { rung.left == @left_after_crowding(i, held[i].left, old self) }
   @status()
 }
 

@@ -7,7 +7,7 @@ fn Ladder.stage_and_next(self, notice: ShownNotice<Name>?) -> (Name, Countdown<N
   has_notice = notice is not none
   var stage = @plan.awake, next: Countdown<Name>? = none
   for at, rung in @rungs {
-    invariant is_next_due(@rungs[..at], @plan.awake, stage, next, has_notice)
+    invariant foretells_among(@rungs[..at], @plan.awake, stage, next, has_notice)
     invariant if next is some(first) { first.notice == notice?.name }
 
     if rung.is_reached(has_notice) {

@@ -48,7 +48,7 @@ fn Ladder.restart_stages(edit self, role: Role) {
   claim @rungs.size == (old @rungs).size and every i, was in old @rungs {
     if wakes(role, was.stage.kind) {
       is_restarted(@rungs[i], was, 0s)
-        and has_learned(@rungs[i], was, 0s, (old self).is_kept_lit(0s), @plan.patience)
+        and has_learned(@rungs[i], was, 0s, (old self).has_notice_after(0s), @plan.patience)
     } else {
       @rungs[i].has_only_aged(was, 0s)
     }
@@ -108,7 +108,7 @@ fn Ladder.wake_warnings_after(edit self, prompt: Size) {
   claim @rungs.size == (old @rungs).size and every i, was in old @rungs {
     if (old self).covers_prompt(i, @clock) {
       is_put_off(@rungs, i, was, 0s, @plan.patience)
-        and has_learned(@rungs[i], was, 0s, (old self).is_kept_lit(0s), @plan.patience)
+        and has_learned(@rungs[i], was, 0s, (old self).has_notice_after(0s), @plan.patience)
     } else if (old self).has_warning_over_prompt(@clock) {
       @rungs[i].has_run_on(was, 0s)
     } else {

@@ -75,7 +75,7 @@ pub fn a_call_after_a_gap_returns_the_same_stage(
 
   // Taken together, these cases need a much longer search.
   proof {
-    spec agree = after_gap is none or asleep.has_same_stages_due(busy, call.now)
+    spec agree = after_gap is none or asleep.can_show_the_same_stages(busy, call.now)
     prove if call.event is :tick { agree }
     prove if call.event is :input(_) { agree }
     prove if call.event is :add_hold(_, _) { agree }
@@ -85,7 +85,7 @@ pub fn a_call_after_a_gap_returns_the_same_stage(
     prove if call.event is :new_session { agree }
   }
 
-  proof asleep.the_stages_due_decide_the_stage(busy)
+  proof asleep.what_can_show_decides_the_stage(busy)
   after_gap?.stage == after_ticks?.stage
 }
 

@@ -22,7 +22,7 @@ pub spec fn Ladder.is_closed_at(self, now: Moment) -> Bool { @is_over_at(now) or
 pub spec fn Ladder.is_dark_at(self, now: Moment) -> Bool {
   passed = @time_until(now)
   any i, rung in @rungs {
-    rung.stage.kind is :dark and is_latest_due(@rungs, i, passed, @is_kept_lit(passed))
+    rung.stage.kind is :dark and is_last_that_can_show(@rungs, i, passed, @has_notice_after(passed))
   }
 }
 

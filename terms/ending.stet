@@ -17,7 +17,7 @@ pub spec fn Ladder.is_over_at(self, now: Moment) -> Bool { @is_over_after(@time_
 
 spec fn Ladder.is_over_after(self, passed: Duration) -> Bool {
   (@limit_left is some(left) and left <= passed)
-    or (@plan.has_ending() and is_due(@rungs[@rungs.size - 1], passed))
+    or (@plan.has_ending() and is_due_and_unheld(@rungs[@rungs.size - 1], passed))
 }
 
 // Whether a later stage's wait is longer, and by as much as the plan says.

@@ -6,23 +6,23 @@ pub spec fn Ladder.is_held(self, at: Int) -> Bool {
   @rungs.get(at) is some(rung) and not rung.holds.is_empty()
 }
 
-pub spec fn Ladder.is_last_stage_held(self) -> Bool {
-  @rungs.last() is some(last) and not last.holds.is_empty()
-}
+pub spec fn Ladder.is_last_stage_held(self) -> Bool { @is_held(@rungs.size - 1) }
 
 pub spec fn Ladder.blocks_exactly(self, hold: Str, names: [Name]) -> Bool {
   every rung in @rungs { rung.holds.has(hold) == names.has(rung.stage.name) }
 }
 
 // The other holds are as they were. A stage that this one has let go begins its wait again, unless
-// it keeps its time, and each of the rest has run on to `now`, as far as `in_time` allows.
+// it keeps its time, and each of the rest has run on to `now`, unless it's a warning that's
+// crowded.
 spec fn Ladder.differs_only_by_hold(self, before: Ladder<Name>, hold: Str, now: Moment) -> Bool {
   @rungs.size == before.rungs.size and every i, was in before.rungs {
     @rungs[i].stage.name == was.stage.name
       and @rungs[i].wait == was.wait
       and @rungs[i].quick_wakes == was.quick_wakes
       and has_same_other_holds(@rungs[i], was, hold)
-      and @rungs[i].left == @in_time(i, before.left_with_hold(was, @rungs[i], now, hold), before)
+      and @rungs[i].left
+        == @left_after_crowding(i, before.left_with_hold(was, @rungs[i], now, hold), before)
   }
 }
 
@@ -52,7 +52,12 @@ spec fn Ladder.left_with_hold(
 
 // The first warning's countdown gives way to its wait, if the ending has just been freed and would
 // follow it by less than the difference between their waits.
-spec fn Ladder.in_time(self, at: Int, left: Duration, before: Ladder<Name>) -> Duration {
+spec fn Ladder.left_after_crowding(
+  self,
+  at: Int,
+  left: Duration,
+  before: Ladder<Name>,
+) -> Duration {
   if @plan.first_warns_at(at)
       and before.is_last_stage_held()
       and @idle_left() is some(end)
@@ -63,8 +68,9 @@ spec fn Ladder.in_time(self, at: Int, left: Duration, before: Ladder<Name>) -> D
   }
 }
 
-// Whether a stage would be due at `now`, if the hold then came to block just these stages.
-spec fn Ladder.is_due_with_hold(
+// Whether a stage would be due and unheld at `now`, if the hold then came to block just these
+// stages.
+spec fn Ladder.would_be_due_and_unheld(
   self,
   rung: Rung<Name>,
   now: Moment,

@@ -9,7 +9,9 @@ pub spec fn Ladder.is_notice_due(self, at: Int, passed: Duration) -> Bool {
 }
 
 // Whether a notice is due that comes after all that have been dismissed.
-spec fn Ladder.is_kept_lit(self, passed: Duration) -> Bool { @is_notice_due(@notices_gone, passed) }
+spec fn Ladder.has_notice_after(self, passed: Duration) -> Bool {
+  @is_notice_due(@notices_gone, passed)
+}
 
 // The last notice that's due once some more time has passed, unless it has been dismissed or the
 // session is over.

@@ -44,7 +44,7 @@ spec fn Ladder.followed_pointer(self, input: Input, before: Ladder<Name>, now: M
 
 spec fn Ladder.is_prompting_at(self, now: Moment) -> Bool {
   any rung in @rungs {
-    rung.stage.kind is :prompt and is_due(rung, @time_until(now))
+    rung.stage.kind is :prompt and is_due_and_unheld(rung, @time_until(now))
   }
 }
 
@@ -56,12 +56,14 @@ spec fn Ladder.is_unconfirmed(self, input: Input, now: Moment) -> Bool {
 // Whether a stage is a warning that comes after a prompt that's due.
 spec fn Ladder.covers_prompt(self, at: Int, now: Moment) -> Bool {
   0 <= at < @rungs.size and @rungs[at].stage.kind is :warning and any earlier in 0..at {
-    @rungs[earlier].stage.kind is :prompt and is_due(@rungs[earlier], @time_until(now))
+    @rungs[earlier].stage.kind is :prompt and is_due_and_unheld(@rungs[earlier], @time_until(now))
   }
 }
 
 spec fn Ladder.has_warning_over_prompt(self, now: Moment) -> Bool {
-  any at, rung in @rungs { @covers_prompt(at, now) and is_due(rung, @time_until(now)) }
+  any at, rung in @rungs {
+    @covers_prompt(at, now) and is_due_and_unheld(rung, @time_until(now))
+  }
 }
 
 spec fn wakes(role: Role, kind: Kind) -> Bool {

@@ -3,43 +3,46 @@
 part of idleladder
 
 // Whether the ladder has caught up with `now`, and this is its status.
-spec fn Ladder.reports(self, status: Status<Name>, now: Moment) -> Bool {
+spec fn Ladder.has_status_at(self, status: Status<Name>, now: Moment) -> Bool {
   @clock == now and status == @status()
 }
 
-spec fn can_show<Name: Owned>(rung: Rung<Name>, passed: Duration, is_kept_lit: Bool) -> Bool {
-  is_due(rung, passed) and not (is_kept_lit and rung.stage.kind is :dark)
+// Whether the stage is due, and neither a hold nor a notice keeps it back.
+spec fn can_show<Name: Owned>(rung: Rung<Name>, passed: Duration, has_notice: Bool) -> Bool {
+  is_due_and_unheld(rung, passed) and not (has_notice and rung.stage.kind is :dark)
 }
 
-spec fn is_latest_due<Name: Owned>(
+spec fn is_last_that_can_show<Name: Owned>(
   rungs: [Rung<Name>],
   at: Int,
   passed: Duration,
-  is_kept_lit: Bool,
+  has_notice: Bool,
 ) -> Bool {
   0 <= at < rungs.size
-    and can_show(rungs[at], passed, is_kept_lit)
-    and every later in at + 1..rungs.size { not can_show(rungs[later], passed, is_kept_lit) }
+    and can_show(rungs[at], passed, has_notice)
+    and every later in at + 1..rungs.size { not can_show(rungs[later], passed, has_notice) }
 }
 
-spec fn is_last_due<Name: Owned + Equal>(
+// Whether `name` is the last stage that can show, or is `awake` if none can.
+spec fn names_what_shows<Name: Owned + Equal>(
   rungs: [Rung<Name>],
   awake: Name,
   name: Name,
   passed: Duration,
-  is_kept_lit: Bool,
+  has_notice: Bool,
 ) -> Bool {
-  (if (every rung in rungs { not can_show(rung, passed, is_kept_lit) }) { name == awake })
+  (if (every rung in rungs { not can_show(rung, passed, has_notice) }) { name == awake })
     and every i, rung in rungs {
-      if is_latest_due(rungs, i, passed, is_kept_lit) { name == rung.stage.name }
+      if is_last_that_can_show(rungs, i, passed, has_notice) { name == rung.stage.name }
     }
 }
 
 // Whether `name` is the last stage that can show once some more time has passed.
 spec fn Ladder.will_show(self, name: Name, passed: Duration) -> Bool {
-  is_last_due(@rungs, @plan.awake, name, passed, @is_kept_lit(passed))
+  names_what_shows(@rungs, @plan.awake, name, passed, @has_notice_after(passed))
 }
 
+// Whether `name` shows once some more time has passed, given that the limit brings the last stage.
 spec fn Ladder.shows_after(self, name: Name, passed: Duration) -> Bool {
   if @limit_left is some(left) and left <= passed {
     @plan.stages.last()?.name == name
@@ -48,6 +51,7 @@ spec fn Ladder.shows_after(self, name: Name, passed: Duration) -> Bool {
   }
 }
 
+// Whether this much time can pass without the countdown running out.
 spec fn is_before<Name: Owned>(passed: Duration, next: Countdown<Name>?) -> Bool {
   passed >= 0s and if next is some(first) { passed < first.remaining }
 }
@@ -71,18 +75,20 @@ spec fn Ladder.foretells_notice(self, status: Status<Name>) -> Bool {
   }) and if status.next is some(next) { @notice_after(next.remaining) == next.notice }
 }
 
-// The same as `foretells`, for some of the stages, with no limit and no change of notice.
-spec fn is_next_due<Name: Owned + Equal>(
+// Whether `name` shows until `next` runs out, and its stage then does. This goes only by these
+// stages, as though there were no limit and no change of notice.
+spec fn foretells_among<Name: Owned + Equal>(
   rungs: [Rung<Name>],
   awake: Name,
   name: Name,
   next: Countdown<Name>?,
-  is_kept_lit: Bool,
+  has_notice: Bool,
 ) -> Bool {
   (every passed: Duration {
-    if is_before(passed, next) { is_last_due(rungs, awake, name, passed, is_kept_lit) }
+    if is_before(passed, next) { names_what_shows(rungs, awake, name, passed, has_notice) }
   })
     and if next is some(first) {
-      first.remaining > 0s and is_last_due(rungs, awake, first.stage, first.remaining, is_kept_lit)
+      first.remaining > 0s
+        and names_what_shows(rungs, awake, first.stage, first.remaining, has_notice)
     }
 }

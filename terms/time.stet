@@ -19,12 +19,10 @@ pub spec fn Ladder.timer_at(self, at: Int, now: Moment) -> Duration {
   (@rungs.get(at)?.left else 0s) - @time_until(now)
 }
 
-// What the last stage's timer will have left at `now`, whether or not it's held.
-pub spec fn Ladder.last_timer_at(self, now: Moment) -> Duration {
-  (@rungs.last()?.left else 0s) - @time_until(now)
-}
+pub spec fn Ladder.last_timer_at(self, now: Moment) -> Duration { @timer_at(@rungs.size - 1, now) }
 
-spec fn is_due<Name: Owned>(rung: Rung<Name>, passed: Duration) -> Bool {
+// Whether the stage's timer has run out once some more time has passed, and no hold is on it.
+spec fn is_due_and_unheld<Name: Owned>(rung: Rung<Name>, passed: Duration) -> Bool {
   rung.holds.is_empty() and rung.left <= passed
 }
 
@@ -55,56 +53,18 @@ pub spec fn Ladder.has_only_aged(self, before: Ladder<Name>) -> Bool {
     and every i, was in before.rungs { @rungs[i].has_only_aged(was, passed) }
 }
 
-// The session is over if it had run out by `now`. Otherwise the stages that are due are all those
-// that had come due by then, less the ones that this call woke.
-spec fn Ladder.caught_up(self, before: Ladder<Name>, now: Moment, input: Input) -> Bool {
-  @rungs.size == before.rungs.size
-    and @is_over_at(now) == before.is_over_at(now)
-    and (@is_over_at(now) or every i, was in before.rungs {
-      is_due(@rungs[i], @time_until(now))
-        == (is_due(was, before.time_until(now)) and not before.puts_off(input, i, now))
-    })
-}
-
-// The same, for a call that sets what a hold blocks.
-spec fn Ladder.caught_up_with_hold(
+// Whether a call has accounted for all the time up to `now`. The session is over if it had run out
+// by then. Otherwise the stages that are due and unheld are just those that `expected` picks, given
+// each one's index and its state before the call.
+spec fn Ladder.caught_up(
   self,
   before: Ladder<Name>,
   now: Moment,
-  hold: Str,
-  blocks: [Name],
+  expected: fn(Int, Rung<Name>) -> Bool,
 ) -> Bool {
   @rungs.size == before.rungs.size
     and @is_over_at(now) == before.is_over_at(now)
     and (@is_over_at(now) or every i, was in before.rungs {
-      is_due(@rungs[i], @time_until(now)) == before.is_due_with_hold(was, now, hold, blocks)
-    })
-}
-
-// The same, for a call that may dismiss a notice.
-spec fn Ladder.caught_up_with_dismissal(
-  self,
-  before: Ladder<Name>,
-  now: Moment,
-  is_dismissed: Bool,
-) -> Bool {
-  @rungs.size == before.rungs.size
-    and @is_over_at(now) == before.is_over_at(now)
-    and @is_kept_lit(@time_until(now))
-      == (before.is_kept_lit(before.time_until(now)) and not is_dismissed)
-    and every i, was in before.rungs {
-      is_due(@rungs[i], @time_until(now))
-        == (is_due(was, before.time_until(now)) and not (is_dismissed and was.stage.kind is :dark))
-    }
-}
-
-// The same, for a call that asks for a stage.
-spec fn Ladder.caught_up_with_asking(self, before: Ladder<Name>, now: Moment, name: Name) -> Bool {
-  @rungs.size == before.rungs.size
-    and @is_over_at(now) == before.is_over_at(now)
-    and (@is_over_at(now) or every i, was in before.rungs {
-      is_due(@rungs[i], @time_until(now))
-        == (is_due(was, before.time_until(now))
-          or (was.stage.name == name and was.holds.is_empty()))
+      is_due_and_unheld(@rungs[i], @time_until(now)) == expected(i, was)
     })
 }

@@ -9,7 +9,7 @@ pub spec fn Ladder.has_come_by_itself(self, at: Int, now: Moment) -> Bool {
   passed = @time_until(now)
   @rungs.get(at) is some(rung)
     and not rung.was_asked_for
-    and can_show(rung, passed, @is_kept_lit(passed))
+    and can_show(rung, passed, @has_notice_after(passed))
 }
 
 // Each stage that the input puts off has counted it, and the others' runs are as they were.
@@ -17,7 +17,7 @@ spec fn Ladder.learned_from(self, input: Input, before: Ladder<Name>, now: Momen
   passed = before.time_until(now)
   @rungs.size == before.rungs.size and every i, was in before.rungs {
     if before.puts_off(input, i, now) {
-      has_learned(@rungs[i], was, passed, before.is_kept_lit(passed), @plan.patience)
+      has_learned(@rungs[i], was, passed, before.has_notice_after(passed), @plan.patience)
     } else {
       @rungs[i].quick_wakes == was.quick_wakes
     }
@@ -31,10 +31,10 @@ spec fn has_learned<Name: Owned>(
   rung: Rung<Name>,
   was: Rung<Name>,
   passed: Duration,
-  is_kept_lit: Bool,
+  has_notice: Bool,
   patience: Patience,
 ) -> Bool {
-  if was.was_asked_for or not can_show(was, passed, is_kept_lit) {
+  if was.was_asked_for or not can_show(was, passed, has_notice) {
     rung.quick_wakes == was.quick_wakes
   } else if passed - was.left > patience.within {
     rung.quick_wakes == 0
