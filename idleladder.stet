@@ -178,12 +178,20 @@ pub fn Ladder.input(edit self, input: Input, now: Moment) -> Outcome<Name> {
   is_jitter = input is :move(point) and not @pointer.move_to(point, @plan.jitter)
   var role = if is_jitter or @has_ended() { Role.ignored } else { @plan.roles.of(input) }
 
+  spec is_unconfirmed =
+    role is :presence and input is not :confirm and @reached_prompt() is not none
+  prove (@reached_prompt() is not none) == (old self).is_prompting_at(now)
+  prove is_unconfirmed == (old self).is_unconfirmed(input, now)
+  prove every at in 0..@rungs.size { @covers_prompt(at, now) == (old self).covers_prompt(at, now) }
+  prove @has_warning_over_prompt(now) == (old self).has_warning_over_prompt(now)
+
   // Until a prompt is confirmed, presence only wakes the stages that could hide it.
   if role is :presence and input is not :confirm and @reached_prompt() is some(prompt) {
     role = :wake_only
     @wake_warnings_after(prompt)
   }
 
+  prove role == (old self).counts_as(input, now)
   @restart_stages(role)
   Outcome { should_deliver, counted_as: role, status: @status() }
 }

@@ -2,6 +2,8 @@
 
 part of idleladder
 
+// Removing a hold is making it block nothing. These claims are what `add_hold` and `remove_hold`
+// need for their own, and for those that Ladder makes of every public call.
 fn Ladder.set_hold(edit self, hold: Str, blocks: [Name], now: Moment) -> Status<Name> {
   claim if @has_ended() { @has_only_aged(old self) } else { @blocks_exactly(hold, blocks) }
   claim @caught_up(old self, now, (_, was) => {
@@ -15,22 +17,48 @@ fn Ladder.set_hold(edit self, hold: Str, blocks: [Name], now: Moment) -> Status<
   claim @pointer.has_only_aged((old self).pointer, (old self).time_until(now))
 
   @advance(now)
-  if @has_ended() { return @status() }
+  if not @has_ended() { @change_hold(hold, blocks) }
+  @status()
+}
+
+// Makes the hold block just these stages, in a session that's still open.
+fn Ladder.change_hold(edit self, hold: Str, blocks: [Name]) {
+  proved require not @has_ended()
+
+  claim @blocks_exactly(hold, blocks) and @differs_only_by_hold(old self, hold, @clock)
+  claim @remembers_asking(old self)
+  claim @caught_up(old self, @clock, (_, was) => {
+    (old self).would_be_due_and_unheld(was, @clock, hold, blocks)
+  })
+
   is_ending_coming = @idle_left() is not none
-  spec aged = self
-  for at, edit rung in @rungs {
-    invariant every i in 0..at {
-      is_due_and_unheld(@rungs[i], 0s)
-        == aged.would_be_due_and_unheld(aged.rungs[i], now, hold, blocks)
-    }
+  block_only(edit @rungs, hold, blocks, is_ending_coming)
+  if not is_ending_coming { keep_warning_ahead(edit @rungs) }
+}
 
-    invariant every i in 0..at {
-      @rungs[i].left == aged.left_with_hold(aged.rungs[i], @rungs[i], now, hold)
-    }
+// Puts the hold on the stages that it names, and takes it off the rest.
+fn block_only<Name: Owned + Equal>(
+  edit rungs: [Rung<Name>],
+  hold: Str,
+  blocks: [Name],
+  is_ending_coming: Bool,
+) {
+  proved require every rung in rungs { 0s < rung.stage.after <= rung.stage.longest_wait() }
 
-    invariant every i in 0..at { is_still_asked_for(@rungs[i], aged.rungs[i], 0s) }
-    invariant every i in 0..at { has_same_other_holds(@rungs[i], aged.rungs[i], hold) }
-    invariant every done in @rungs[..at] { done.holds.has(hold) == blocks.has(done.stage.name) }
+  claim every i, was in old rungs {
+    has_hold_set(rungs[i], was, hold, blocks.has(was.stage.name), is_ending_coming)
+  }
+
+  for at, edit rung in rungs {
+    invariant every i in 0..at {
+      has_hold_set(
+        rungs[i],
+        (old rungs)[i],
+        hold,
+        blocks.has(rungs[i].stage.name),
+        is_ending_coming,
+      )
+    }
 
     if blocks.has(rung.stage.name) {
       rung.add_hold(hold)
@@ -38,26 +66,6 @@ fn Ladder.set_hold(edit self, hold: Str, blocks: [Name], now: Moment) -> Status<
       rung.remove_hold(hold, is_ending_coming)
     }
   }
-
-  spec held = @rungs
-  if not is_ending_coming { keep_warning_ahead(edit @rungs) }
-  prove every i, rung in @rungs {
-    is_due_and_unheld(rung, 0s) == is_due_and_unheld(held[i], 0s)
-  }
-
-  prove every i, rung in @rungs { is_still_asked_for(rung, aged.rungs[i], 0s) }
-  prove @remembers_asking(old self)
-  prove every i, was in old @rungs {
-    aged.would_be_due_and_unheld(aged.rungs[i], now, hold, blocks)
-      == (old self).would_be_due_and_unheld(was, now, hold, blocks)
-  }
-
-  prove every i, was in old @rungs {
-    held[i].left == (old self).left_with_hold(was, @rungs[i], now, hold)
-  }
-
-  prove every i, rung in @rungs { rung.left == @left_after_crowding(i, held[i].left, old self) }
-  @status()
 }
 
 // The waits can shrink while the ending is held. Once it's freed, it might then leave too little

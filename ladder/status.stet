@@ -27,6 +27,8 @@ fn Ladder.stage_and_next(self, notice: ShownNotice<Name>?) -> (Name, Countdown<N
 
 // Whichever comes first of the next stage, the next notice and the end.
 fn Ladder.next_change(self, next_stage: Countdown<Name>?, end: End?) -> Countdown<Name>? {
+  proved require end is none or @rungs.size > 0
+
   var next = next_stage
   if @next_notice() is some(coming) { next = sooner(next, coming) }
   if end is some(coming) {

@@ -149,6 +149,7 @@ fn Ladder.wake_warnings_after(edit self, prompt: Size) {
       count_wake(edit rung, @plan.patience, has_notice)
       most_earned = max(most_earned, earned_factor(rung, @plan.patience))
       rung.restart_with_long_countdown(most_earned)
+      prove rung.left >= rung.stage.stretched_wait(earned_factor(rung, @plan.patience))
       prove has_learned(rung, dropped[at], 0s, has_notice, @plan.patience)
     }
   }

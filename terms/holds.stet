@@ -32,6 +32,28 @@ spec fn has_same_other_holds<Name: Owned>(rung: Rung<Name>, was: Rung<Name>, hol
   }) and (was.holds.has(hold) or rung.holds.has(hold) or identical(rung.holds, was.holds))
 }
 
+// Whether the hold is on one stage just if it `is_blocked`, and only a stage that it let go has had
+// its timer moved.
+spec fn has_hold_set<Name: Owned>(
+  rung: Rung<Name>,
+  was: Rung<Name>,
+  hold: Str,
+  is_blocked: Bool,
+  is_ending_coming: Bool,
+) -> Bool {
+  had_no_other = was.holds.is_empty() or (was.holds.has(hold) and was.holds.size == 1)
+  keeps_its_time = is_ending_coming and was.stage.kind is :warning | :prompt
+  rung.holds.has(hold) == is_blocked
+    and rung.holds.is_empty() == (had_no_other and not is_blocked)
+    and has_same_other_holds(rung, was, hold)
+    and is_still_asked_for(rung, was, 0s)
+    and if was.holds.has(hold) and not is_blocked {
+      rung.left == max(was.left, if keeps_its_time { 0s } else { was.wait })
+    } else {
+      rung.left == was.left
+    }
+}
+
 // Whether a stage is a warning or a prompt, and there's an ending that isn't held.
 spec fn Ladder.keeps_its_time(self, rung: Rung<Name>) -> Bool {
   rung.stage.kind is :warning | :prompt and @plan.has_ending() and not @is_last_stage_held()
