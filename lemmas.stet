@@ -2,6 +2,19 @@
 
 part of idleladder
 
+// A status's claims speak of the last stage that can show, so most lemmas about it need to know
+// that there is one.
+proof fn Ladder.one_stage_is_last_if_any_can_show(self) {
+  spec has_notice = @has_notice_after(0s)
+  claim (every rung in @rungs { not can_show(rung, 0s, has_notice) }) or any at, rung in @rungs {
+    is_last_that_can_show(@rungs, at, 0s, has_notice) and @plan.stages[at] == rung.stage
+  }
+
+  if @rungs.find_last_where(rung => can_show(rung, 0s, has_notice)) is some(at) {
+    prove is_last_that_can_show(@rungs, at, 0s, has_notice)
+  }
+}
+
 internal spec fn Ladder.can_show_the_same_stages(self, other: Ladder<Name>, now: Moment) -> Bool {
   identical(@plan, other.plan)
     and @is_over_at(now) == other.is_over_at(now)
@@ -26,9 +39,7 @@ internal proof fn Ladder.what_can_show_decides_the_stage(self, other: Ladder<Nam
     @status().stage == other.status().stage
   }
 
-  if @rungs.find_last_where(rung => can_show(rung, 0s, @has_notice_after(0s))) is some(at) {
-    prove is_last_that_can_show(@rungs, at, 0s, @has_notice_after(0s))
-  }
+  @one_stage_is_last_if_any_can_show()
 }
 
 internal spec fn Ladder.has_same_timers(self, other: Ladder<Name>) -> Bool {
@@ -46,7 +57,7 @@ internal proof fn Ladder.the_timers_decide_the_status(self, other: Ladder<Name>)
   prove identical(@rungs, other.rungs)
 }
 
-// Whether the same stages are due in both, except that this one may have one more.
+// Whether the same stages can show in both, except that this one may have one more.
 internal spec fn Ladder.adds_only(self, name: Name, other: Ladder<Name>) -> Bool {
   identical(@plan, other.plan)
     and @has_ended() == other.has_ended()
@@ -62,9 +73,7 @@ internal proof fn Ladder.one_more_stage_shows_or_is_covered(self, name: Name, ot
     @status().stage == name or @status().stage == other.status().stage
   }
 
-  if @rungs.find_last_where(rung => can_show(rung, 0s, @has_notice_after(0s))) is some(at) {
-    prove is_last_that_can_show(@rungs, at, 0s, @has_notice_after(0s))
-  }
+  @one_stage_is_last_if_any_can_show()
 }
 
 internal proof fn Ladder.only_one_stage_will_show(self, now: Moment, one: Name, other: Name) {
@@ -78,9 +87,7 @@ internal proof fn Ladder.shows_no_held_stage(self, hold: Str, blocks: [Name]) {
     status.stage == @plan.awake or not blocks.has(status.stage)
   }
 
-  if @rungs.find_last_where(rung => can_show(rung, 0s, @has_notice_after(0s))) is some(at) {
-    prove is_last_that_can_show(@rungs, at, 0s, @has_notice_after(0s))
-  }
+  @one_stage_is_last_if_any_can_show()
 }
 
 internal proof fn Ladder.shows_a_due_stage_or_a_later_one(self, due: Int) {
@@ -89,10 +96,7 @@ internal proof fn Ladder.shows_a_due_stage_or_a_later_one(self, due: Int) {
 
   claim any at in due..@plan.stages.size - 1 { @plan.stages[at].name == @status().stage }
 
-  if @rungs.find_last_where(rung => can_show(rung, 0s, @has_notice_after(0s))) is some(at) {
-    prove is_last_that_can_show(@rungs, at, 0s, @has_notice_after(0s))
-    prove @plan.stages[at] == @rungs[at].stage
-  }
+  @one_stage_is_last_if_any_can_show()
 }
 
 internal proof fn Ladder.dark_means_a_dark_stage_shows(self) {
@@ -102,14 +106,10 @@ internal proof fn Ladder.dark_means_a_dark_stage_shows(self) {
       == any stage in @plan.stages { stage.name == status.stage and stage.kind is :dark }
   }
 
-  // The stage that shows is the last one due, and no other has its name.
-  if @rungs.find_last_where(rung => can_show(rung, 0s, @has_notice_after(0s))) is some(at) {
-    prove is_last_that_can_show(@rungs, at, 0s, @has_notice_after(0s))
-    prove @plan.stages[at] == @rungs[at].stage
-  }
+  @one_stage_is_last_if_any_can_show()
 }
 
-// Whether the last stage that's due, if there is one, is a prompt.
+// Whether the last stage that can show, if there is one, is a prompt.
 internal spec fn Ladder.is_awake_or_prompting(self) -> Bool {
   every at, rung in @rungs {
     if is_last_that_can_show(@rungs, at, 0s, @has_notice_after(0s)) { rung.stage.kind is :prompt }
@@ -123,10 +123,7 @@ internal proof fn Ladder.shows_no_stage_but_a_prompt(self) {
       or any stage in @plan.stages { stage.name == status.stage and stage.kind is :prompt }
   }
 
-  if @rungs.find_last_where(rung => can_show(rung, 0s, @has_notice_after(0s))) is some(at) {
-    prove is_last_that_can_show(@rungs, at, 0s, @has_notice_after(0s))
-    prove @plan.stages[at] == @rungs[at].stage
-  }
+  @one_stage_is_last_if_any_can_show()
 }
 
 // Wherever the factors are in order, so are the waits.

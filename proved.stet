@@ -11,6 +11,7 @@ part laws/holds
 part laws/notices
 part laws/patience
 part laws/presence
+part laws/shared
 part laws/siblings
 part laws/warnings
 
@@ -46,8 +47,4 @@ fn make(edit ladder: Ladder<Int>, call: Call) -> ignorable Status<Int>? {
     :ask_for(stage) => ladder.ask_for(stage, call.now) catch _ { return none }
     :new_session => ladder.new_session(call.now)
   }
-}
-
-spec fn is_one_session(calls: [Call]) -> Bool {
-  every call in calls { call.event is not :new_session }
 }

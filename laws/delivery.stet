@@ -61,20 +61,6 @@ pub fn a_waking_press_is_swallowed_with_its_release(
   ladder.input(:release(button), released).should_deliver or press.should_deliver
 }
 
-// Whether the screen can be used, going only by the plan and what the app was told.
-spec fn is_lit(plan: Plan<Int>, status: Status<Int>) -> Bool {
-  not status.has_ended()
-    and every stage in plan.stages { stage.name != status.stage or stage.kind is not :dark }
-}
-
-proof fn lit_means_open(ladder: Ladder<Int>) {
-  claim is_lit(ladder.given_plan(), ladder.status())
-    == not ladder.is_closed_at(ladder.latest_time())
-
-  // Without this, the search is long.
-  ladder.dark_means_a_dark_stage_shows()
-}
-
 // Returns what the screen showed, and whether a press on it was delivered.
 pub fn a_press_is_delivered_if_the_screen_is_lit(
   edit ladder: Ladder<Int>,

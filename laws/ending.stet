@@ -53,16 +53,6 @@ pub fn an_ended_session_stays_ended(edit ladder: Ladder<Int>, calls: [Call]) {
   for call in calls { make(edit ladder, call) }
 }
 
-spec fn is_ending_of(plan: Plan<Int>, stage: Stage<Int>) -> Bool {
-  plan.stages.last() == stage and stage.kind is :ending
-}
-
-spec fn never_goes_back(first: Moment, calls: [Call], last: Moment) -> Bool {
-  first <= last
-    and (every call in calls { first <= call.now <= last })
-    and every i in 1..calls.size { calls[i - 1].now <= calls[i].now }
-}
-
 // Whether a call neither shows that anyone was there after `since`, nor blocks the ending.
 spec fn is_idle(ladder: Ladder<Int>, call: Call, since: Moment, ending: Stage<Int>) -> Bool {
   match call.event {
@@ -153,6 +143,7 @@ fn outlast(
     invariant ladder.last_timer_at(now) > 0s
 
     make(edit ladder, call)
+    prove ladder.last_timer_at(now) > 0s by { cases call.event }
   }
 
   ladder.tick(now)

@@ -25,9 +25,13 @@ pub fn a_hold_lasts_until_it_is_removed(
 
   _ = ladder.add_hold(hold, blocks, start)
   for call in calls {
-    invariant ladder.status().has_ended() or ladder.blocks_exactly(hold, blocks)
+    invariant ladder.is_over_at(ladder.latest_time()) or ladder.blocks_exactly(hold, blocks)
 
+    spec had_ended = ladder.is_over_at(ladder.latest_time())
     make(edit ladder, call)
+
+    // Taken together, these cases need a much longer search.
+    prove had_ended or ladder.blocks_exactly(hold, blocks) by { cases call.event }
   }
 
   proof ladder.shows_no_held_stage(hold, blocks)

@@ -62,16 +62,7 @@ pub fn a_report_counts_only_once(
     make(edit ladder, call)
 
     // Taken together, these cases need a much longer search.
-    proof {
-      spec still_counts = not had_counted or ladder.counts_from(report)
-      prove if call.event is :tick | :new_session { still_counts }
-      prove if call.event is :input(_) { still_counts }
-      prove if call.event is :siblings(_) { still_counts }
-      prove if call.event is :add_hold(_, _) { still_counts }
-      prove if call.event is :remove_hold(_) { still_counts }
-      prove if call.event is :dismiss(_) { still_counts }
-      prove if call.event is :ask_for(_) { still_counts }
-    }
+    prove if had_counted { ladder.counts_from(report) } by { cases call.event }
   }
 
   var untouched = copy ladder
