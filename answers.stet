@@ -3,7 +3,8 @@
 part of idleladder
 
 pub data Status<Name: Owned> {
-  // The stage to show, which is the last one in the plan that has been reached.
+  // The stage to show. That's the ending once the session has ended. Until then it's the last one
+  // that's due and not kept back by a hold or a notice, or else the plan's `awake`.
   stage: Name,
   // The next change of stage or notice if nothing happens. There's no need to call `tick` before
   // then.

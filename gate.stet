@@ -3,7 +3,7 @@
 import ./input { Input }
 
 pub type Gate {
-  // The buttons whose press was swallowed, and that haven't been released yet.
+  // The buttons whose press was swallowed, until a release is swallowed too or a press delivered.
   pub readonly swallowed: Set<Text> = Set(),
   // The buttons that the app has seen go down, and not yet come up. One that's pressed again while
   // the screen is dark is in both sets.
@@ -15,7 +15,7 @@ pub fn Gate.new() -> Gate { Gate {} }
 // Returns whether to deliver the input.
 pub fn Gate.admit(edit self, input: Input, is_usable: Bool) -> Bool {
   match input {
-    // A press starts afresh, since the last release may have gone to another window.
+    // A delivered press starts afresh, since the last release may have gone to another window.
     :press(button) => {
       if is_usable {
         _ = @swallowed.swap_remove(button)

@@ -64,7 +64,7 @@ pub type Ladder<Name: Owned + Copy + Equal> {
     @is_notice_due(@notices_gone - 1, 0s) and not @plan.notices[@notices_gone - 1].stays
   }
 
-  // However the waits grow and shrink, no later stage overtakes a warning and hides it.
+  // However the waits grow and shrink, a warning's or a prompt's is shorter than every later one.
   claim every i, rung in @rungs {
     if rung.stage.kind is :warning | :prompt {
       every later in @rungs[i + 1..] {
@@ -73,7 +73,7 @@ pub type Ladder<Name: Owned + Copy + Equal> {
     }
   }
 
-  // Nothing puts the first warning off until it's too late to answer.
+  // The first warning always comes due in time to be answered, though a hold may keep it back.
   claim @warns_in_time()
 
   claim every method { identical(@plan, (old self).plan) }
@@ -130,7 +130,7 @@ pub fn Ladder.new(
   }
 }
 
-// Lets time pass. It doesn't matter how often this is called.
+// Lets time pass. One long gap gives the same status as many ticks along the way.
 pub fn Ladder.tick(edit self, now: Moment) -> Status<Name> {
   claim @has_status_at(result, now) and @has_only_aged(old self)
   claim (old self).shows_after(result.stage, (old self).time_until(now))
@@ -185,7 +185,7 @@ pub fn Ladder.input(edit self, input: Input, now: Moment) -> Outcome<Name> {
   prove every at in 0..@rungs.size { @covers_prompt(at, now) == (old self).covers_prompt(at, now) }
   prove @has_warning_over_prompt(now) == (old self).has_warning_over_prompt(now)
 
-  // Until a prompt is confirmed, presence only wakes the stages that could hide it.
+  // Under a prompt, only confirming is presence. What would have been still wakes later warnings.
   if role is :presence and input is not :confirm and @reached_prompt() is some(prompt) {
     role = :wake_only
     @wake_warnings_after(prompt)
@@ -197,8 +197,9 @@ pub fn Ladder.input(edit self, input: Input, now: Moment) -> Outcome<Name> {
 }
 
 // Takes the times when someone was present in the session's other windows. Each counts from when it
-// happened, so reports can be late, repeated or out of order. A window that has been asleep should
-// pass all that are waiting in one call, before any other call finds that its session ran out.
+// happened, or from now if that's in the future, so reports can be late, repeated or out of order.
+// A window that has been asleep should pass all that are waiting in one call, before any other call
+// finds that its session ran out.
 pub fn Ladder.sibling_activity(edit self, times: [Moment], now: Moment) -> Status<Name> {
   claim @has_status_at(result, now)
   claim @put_off_only_by(times, old self, now)
@@ -247,7 +248,8 @@ pub fn Ladder.sibling_activity(edit self, times: [Moment], now: Moment) -> Statu
 }
 
 // Blocks some stages until the hold is removed, and lets the others come on time. It replaces any
-// hold of the same name. Blocking the ending doesn't block the limit.
+// hold of the same name, and lets that one's other stages go as `remove_hold` does. Blocking the
+// ending doesn't block the limit.
 pub fn Ladder.add_hold(edit self, hold: Str, blocks: [Name], now: Moment) -> Status<Name>
     fails UnknownStage {
   claim fails == any name in blocks {
@@ -276,7 +278,9 @@ pub fn Ladder.add_hold(edit self, hold: Str, blocks: [Name], now: Moment) -> Sta
 }
 
 // The stages that the hold blocked begin their waits again, except that a warning or a prompt keeps
-// its time if there's an ending that wasn't held. Nothing happens if there's no such hold.
+// its time if there's an ending that wasn't held. Freeing the ending brings the first warning or
+// prompt forward if it would otherwise leave too little time to answer. Only time passes if there's
+// no such hold, or the session has ended.
 pub fn Ladder.remove_hold(edit self, hold: Str, now: Moment) -> Status<Name> {
   claim if @has_ended() { @has_only_aged(old self) } else { @blocks_exactly(hold, []) }
   claim @caught_up(old self, now, (_, was) => {
@@ -351,9 +355,9 @@ pub fn Ladder.ask_for(edit self, stage: Name, now: Moment) -> Status<Name> fails
   @status()
 }
 
-// Begins a new session with the same plan, and no holds or dismissals. Unlike a new Ladder, it
-// still swallows the release of a press that was swallowed, such as the one that asked for this
-// session.
+// Begins a new session with the same plan, and no holds, dismissals, longer waits or stages asked
+// for. Unlike a new Ladder, it remembers the buttons, the pointer and the reports. So it swallows
+// the release of a press that was swallowed, such as the one that asked for this session.
 pub fn Ladder.new_session(edit self, now: Moment) -> Status<Name> {
   claim @is_fresh(now, now, now) and @has_status_at(result, now)
   claim result.stage == @plan.awake and not result.has_ended()

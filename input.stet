@@ -20,7 +20,8 @@ pub type Input =
 
 pub type Role =
   | ignored
-  // It restarts the quiet and dark stages, but the warning and the end still come on time.
+  // It restarts the quiet and dark stages, and never puts off the end. Presence under a prompt
+  // counts as this until it's confirmed, and also puts off the warnings that come after the prompt.
   | wake_only
   // It restarts every stage.
   | presence

@@ -10,8 +10,8 @@ pub type Kind =
   | dark
   // The session is about to end, and any sign of presence dismisses the warning.
   | warning
-  // A warning with buttons, which stays until it's answered. Input is delivered, so that someone
-  // can reach "Sign out", but only `:confirm` counts as presence.
+  // A warning with buttons, which stays until it's answered or a sibling window is used. Input is
+  // delivered, so that someone can reach "Sign out", but only `:confirm` counts as presence.
   | prompt
   // The session is over, and input is swallowed. Only the last stage can be of this kind.
   | ending
@@ -29,7 +29,8 @@ pub data Stage<Name: Owned> {
   kind: Kind,
   // How long nobody has to be there. It counts from the last activity, not from the stage before.
   after: Duration,
-  // How long the wait may grow for someone who keeps waking it at once. With none, it never grows.
+  // How long the wait may grow for someone who keeps waking this stage or an earlier one at once.
+  // With none, it never grows.
   up_to: Duration? = none,
   // Whether to ignore activity in sibling windows, as a player's controls should.
   is_local: Bool = false,
@@ -51,7 +52,7 @@ pub data Notice<Name: Owned> {
 }
 
 // After `wakes` quick wakes in a row, a stage waits twice its usual time, after one more three
-// times, and so on. A slow wake takes it back to the start.
+// times, and so on as far as its `up_to`. A slow wake takes it back to the start.
 pub data Patience {
   // A wake is quick if it comes within this long of the stage beginning.
   within: Duration = 5s,
@@ -59,10 +60,10 @@ pub data Patience {
 }
 
 pub data Plan<Name: Owned> {
-  // What to report while no stage has been reached.
+  // The status's stage while none of the plan's stages shows.
   awake: Name,
   stages: List<Stage<Name>>,
-  // The longest that a session can last, whatever happens in it.
+  // The longest that a session can last by the clock's readings, whatever happens in it.
   limit: Duration? = none,
   // In the order in which they come due.
   notices: List<Notice<Name>> = [],

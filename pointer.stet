@@ -1,11 +1,12 @@
-// Tells a hand moving the pointer from a trembling desk or a drifting sensor.
+// Tells a hand moving the pointer from a slight tremble of the desk or a slow drift of the sensor.
 
 pub data Point { x: Int, y: Int }
 
 pub data Jitter {
   // The pointer has to get further than this from where it was resting, in the units of a Point.
   radius: u32 = 4,
-  // How often the resting place follows the pointer, so that a slow drift never adds up to a move.
+  // Once this long has passed since the resting place was set, the next move is measured from the
+  // pointer's latest position and becomes the resting place. So a slow drift doesn't add up.
   settle: Duration = 1s,
 }
 

@@ -1,4 +1,5 @@
-// Rules that span several calls. Each function makes the real calls, and is only here to be proved.
+// Rules that span several calls. Each function in laws/ makes the real calls, and is only there to
+// be proved. This file has the calls that their histories are made of.
 
 import ./idleladder { Input, Ladder, Notice, Outcome, Plan, Point, Stage, Status }
 import ./pointer { is_within }

@@ -1,6 +1,7 @@
 // Tells a sibling's new reports from ones that have been heard before. A sibling's clock may be
 // ahead, so a report from the future counts as now. If it counted again, whether before its time or
-// after, it would keep the session open. A repeat of any other report does no harm.
+// after, it would keep the session open. Any other report counts from its own time, so a repeat
+// of it does no harm unless the clock has been set back.
 
 pub type Reports {
   // The reports that came before their time.
@@ -46,7 +47,8 @@ fn Reports.is_news(self, time: Moment, now: Moment) -> Bool {
   not (@early.has(time) or predates_set_back)
 }
 
-// Bounds the memory. It waits for the set to double, so that each report takes little work.
+// Frees the memory of early reports whose time is long past. Those from a clock that's far ahead
+// stay until then. It waits for the set to double, so that each report takes little work.
 pub fn Reports.forget_older_than(edit self, age: Duration, now: Moment) {
   if @early.size < @room { return }
   @early.retain(time => now - time <= age)

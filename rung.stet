@@ -9,7 +9,7 @@ import ./plan { Stage }
 
 pub type Rung<Name: Owned> {
   pub readonly stage: Stage<Name>,
-  // The stage's usual wait, or a longer one for someone who keeps waking it.
+  // The stage's usual wait, or a longer one for someone who keeps waking it or an earlier stage.
   pub readonly wait: Duration,
   // How many times its usual wait that is, unless `up_to` cut it short.
   pub readonly wait_factor: Int = 1,
@@ -25,7 +25,7 @@ pub type Rung<Name: Owned> {
   // However often it's woken, a stage is never further off than the developer allowed.
   claim max(@left, @wait) <= max(@stage.after, @stage.up_to else @stage.after)
 
-  // Nor is its wait ever cut short.
+  // Nor is its wait ever shorter than the usual one.
   claim if 0s < @stage.after <= (@stage.up_to else @stage.after) { @wait >= @stage.after }
 
   claim @wait_factor >= 1

@@ -1,4 +1,4 @@
-// Letting time pass, which every call does before anything else.
+// Letting time pass, which each call does before it changes anything else.
 
 part of idleladder
 

@@ -78,7 +78,7 @@ pub proof fn a_notice_shows_only_on_a_lit_screen(ladder: Ladder<Int>) {
   lit_means_open(ladder)
 }
 
-// Nor does any notice before it.
+// No earlier notice comes back either.
 pub fn a_dismissed_notice_never_comes_back(
   edit ladder: Ladder<Int>,
   at: Int,

@@ -12,7 +12,7 @@ pub spec fn Ladder.lasts_for(self, start: Moment, limit: Duration) -> Bool {
   @limit_left is some(left) and left >= limit - (@clock - start)
 }
 
-// Whether the limit or the ending is due by `now`.
+// Whether the limit has come by `now`, or the ending is due and unheld.
 pub spec fn Ladder.is_over_at(self, now: Moment) -> Bool { @is_over_after(@time_until(now)) }
 
 spec fn Ladder.is_over_after(self, passed: Duration) -> Bool {

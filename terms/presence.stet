@@ -53,7 +53,7 @@ spec fn Ladder.is_unconfirmed(self, input: Input, now: Moment) -> Bool {
   @counts_as(input, now) is :wake_only and @plan.roles.of(input) is :presence
 }
 
-// Whether a stage is a warning that comes after a prompt that's due.
+// Whether a stage is a warning that comes after a prompt that's due and unheld.
 spec fn Ladder.covers_prompt(self, at: Int, now: Moment) -> Bool {
   0 <= at < @rungs.size and @rungs[at].stage.kind is :warning and any earlier in 0..at {
     @rungs[earlier].stage.kind is :prompt and is_due_and_unheld(@rungs[earlier], @time_until(now))
@@ -76,8 +76,9 @@ spec fn Ladder.puts_off(self, input: Input, at: Int, now: Moment) -> Bool {
     or (@is_unconfirmed(input, now) and @covers_prompt(at, now))
 }
 
-// The stages that this input restarts have their whole wait ahead of them. For the rest, nothing
-// has happened but the time up to `now`, except that waking a warning may shorten their next waits.
+// The stages that this input puts off have their whole wait ahead of them. For the rest, nothing
+// has happened but the time up to `now`, except that waking a warning over a prompt may shorten
+// their next waits.
 spec fn Ladder.restarted_only_by(self, input: Input, before: Ladder<Name>, now: Moment) -> Bool {
   passed = before.time_until(now)
   @rungs.size == before.rungs.size and every i, was in before.rungs {

@@ -1,4 +1,4 @@
-// Nobody is signed out for idleness before their warning has left them time to answer.
+// The first warning leaves time to answer before an idle ending, unless a hold keeps it back.
 import idleladder { End, Ladder }
 import ./kiosk { Screen, at, coming, readme_ladder, readme_plan, stages_to_come }
 
