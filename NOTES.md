@@ -56,7 +56,6 @@
   future, or in a call that finds the clock set back.
 
 **Holds and notices**
-- A hold is on one window only, so the app has to add it to each.
 - A hold that's added while one of its stages is showing leaves that stage at once. It replaces any
   hold of the same name. Removing a hold that isn't there does nothing.
 - Removing a hold or dismissing a notice acts on a stage's wait at once, even if another hold still
@@ -65,7 +64,6 @@
   with a notice is kept back.
 
 **Longer waits**
-- Only this window's own input earns a longer wait, and `new_session` forgets it.
 - A wake is quick or slow by when the stage began. That's when its wait ran out, even if the window
   joined later. But a warning or prompt that's freed after its time begins when it's freed.
 - Input is a wake of every stage that it restarts and that had come by itself, even one that's covered

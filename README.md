@@ -1,14 +1,19 @@
 # idleladder
-A Stet package that takes an interface through hiding its controls, dimming, warning and ending the
-session while nobody seems to be there. You define the stages, and pass in input, the time, activity
-from sibling windows and holds such as a playing video. It returns the stage, any notice that the
-session's limit is near, a countdown and whether to deliver each input. It reads no clock, starts no
-timer and needs no grants.
+Kiosks, video players and shared workstations all react in stages when nobody seems to be there: they
+hide their controls, dim, warn and end the session. This Stet package decides when each stage comes,
+and which inputs count as someone being there.
 
-Add it with `stet add PATH_TO_THIS_FOLDER local/idleladder`, and then:
+You define the stages, and pass in input, the time, activity from sibling windows and holds such as a
+playing video. It returns the stage, any notice that the session's limit is near, a countdown and
+whether to deliver each input. It reads no clock, starts no timer and needs no grants. Read its
+[limits](#limits) before you rely on it to sign people out.
+
+## An example
+This is [examples/stages.stet](examples/stages.stet). The screen dims, a press wakes it and is
+swallowed, a video holds off the idle ending, and the 8-hour limit still ends the session.
 
 ```stet
-import local/idleladder { Ladder, Notice, Plan, Stage }
+import idleladder { Ladder, Notice, Plan, Stage }
 
 type Screen = active | controls_hidden | dimmed | warning | signed_out | closing_soon | closing
 
@@ -30,27 +35,84 @@ fn main() {
 
   start = Clock.now()
   var ladder = Ladder<Screen>.new(plan, start)
-  Console.print("{ladder.tick(start + 90s).stage}")  // dimmed
+  Console.print("{ladder.tick(start + 90s).stage}")
 
   outcome = ladder.input(:press("Space"), start + 95s)
-  Console.print("{outcome.status.stage} {outcome.should_deliver}")  // active false
+  Console.print("{outcome.status.stage} {outcome.should_deliver}")
 
   _ = ladder.add_hold("video", [:dimmed, :warning, :signed_out], start + 2m)
-  Console.print("{ladder.tick(start + 2h).stage}")  // controls_hidden
+  Console.print("{ladder.tick(start + 2h).stage}")
 
   if ladder.tick(start + 7h + 55m).notice is some(notice) {
-    Console.print("{notice.name} {notice.remaining.seconds()}")  // closing_soon 300
+    Console.print("{notice.name} {notice.remaining.seconds()}")
     _ = ladder.dismiss(notice.name, start + 7h + 56m)
   }
 
-  Console.print("{ladder.tick(start + 8h).stage}")  // signed_out
+  Console.print("{ladder.tick(start + 8h).stage}")
 }
 ```
+
+It prints:
+
+```text
+dimmed
+active false
+controls_hidden
+closing_soon 300
+signed_out
+```
+
+To use the package in your own project, run `stet add PATH_TO_THIS_FOLDER local/idleladder` there, and
+import `local/idleladder` in place of `idleladder`.
 
 After every call, show `status.stage` and any `status.notice`, and set one timer to call `tick` in
 `status.next.remaining`. Pass the wall clock's current reading as `now`, and not an event's own
 timestamp. Call `tick` when the machine wakes from sleep too. [demo/main.stet](demo/main.stet) has the
 whole loop.
+
+Run these commands from this folder:
+
+| Command | What it does |
+|-|-|
+| `stet run examples/stages.stet` | Runs the example above. |
+| `stet run demo/main.stet` | Plays a scripted visit to a kiosk, and prints each change. |
+| `stet test --thorough --scripts` | Runs the tests. |
+| `stet prove --thorough` | Checks the proofs, which takes a few minutes the first time. |
+
+## Limits
+- Holds and longer waits belong to one window. So a sibling can end the session during a film, or
+  before the window in use has warned. The app has to add a hold to each window itself. A window that
+  joins has neither, so reloading late in a film finds the session ended.
+- A hold outlasts the machine's sleep. If a film's hold is removed after hours of sleep, the session
+  is still open, unless the limit has come.
+- A tremble that's wider than the jitter's radius from side to side counts as presence.
+- A window that joins without `last_active` begins with someone present, so restoring a tab then gets
+  around the idle ending.
+- `new_session` takes no start time, so a window that's told late gets a full limit from then.
+- Every rule goes by the clock readings that you pass. So setting the clock back can make a session
+  last longer in real time, and by more in one window than in another. Putting it right again counts
+  as time passing.
+- Reports from a clock that's far ahead pile up in memory, even across sessions.
+
+### When a warning can go unseen
+The plan's first warning or prompt comes due before the session ends for idleness, unless it's held.
+But someone may still not see a warning:
+- A hold stays on it until the end, or is removed only a moment before.
+- A later stage covers it. That stage may be due already, as when a hold kept back only the warning,
+  a sibling put off the warning but not a later stage that's local, or a later stage was asked for.
+- No call is made while it's due, as when the machine sleeps through it, or the window joins later.
+- The limit ends the session. No warning comes for that, since no answer would help, so give the plan
+  [notices](#notices).
+- It isn't the first. Presence under a prompt, or a wait that had grown, can put a later one off past
+  the end.
+
+### When a notice can go unseen
+- The session ends for idleness before the notice is due, or just as it is.
+- No call is made from when it's due until a later notice is, or the session ends. The machine may
+  have slept through it, or the clock jumped forward.
+- The window joins the session after a later notice is due, or only a moment before the limit.
+- The app dismisses it without having shown it. `dismiss` can be the first call to find it due.
+- Something other than the plan's dark stages hides the screen, such as the system's screen saver.
 
 ## Calls
 | Call | What it does |
@@ -63,7 +125,7 @@ whole loop.
 | `remove_hold(name, now)` | Frees the blocked stages, as [Holds](#holds) says. |
 | `dismiss(name, now)` | Takes away the notice of that name, as [Notices](#notices) says. It fails with `UnknownNotice` on a name that isn't a notice's. |
 | `ask_for(stage, now)` | Makes a quiet or dark stage due at once, as [Asking for a stage](#asking-for-a-stage) says. It fails with `NotQuietOrDark` on any other name. |
-| `new_session(now)` | Starts over, with a full limit and no holds, dismissals or stages asked for. |
+| `new_session(now)` | Starts over, with a full limit and no holds, dismissals, longer waits or stages asked for. |
 | `status()` | Repeats the latest status. |
 
 A status has:
@@ -73,11 +135,30 @@ A status has:
   then. One of those may be the present one.
 - The session's `end`, with its `remaining` time and `cause` (`:idle` or `:limit`).
 
+## Inputs
+| Input | Counts as |
+|-|-|
+| `:press(button)`, `:confirm` | presence |
+| `:move(point)`, `:scroll` | presence, unless `plan.roles` says otherwise |
+| `:hint`, such as a motion sensor | only waking, unless `plan.roles` says otherwise |
+| `:repeat(button)`, a key's auto-repeat | only waking |
+| `:release(button)` | nothing. It's delivered unless its press was swallowed, and always if the app still has the button down |
+
+A move is jitter, and counts as nothing, unless it gets more than 4 units from where the pointer was
+resting. Once a second has passed since that place was set, the next move is measured from the
+pointer's latest position, and becomes the resting place, so drift doesn't add up (`plan.jitter`).
+Input is still swallowed for 200ms after a dark screen lights up, since one touch can arrive as a move
+and then a press (`plan.wake_guard`).
+
 ## Stages
 Each `after` counts from the last activity, and has to be longer than the one before. Of the stages
 that are due and not held, the last one shows. A stage with `is_local` ignores siblings. If the
 ending is local, each warning and prompt has to be too, or the plan fails with `:warning_not_local`
 and the index of the first that isn't.
+
+The plan's *time to answer* is the gap between the `after` of its first warning or prompt and the
+ending's, or between their longest waits if that's less. A stage's longest wait is its `up_to`, or its
+`after` if it has none.
 
 | Kind | Input is | What restarts it |
 |-|-|-|
@@ -90,28 +171,11 @@ and the index of the first that isn't.
 A stage with `up_to` waits longer for someone who keeps waking it. Two wakes in a row, each within 5s
 of the stage beginning, double its wait, a third triples it, and so on until `up_to`. Later stages
 grow with it, as far as their own `up_to`. A slow wake resets it. `plan.patience` sets those numbers.
+Only this window's own input earns a longer wait.
 
 Input that takes a warning off an unconfirmed prompt is a wake of that warning, quick or slow as usual.
 It moves neither the prompt nor the end. Once the person confirms, the warning and the later stages
 have the waits that the wake left them.
-
-## Joining a session
-Keep two times where every window of the session can read them: when it started, and its last
-activity. Set both when a session begins, and set the second to `now` whenever an input counts as
-`:presence`. Pass them to each window that's opened, reloaded or restored:
-
-```stet
-var ladder = Ladder<Screen>.new(plan, now, started: saved.started, last_active: saved.last_active)
-if ladder.input(input, now).counted_as is :presence { saved.last_active = now }
-```
-
-The window then shares the limit, and every stage, local or not, counts its usual wait from the last
-activity. So show `ladder.status()` at once, since it may begin dimmed, warned or ended.
-- A time in the future counts as now, and activity from before the start counts as the start.
-- With no `started`, the session started at `last_active`.
-- With no `last_active`, the window begins with someone present, so restoring a tab gets around the
-  idle ending.
-- Holds and longer waits aren't restored, so reloading late in a film finds the session ended.
 
 ## Asking for a stage
 For a "screen off" button, or a tap that hides the controls, call `ladder.ask_for(:dimmed, now)` with
@@ -145,13 +209,13 @@ is brought forward to one wait from the call. The end doesn't move.
 
 ## Notices
 A notice says "save now" some time `before` the limit. It isn't a stage, and shows beside whichever
-stage does. The last one that has come due shows until it's dismissed or the session ends, even if
-idleness will end the session before the limit. Notices count time just as the limit does, and no
-input, report or hold moves or hides one.
+stage does. The last one that has come due shows, even if an earlier one `stays`, until it's dismissed
+or the session ends. It does so even if idleness will end the session before the limit. Notices count
+time just as the limit does, and no input, report or hold moves or hides one.
 
-While a notice shows, it keeps back every dark stage as a hold would, so input isn't a wake of one.
-The other stages come on time. If it lights a dark screen, input is swallowed until the wake guard
-is over.
+While a notice shows, it keeps back every dark stage as a hold would, so input isn't a wake of one,
+and neither earns nor loses its longer wait. The other stages come on time. If the notice lights a dark
+screen, input is swallowed until the wake guard is over.
 
 `dismiss` lets time pass first. If that notice is then showing, and isn't one that `stays`, it goes
 for the rest of the session and the dark stages start their waits again. No earlier notice comes
@@ -164,144 +228,115 @@ window only.
 | `:notice_time_out_of_range` | `before` isn't above 0s, and shorter than both the limit and the previous notice's. |
 | `:repeated_notice_name` | The name is the awake name, a stage's or an earlier notice's. |
 
-### When a notice can go unseen
-- The session ends for idleness before the notice is due, or just as it is.
-- No call is made from when it's due until a later notice is, or the session ends. The machine may
-  have slept through it, or the clock jumped forward.
-- The window joins the session after a later notice is due, or only a moment before the limit.
-- The app dismisses it without having shown it. `dismiss` can be the first call to find it due.
-- Something other than the plan's dark stages hides the screen, such as the system's screen saver.
-
 ## Siblings
 A report from the future counts as now, and only once. After the clock is set back, one counts only
 if it's at most 1s ahead, or later than every report that has been passed at or after its time. Any
 other is taken for an old one, and doesn't count when its time comes either.
 
-## When a warning can go unseen
-The plan's first warning or prompt comes due before the session ends for idleness, unless it's held.
-But someone may still not see a warning:
-- A hold stays on it until the end, or is removed only a moment before.
-- A later stage covers it. That stage may be due already, as when a hold kept back only the warning,
-  a sibling put off the warning but not a later stage that's local, or a later stage was asked for.
-- No call is made while it's due, as when the machine sleeps through it, or the window joins later.
-- The limit ends the session. No warning comes for that, since no answer would help, so give the plan
-  [notices](#notices).
-- It isn't the first. Presence under a prompt, or a wait that had grown, can put a later one off past
-  the end.
+## Joining a session
+Keep two times where every window of the session can read them: when it started, and its last
+activity. Set both when a session begins, and set the second to `now` whenever an input counts as
+`:presence`. Pass them to each window that's opened, reloaded or restored:
 
-## Inputs
-| Input | Counts as |
-|-|-|
-| `:press(button)`, `:confirm` | presence |
-| `:move(point)`, `:scroll` | presence, unless `plan.roles` says otherwise |
-| `:hint`, such as a motion sensor | only waking, unless `plan.roles` says otherwise |
-| `:repeat(button)`, a key's auto-repeat | only waking |
-| `:release(button)` | nothing. It's delivered unless its press was swallowed, and always if the app still has the button down |
+```stet
+import idleladder { Ladder, Plan, Stage }
 
-A move is jitter, and counts as nothing, unless it gets more than 4 units from where the pointer was
-resting. Once a second has passed since that place was set, the next move is measured from the
-pointer's latest position, and becomes the resting place, so drift doesn't add up (`plan.jitter`).
-Input is still swallowed for 200ms after a dark screen lights up, since one touch can arrive as a move
-and then a press (`plan.wake_guard`).
+// A real app keeps this where all of its windows can read it.
+data Saved { started: Moment, last_active: Moment }
+
+const plan = Plan<Text> {
+  awake: "active",
+  stages: [
+    Stage { name: "warning", kind: :warning, after: 4m },
+    Stage { name: "signed out", kind: :ending, after: 5m },
+  ],
+}
+
+fn open_window(saved: Saved, now: Moment) -> Ladder<Text> {
+  Ladder<Text>.new(plan, now, started: saved.started, last_active: saved.last_active)
+}
+
+fn main() {
+  start = Clock.now()
+  var saved = Saved { started: start, last_active: start }
+  var first = open_window(saved, start)
+  if first.input(:scroll, start + 1m).counted_as is :presence { saved.last_active = start + 1m }
+
+  Console.print(open_window(saved, start + 330s).status().stage)
+  Console.print(open_window(saved, start + 2h).status().stage)
+}
+```
+
+`stet run examples/joining.stet` prints `warning`, and then `signed out`.
+
+The window shares the limit, and every stage, local or not, counts its usual wait from the last
+activity. So show `ladder.status()` at once, since it may begin dimmed, warned or ended. A time in the
+future counts as now, and activity from before the start counts as the start. With no `started`, the
+session started at `last_active`.
 
 ## What's proved
-The proofs are checked for stages and notices named by Ints, with any plan and any times. The rules
-that span several calls are in [laws/](laws).
+These hold for any plan and any times, with stages and notices named by Ints. A † marks what's
+proved only while the clock isn't set back.
 
-Every rule goes by the clock readings that you pass. So setting the clock back can make a session last
-longer in real time, and putting it right again counts as time passing.
+**A session ends on time.**
+- Once the clock reads the limit's time, the session has ended, even a joined or a later one, and
+  whatever came before. An ended session stays ended until `new_session`.
+- With nobody present and no hold on the ending, the session ends within the ending's longest wait,
+  despite waking and old reports. With no reports at all, it ends just when `end.remaining` said.†
+- The limit never comes early.† An idle ending waits at least its `after` from the last presence that
+  counted, here or in a sibling, and from the window's opening or its earlier `last_active`.†
+- Unless it's held, the first warning or prompt is due for the whole time to answer before an idle
+  ending, though a later stage may cover it.
 
-**The end of a session**
-- Once the clock reads the limit's time, the session has ended, whatever inputs, holds or sibling
-  reports came before. That includes a joined session, and one begun by `new_session`. An ended
-  session stays ended until `new_session`.
-- If nobody is present and the ending isn't held, the session has ended once the ending's `up_to` has
-  passed, or its `after` if it has none. Input that only wakes the screen doesn't put that off, and
-  nor do repeated reports of earlier times.
-- Unless the clock is set back, a session never ends early. The limit doesn't come before its time.
-  An idle ending waits at least its `after` from the window's opening, or its `last_active` if that's
-  earlier, and from the last presence that counted, here or in a sibling. With no presence, reports or
-  hold on the ending, the session ends just when `end.remaining` said.
-- Before a session ends for idleness, the plan's first warning or prompt comes due, unless a hold is
-  on it to the end. While no hold is on it, it's due for all of the plan's time to answer: the gap
-  between its `after` and the ending's, or between their longest waits if that's less. A later stage
-  may still cover it.
+**The screen shows the right stage.**
+- Until the end, every call returns the last stage that's due and not kept back by a hold or a notice.
+- If nothing happens, the stage and the notice change to what `next` said, on time and no sooner.
+- One long gap gives the same status as many ticks,† and any call but `sibling_activity` then gives the
+  same stage.† A window that joins counts the usual waits from the last activity, and is like one left
+  open since then if that was between the start and now.
 
-**Delivery**
+**Nobody clicks in the dark.**
 - A press is swallowed exactly when the screen is dark or ended, was so at the previous call, or is
-  within the wake guard. On a screen that stays lit, the guard is over within `wake_guard`, and a new
-  Ladder has none.
-- The release of a button that's down is delivered exactly when the app has had a press of it since
-  its last release, whatever came between, including more presses and `new_session`.
+  within the wake guard. A new Ladder has no guard, and on a lit screen one is over within `wake_guard`.
+- A button that's down has its release delivered exactly when the app has had a press of it since its
+  last release, even across `new_session`.
 
-**Time**
-- Until the session ends, every call returns the last stage that's due and not kept back by a hold or
-  a notice, given all the time since the previous call.
-- One long gap gives the same status from `tick` as any number of ticks along the way, and the same
-  stage from `input`, `add_hold`, `remove_hold`, `dismiss` and `ask_for`.
-- A window that joins with the last activity counts each stage's usual wait from then. If that was
-  between the start and now, it has the status of one that was opened at that time and left alone.
-- If nothing happens, the stage and the notice stay the same until `next.remaining` is up, and are
-  then `next.stage` and `next.notice`.
+**Only presence keeps a session open.**
+- Inputs count as [their table](#inputs) says, except that only `:confirm` is presence under a prompt,
+  and nothing counts after the end. They restart stages as [the table of kinds](#stages) says. No input
+  but presence moves the end, and a press leaves no stage showing but a prompt or the ending.
+- Jitter moves no timer. A move is always jitter if it's within the radius of every earlier position.
+  Once the pointer has been still for the settling time, a move is jitter exactly when it's within the
+  radius of where the pointer stopped.
+- A new report counts from its time, or from now if that's sooner, unless the session had run out by
+  then or a call has said that it ended. After a set-back, that's proved only for a report that's at
+  most 1s ahead. It counts for every stage but a local one, or one that was asked for since.
+- A report moves a timer only to count from one of the reported times, and a call whose reports are all
+  from after the session ran out doesn't save it. Passing a report again never moves the end.†
 
-**Notices**
-- A notice that hasn't been dismissed shows exactly when it's the last that has come due and the
-  session hasn't ended, whatever inputs, holds or reports came before. It gives the time left to the
-  limit. Setting the clock back doesn't take away a notice that's showing.
-- A status that has a notice never has a dark stage. Input under a notice neither adds to a dark
-  stage's run of quick wakes nor ends it.
-- `dismiss` takes away a notice that's showing and doesn't stay, and restarts the dark stages and no
-  others. Neither that notice nor an earlier one shows again in that session. For any other notice it
-  only lets time pass. It fails exactly when the name isn't a notice's, and then changes nothing.
-- Neither a notice's coming due nor its dismissal moves the end.
+**Holds, notices and asking do only what they say.**
+- Until the end, a hold blocks exactly the stages that it names, for as long as it's on. Adding or
+  removing it changes no other hold, and moves timers only as [Holds](#holds) says.
+- Until the end, just the last notice that's due shows, unless it has been dismissed. It gives the time
+  to the limit, and never has a dark stage. No input, report, hold or set-back hides it.
+- `dismiss` works as [Notices](#notices) says. Neither a notice nor its dismissal moves the end.
+- `ask_for` makes its stage due, unless it is already or the session has ended, and moves no other
+  stage and not the end. Ticks, ignored input and reports from no later than the asking don't wake it.†
+- `dismiss` and `ask_for` fail exactly on a name of the wrong sort, and then change nothing.
 
-**Asking for a stage**
-- `ask_for` makes that stage due, though a hold or a notice still keeps it back. If it was due
-  already, or the session has ended, only time passes. The call fails exactly when the name isn't a
-  quiet or dark stage's, and then changes nothing.
-- Asking moves neither the end nor any other stage. Until something else happens, the screen shows
-  either that stage or what it would have anyway.
-- Unless the clock is set back, the stage isn't woken by ticks, by input that counts as nothing, or by
-  reports of activity from no later than the asking.
-- Waking it neither adds to its run of quick wakes nor ends that run. Once its wait has started again,
-  its wakes count as usual.
+**Waits grow within their bounds.**
+- Enough quick wakes in a row at least double a stage's next wait, one more at least triples it, and so
+  on until `up_to`. A slow wake ends the run. Any input that puts off a stage that came by itself is a
+  wake, even under a prompt. Input leaves a run as it was if a notice keeps that stage back, or if
+  asking brought it and its wait hasn't started again since.
+- After presence, each stage waits at least as many times longer as it or any earlier stage has
+  earned, as far as its `up_to`. No timer is ever set for more than its stage's longest wait.
+- A warning's or a prompt's wait is always shorter than those after it, though a warning that's taken
+  off a prompt can count down its longer wait before they have theirs.
 
-**Siblings**
-- A new report counts from its time, or from now if that's in the future. It counts for every stage
-  but a local one, or one that was asked for after that activity. The activity has to be from before
-  the session ran out, and no call may have said that the session ended. After the clock is set back,
-  this is proved only for a report that's at most 1s ahead.
-- If all the reports in a call are from after the session ran out, they don't save it.
-- After a report, each stage's timer has either run on, or counts from one of the reported times.
-- Until the clock is next set back, passing a report again never moves the end. That includes one
-  from the future whose time has since come.
-
-**Presence**
-- Each input counts as the table above says, except that only `:confirm` is presence under a prompt,
-  and nothing counts after the end. So a repeat, or a hint that only wakes, is never presence.
-- Input that only wakes doesn't move the end. It restarts the quiet and dark stages and no others,
-  except that presence under a prompt also restarts the warnings after it.
-- After a press, no stage shows but a prompt or the ending.
-- A move that's taken for jitter counts as nothing, and leaves every stage's timer alone. A move is
-  always taken for jitter if it's within the radius of every position that this Ladder has been given.
-- Once the pointer has been still for the settling time, a move is jitter exactly when it's within the
-  radius of where the pointer stopped, whatever it did before.
-
-**Holds, waits and plans**
-- Until the session ends, a hold is on exactly the stages that it names, and none of them shows, until
-  it's removed or replaced. Adding or removing it leaves other holds, and the timers of other stages,
-  alone, except to bring forward a first warning that would leave too little time. The stages that it
-  lets go wait as [Holds](#holds) says.
-- Enough quick wakes in a row at least double a stage's next wait, one more at least triples it, and
-  so on until `up_to`. A slow wake ends the run. Any input that puts off a stage that had come by
-  itself is such a wake, including one that takes a warning off a prompt.
-- After presence, such as confirming, each stage's wait is at least as long as its own run has earned,
-  and stretched as far as any earlier stage's run has, up to its `up_to`.
-- No timer is ever set for longer than its stage's `up_to`, or its `after` if it has none. A warning or
-  a prompt always has a shorter wait than the stages after it, though a warning that's taken off a
-  prompt can count down its longer wait before they have theirs.
-- A plan is refused only for one of the reasons in `PlanError`, and always for those. Each session
-  starts with the plan's usual waits, and no holds or dismissals.
+**Plans are checked.**
+- A plan is refused exactly for the reasons in `PlanError`. Each session starts with the usual waits,
+  and no holds or dismissals.
 - No index or sum goes out of range, apart from the count of quick wakes, which is checked at run time.
 
 ## What's only tested
@@ -321,3 +356,15 @@ longer in real time, and putting it right again counts as time passing.
 
 All of that is tested by examples. All but `PlanError` and forgetting is also compared with a plain
 model, on plans of 0 to 6 stages, times down to a microsecond, and sessions that were joined partway.
+
+## Where things are
+| Path | What's there |
+|-|-|
+| idleladder.stet | The Ladder and its public calls, each with its claims. |
+| plan.stet, input.stet, answers.stet | The types that the calls take and return. |
+| ladder/ | The calls' private helpers: the clock, holds, siblings, the status and longer waits. |
+| rung.stet, gate.stet, pointer.stet, reports.stet | One stage's timer, delivery, jitter, and telling new reports from old. |
+| terms/, lemmas.stet | The terms that the claims are written in, and steps for their proofs. |
+| proved.stet, laws/ | The proofs of rules that span several calls. |
+| tests/ | The tests by subject, and the plain model. |
+| NOTES.md | The rules that must always hold, and the finer points that this page leaves out. |
