@@ -93,7 +93,7 @@ fn Ladder.restart_stages(edit self, role: Role) {
 
     // A warning that was woken under a prompt has earned more than its wait has so far.
     lasting = lasting_factor(rung, @plan.patience, has_notice)
-    inherited = max(inherited, max(rung.wait_factor, lasting))
+    inherited = max(max(inherited, rung.wait_factor), lasting)
   }
 
   proof later_stages_keep_their_leads(@rungs)
@@ -146,13 +146,27 @@ fn Ladder.wake_warnings_after(edit self, prompt: Size) {
     }
 
     if at > prompt and rung.stage.kind is :warning {
-      count_wake(edit rung, @plan.patience, has_notice)
-      most_earned = max(most_earned, earned_factor(rung, @plan.patience))
-      rung.restart_with_long_countdown(most_earned)
-      prove rung.left >= rung.stage.stretched_wait(earned_factor(rung, @plan.patience))
-      prove has_learned(rung, dropped[at], 0s, has_notice, @plan.patience)
+      most_earned = wake_warning(edit rung, most_earned, @plan.patience, has_notice)
     }
   }
+}
+
+// Counts the wake, and counts down what this warning has then earned, or `inherited` if that's
+// more. Returns the factor that it used.
+fn wake_warning<Name: Owned>(
+  edit rung: Rung<Name>,
+  inherited: Int,
+  patience: Patience,
+  has_notice: Bool,
+) -> Int {
+  proved require 0s < rung.stage.after <= rung.stage.longest_wait()
+
+  claim has_learned(rung, old rung, 0s, has_notice, patience)
+
+  count_wake(edit rung, patience, has_notice)
+  factor = max(inherited, earned_factor(rung, patience))
+  rung.restart_with_long_countdown(factor)
+  factor
 }
 
 // Shortens each wait that confirming is bound to shorten, and moves no timer. No activity brings a
