@@ -178,12 +178,18 @@ pub fn Ladder.input(edit self, input: Input, now: Moment) -> Outcome<Name> {
   is_jitter = input is :move(point) and not @pointer.move_to(point, @plan.jitter)
   var role = if is_jitter or @has_ended() { Role.ignored } else { @plan.roles.of(input) }
 
-  spec is_unconfirmed =
-    role is :presence and input is not :confirm and @reached_prompt() is not none
-  prove (@reached_prompt() is not none) == (old self).is_prompting_at(now)
-  prove is_unconfirmed == (old self).is_unconfirmed(input, now)
-  prove every at in 0..@rungs.size { @covers_prompt(at, now) == (old self).covers_prompt(at, now) }
-  prove @has_warning_over_prompt(now) == (old self).has_warning_over_prompt(now)
+  // The claims speak of the prompts as they were before the call, so these steps carry them over.
+  proof {
+    spec is_prompting = @reached_prompt() is not none
+    prove is_prompting == (old self).is_prompting_at(now)
+    prove (old self).is_unconfirmed(input, now)
+      == (role is :presence and input is not :confirm and is_prompting)
+    prove every at in 0..@rungs.size {
+      @covers_prompt(at, now) == (old self).covers_prompt(at, now)
+    }
+
+    prove @has_warning_over_prompt(now) == (old self).has_warning_over_prompt(now)
+  }
 
   // Under a prompt, only confirming is presence. What would have been still wakes later warnings.
   if role is :presence and input is not :confirm and @reached_prompt() is some(prompt) {

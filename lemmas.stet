@@ -126,6 +126,19 @@ internal proof fn Ladder.shows_no_stage_but_a_prompt(self) {
   @one_stage_is_last_if_any_can_show()
 }
 
+// However an input changes the waits, a report that had counted has nothing more to give.
+internal proof fn Ladder.input_leaves_a_report_counted(
+  self,
+  input: Input,
+  before: Ladder<Name>,
+  report: Moment,
+) {
+  require identical(@plan, before.plan) and report <= before.clock <= @clock
+  require @restarted_only_by(input, before, @clock) and before.counts_from(report)
+
+  claim @counts_from(report)
+}
+
 // Wherever the factors are in order, so are the waits.
 proof fn later_stages_keep_their_leads<Name: Owned>(rungs: [Rung<Name>]) {
   require every later, long in rungs {
@@ -139,14 +152,5 @@ proof fn later_stages_keep_their_leads<Name: Owned>(rungs: [Rung<Name>]) {
     every i in 0..later {
       if rungs[i].wait_factor <= rungs[later].wait_factor { keeps_its_lead(rungs[i], rungs[later]) }
     }
-  } by {
-    a_longer_stage_stays_longer(rungs[i], rungs[later])
   }
-}
-
-proof fn a_longer_stage_stays_longer<Name: Owned>(short: Rung<Name>, long: Rung<Name>) {
-  require 0s < short.stage.after < long.stage.after <= long.stage.longest_wait()
-  require short.stage.after <= short.stage.longest_wait() < long.stage.longest_wait()
-
-  claim if short.wait_factor <= long.wait_factor { keeps_its_lead(short, long) }
 }

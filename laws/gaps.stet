@@ -74,7 +74,16 @@ pub fn a_call_after_a_gap_returns_the_same_stage(
   prove (after_gap is none) == (after_ticks is none)
 
   // Taken together, these cases need a much longer search.
-  prove after_gap is none or asleep.can_show_the_same_stages(busy, call.now) by { cases call.event }
+  proof {
+    spec agree = after_gap is none or asleep.can_show_the_same_stages(busy, call.now)
+    prove if call.event is :tick { busy.has_only_aged(asleep) }
+    prove if call.event is :tick { agree } by { asleep.aging_changes_no_forecast(busy, call.now) }
+    prove if call.event is :new_session { agree }
+    prove if call.event is :input(_) { agree }
+    prove if call.event is :add_hold(_, _) | :remove_hold(_) { agree }
+    prove if call.event is :dismiss(_) { agree }
+    prove if call.event is :ask_for(_) { agree }
+  }
 
   proof asleep.what_can_show_decides_the_stage(busy)
   after_gap?.stage == after_ticks?.stage

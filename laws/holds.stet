@@ -30,8 +30,8 @@ pub fn a_hold_lasts_until_it_is_removed(
     spec had_ended = ladder.is_over_at(ladder.latest_time())
     make(edit ladder, call)
 
-    // Taken together, these cases need a much longer search.
-    prove had_ended or ladder.blocks_exactly(hold, blocks) by { cases call.event }
+    // Without this step, the search is much longer.
+    prove had_ended or ladder.blocks_exactly(hold, blocks)
   }
 
   proof ladder.shows_no_held_stage(hold, blocks)

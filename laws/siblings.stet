@@ -56,13 +56,29 @@ pub fn a_report_counts_only_once(
     invariant first <= ladder.latest_time() <= (calls.get(at)?.now else now)
     invariant ladder.was_early(report)
       or ladder.latest_time() - report > ladder.given_plan().longest_wait()
-      or (report <= first and (ladder.status().has_ended() or ladder.counts_from(report)))
+      or (report <= first
+        and (ladder.is_over_at(ladder.latest_time()) or ladder.counts_from(report)))
 
+    spec before = ladder
     spec had_counted = report <= first and ladder.counts_from(report)
     make(edit ladder, call)
 
     // Taken together, these cases need a much longer search.
-    prove if had_counted { ladder.counts_from(report) } by { cases call.event }
+    proof {
+      spec still_counts = not had_counted or ladder.counts_from(report)
+      prove if call.event is :tick { still_counts }
+      prove if call.event is :new_session { still_counts }
+      if had_counted and call.event is :input(input) {
+        ladder.input_leaves_a_report_counted(input, before, report)
+      }
+
+      prove if call.event is :input(_) { still_counts }
+      prove if call.event is :siblings(_) { still_counts }
+      prove if call.event is :add_hold(_, _) { still_counts }
+      prove if call.event is :remove_hold(_) { still_counts }
+      prove if call.event is :dismiss(_) { still_counts }
+      prove if call.event is :ask_for(_) { still_counts }
+    }
   }
 
   var untouched = copy ladder
