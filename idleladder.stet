@@ -191,7 +191,7 @@ pub fn Ladder.input(edit self, input: Input, now: Moment) -> Outcome<Name> {
     prove @has_warning_over_prompt(now) == (old self).has_warning_over_prompt(now)
   }
 
-  // Under a prompt, only confirming is presence. What would have been still wakes later warnings.
+  // Under a prompt, other signs of presence only wake, but that includes the warnings after it.
   if role is :presence and input is not :confirm and @reached_prompt() is some(prompt) {
     role = :wake_only
     @wake_warnings_after(prompt)
